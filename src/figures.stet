@@ -1,0 +1,81 @@
+// The map of which figures feed which, with the tolerance of each.
+import csv
+import graph
+import ./money { Dollars, Tolerance }
+import ./problem { Problem }
+
+// The column of a run that names each case. No figure can have this name.
+pub const case_column = "case"
+
+pub data Figure { fed_by: List<Text>, tolerance: Tolerance }
+
+// `parse` puts each figure after all those that feed it.
+pub data FigureMap { figures: Map<Text, Figure> }
+
+// A figure that has left the map may still have approved amounts. It has no tolerance.
+pub fn FigureMap.tolerance(self, name: Str) -> Tolerance {
+  claim if @figures.get(name) is some(figure) { result == figure.tolerance } else { result == 0 }
+
+  if @figures.get(name) is some(figure) { figure.tolerance } else { 0 }
+}
+
+data Row { figure: Text, fed_by: Text, tolerance: Text }
+Row is csv.Csv
+
+pub fn parse(text: Str) -> FigureMap fails Problem {
+  figures = read_rows(text) catch e {
+    fail match e {
+      csv.ParseError(error) => problem.on_line(error.line, "{error.kind.message()}")
+      csv.RecordError(error) => Problem { message: error.text() }
+      Problem(refusal) => refusal
+    }
+  }
+
+  if figures.is_empty() { fail Problem { message: "it lists no figures" } }
+
+  FigureMap { figures: Map.of(feeders_first(figures), name => (name, figures[name])) }
+}
+
+fn read_rows(text: Str) -> Map<Text, Figure> {
+  var figures = Map<Text, Figure>(), reader = csv.named_reader(text, ',')
+  while reader.next() {
+    row = reader.decode<Row>(csv.RecordOptions { trim_cells: true })
+    if row.figure.words().count() != 1 or row.figure == case_column {
+      fail problem.on_line(reader.line, "a figure needs a one-word name other than {case_column}")
+    }
+
+    if figures.has(row.figure) {
+      fail problem.on_line(reader.line, "{row.figure} is listed twice")
+    }
+
+    tolerance = read_tolerance(row.tolerance)
+      else fail problem.on_line(reader.line, "a tolerance is zero or more whole cents, as in 0.02")
+    fed_by: List<Text> = row.fed_by.words().map(name => copy name)
+    figures[row.figure] = Figure { fed_by, tolerance }
+  }
+
+  figures
+}
+
+fn read_tolerance(text: Str) -> Tolerance? {
+  if text.is_empty() { return 0 }
+  Tolerance.of(try Dollars.read(text))
+}
+
+fn feeders_first(figures: Map<Text, Figure>) -> List<Text> {
+  var edges = List<(Text, Text)>()
+  for name, figure in figures {
+    for feeder in figure.fed_by {
+      if not figures.has(feeder) {
+        fail Problem { message: "{name} is fed by {feeder}, which isn't listed as a figure" }
+      }
+
+      edges.push((name, feeder))
+    }
+  }
+
+  match graph.dependency_order(figures.keys(), edges) {
+    :sorted(names) => names
+    :cycle(names) => fail Problem { message: "a figure feeds itself, through {names.join(", ")}" }
+  }
+}
