@@ -1,0 +1,87 @@
+// How one case differs from what was approved.
+import ./cases { Amounts, Case, Inputs }
+import ./figures { FigureMap }
+import ./money { Dollars, Tolerance }
+
+// One figure's approved amount and its new one. None is a blank.
+pub data Move { was: Dollars?, now: Dollars? }
+
+// The key is the figure's name.
+pub type Moves = Map<Text, Move>
+
+// `approved_inputs` is none for a case that has never been approved. `moves` leaves out the small
+// differences, so that accepting a change never approves an amount that the reviewer wasn't shown.
+pub data Change { approved_inputs: Inputs?, inputs: Inputs, moves: Moves }
+
+pub fn Change.has_same_inputs(self) -> Bool { @approved_inputs == @inputs }
+pub fn Change.is_empty(self) -> Bool { @has_same_inputs() and @moves.is_empty() }
+
+// Both are blank, or they're no more than the tolerance apart.
+pub spec fn are_close(approved: Dollars?, actual: Dollars?, tolerance: Tolerance) -> Bool {
+  if approved is some(was) and actual is some(now) {
+    was.units - tolerance.units <= now.units <= was.units + tolerance.units
+  } else {
+    approved is none and actual is none
+  }
+}
+
+fn Move.needs_review(self, tolerance: Tolerance) -> Bool {
+  claim result == not are_close(@was, @now, tolerance)
+
+  // With no tolerance, not one cent gets past.
+  claim if tolerance == 0 { result == (@was != @now) }
+
+  if @was is some(was) and @now is some(now) {
+    money.cents_apart(was, now) > tolerance.units
+  } else {
+    @was != @now
+  }
+}
+
+fn moves_between(approved: Amounts, actual: Amounts, map: FigureMap) -> Moves {
+  claim every name: Text {
+    result.has(name) == not are_close(approved.get(name), actual.get(name), map.tolerance(name))
+  }
+
+  claim every name, move in result {
+    move.was == approved.get(name) and move.now == actual.get(name)
+  }
+
+  var moves = side_by_side(approved, actual)
+  moves.retain((name, move) => move.needs_review(map.tolerance(name)))
+  moves
+}
+
+fn side_by_side(approved: Amounts, actual: Amounts) -> Moves {
+  claim every name: Text { result.has(name) == (approved.has(name) or actual.has(name)) }
+  claim every name, move in result {
+    move.was == approved.get(name) and move.now == actual.get(name)
+  }
+
+  var pairs: Moves = Map()
+  for name, now in actual { pairs[name] = Move { was: approved.get(name), now } }
+  for name, was in approved {
+    if not actual.has(name) { pairs[name] = Move { was, now: none } }
+  }
+
+  pairs
+}
+
+// The case has the approved inputs, and each amount is close to the approved one.
+pub spec fn matches(approved: Case, actual: Case, map: FigureMap) -> Bool {
+  approved.inputs == actual.inputs and every name: Text {
+    are_close(approved.amounts.get(name), actual.amounts.get(name), map.tolerance(name))
+  }
+}
+
+pub fn between(approved: Case, actual: Case, map: FigureMap) -> Change {
+  claim result.is_empty() == matches(approved, actual, map)
+
+  moves = moves_between(approved.amounts, actual.amounts, map)
+  Change { approved_inputs: approved.inputs, inputs: actual.inputs, moves }
+}
+
+pub fn for_new_case(actual: Case, map: FigureMap) -> Change {
+  moves = moves_between(Map(), actual.amounts, map)
+  Change { approved_inputs: none, inputs: actual.inputs, moves }
+}

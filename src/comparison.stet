@@ -1,0 +1,49 @@
+// Compares a whole run with the approved cases.
+import ./cases { Cases }
+import ./changes { Change, matches }
+import ./figures { FigureMap }
+
+// `missing` has the approved cases that the run lacks, and `changes` has those that need review.
+pub data Comparison { missing: List<Text>, changes: Map<Text, Change> }
+
+pub fn Comparison.is_clean(self) -> Bool { @missing.is_empty() and @changes.is_empty() }
+
+// The run has just the approved cases, and each matches its approval.
+pub spec fn is_as_approved(approved: Cases, run: Cases, map: FigureMap) -> Bool {
+  (every id, _ in approved { run.has(id) }) and every id, actual in run {
+    approved.get(id) is some(known) and matches(known, actual, map)
+  }
+}
+
+pub fn compare(approved: Cases, run: Cases, map: FigureMap) -> Comparison {
+  claim result.is_clean() == is_as_approved(approved, run, map)
+  claim every id: Text {
+    result.missing.has(id) == (approved.has(id) and not run.has(id))
+  }
+
+  Comparison {
+    missing: approved.keys().filter(id => not run.has(id)),
+    changes: changed_cases(approved, run, map),
+  }
+}
+
+fn changed_cases(approved: Cases, run: Cases, map: FigureMap) -> Map<Text, Change> {
+  claim every id, actual in run {
+    result.has(id) == not (approved.get(id) is some(known) and matches(known, actual, map))
+  }
+
+  // A missing case is never offered for approval.
+  claim every id, _ in result { run.has(id) }
+
+  var changed = Map<Text, Change>()
+  for id, actual in run {
+    if approved.get(id) is some(known) {
+      change = changes.between(known, actual, map)
+      if not change.is_empty() { changed[id] = change }
+    } else {
+      changed[id] = changes.for_new_case(actual, map)
+    }
+  }
+
+  changed
+}
