@@ -19,6 +19,12 @@ pub fn FigureMap.tolerance(self, name: Str) -> Tolerance {
   if @figures.get(name) is some(figure) { figure.tolerance } else { 0 }
 }
 
+// Any that have left the map come last.
+pub fn FigureMap.in_feed_order(self, names: Set<Text>) -> List<Text> {
+  listed = @figures.keys().filter(name => names.has(name))
+  listed + names.keys().filter(name => not @figures.has(name))
+}
+
 data Row { figure: Text, fed_by: Text, tolerance: Text }
 Row is csv.Csv
 
