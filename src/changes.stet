@@ -16,6 +16,13 @@ pub data Change { approved_inputs: Inputs?, inputs: Inputs, moves: Moves }
 pub fn Change.has_same_inputs(self) -> Bool { @approved_inputs == @inputs }
 pub fn Change.is_empty(self) -> Bool { @has_same_inputs() and @moves.is_empty() }
 
+// The sorted names of the inputs that were added, changed or removed.
+pub fn Change.changed_inputs(self) -> List<Text> {
+  before = @approved_inputs else return @inputs.keys().sorted()
+  names = Set.of(before.keys() + @inputs.keys())
+  names.keys().filter(name => before.get(name) != @inputs.get(name)).sorted()
+}
+
 // Both are blank, or they're no more than the tolerance apart.
 pub spec fn are_close(approved: Dollars?, actual: Dollars?, tolerance: Tolerance) -> Bool {
   if approved is some(was) and actual is some(now) {
