@@ -1,0 +1,72 @@
+// The record of reviewers' decisions, saved as a line of JSON for each. The approved results aren't
+// saved apart from it, so every approved amount comes from a decision that has a reason.
+import json { Json }
+import time
+import unicode
+import ./baseline { Baseline }
+import ./changes { Change }
+import ./problem { Problem }
+
+pub type Words = Text where not unicode.trim(it).is_empty(), "can't be blank"
+
+pub data Decision { on: time.Date, by: Words, reason: Words, action: Action }
+pub Decision is Json { is_saved = true }
+
+pub type Action = | accepted(Approval)
+
+// `group` and `title` are as the reviewer saw them. The keys of `changes` are the cases' ids.
+pub data Approval { group: Text, title: Text, changes: Map<Text, Change> }
+
+// Where things stand after some decisions.
+pub type Ledger { pub readonly approved: Baseline }
+
+pub fn Ledger.new() -> Ledger { Ledger { approved: Baseline() } }
+
+pub fn Ledger.apply(edit self, decision: Decision) fails Problem {
+  match decision.action {
+    :accepted(approval) => @accept(approval)
+  }
+}
+
+fn Ledger.accept(edit self, approval: Approval) {
+  // This catches a line that was deleted, or two that a merge of branches has put together.
+  for id, change in approval.changes {
+    if not @approved.is_start_of(id, change) {
+      fail Problem { message: "the approval of case {id} doesn't follow from the earlier ones" }
+    }
+  }
+
+  @approved.approve(approval.changes)
+}
+
+// Applies the saved decisions in order, and shows each to `visit`.
+pub fn replay(saved: [u8], visit: fn(Decision)) -> Ledger fails Problem {
+  var ledger = Ledger(), line_number = 0
+  for line in saved.split('\n') {
+    line_number += 1
+    if line.trim().is_empty() { continue }
+
+    decision = json.decode_saved<Decision>(line) catch e {
+      fail problem.on_line(line_number, "{e}")
+    }
+
+    ledger.apply(decision) catch e { fail problem.on_line(line_number, e.message) }
+    visit(decision)
+  }
+
+  ledger
+}
+
+pub fn parse(saved: [u8]) -> Ledger fails Problem {
+  replay(saved, _ => {})
+}
+
+pub fn appended(saved: [u8], decision: Decision) -> List<u8> {
+  claim result.starts_with(saved)
+
+  var bytes = copy saved
+  if saved.last() is some(last) and last != '\n' { bytes.push('\n') }
+  bytes.extend(json.encode(decision))
+  bytes.push('\n')
+  bytes
+}

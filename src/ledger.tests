@@ -1,0 +1,52 @@
+import ./comparison
+import ./samples { sample_map, sample_run }
+
+const today = time.Date { year: 2027, month: 1, day: 8 }
+
+fn decided(action: Action) -> Decision { Decision { on: today, by: "Ann", reason: "a\nb", action } }
+
+fn approval_of(rows: Str, ledger: Ledger) -> Approval {
+  changes = comparison.compare(ledger.approved.cases, sample_run(rows), sample_map()).changes
+  Approval { group: "0123", title: "all", changes }
+}
+
+fn with_approval(saved: [u8], rows: Str) -> List<u8> {
+  appended(saved, decided(:accepted(approval_of(rows, parse(saved)))))
+}
+
+fn refusal(saved: [u8]) -> Text {
+  _ = parse(saved) catch e { return e.message }
+  "accepted"
+}
+
+test "the approved results are read back from the decisions, to the cent" {
+  latest = "A,61,92233720368547758.07,,5,-0.01\nB,,,,,"
+  saved = with_approval(with_approval([], "A,60,100,15,5,80"), latest)
+  expect parse(saved).approved.cases == sample_run(latest)
+  expect saved.count(byte => byte == '\n') == 2
+}
+
+test "an editor may change the line endings" {
+  saved = with_approval([], "A,60,100,15,5,80").replace("\n", each("", "\r\n", "\n\n"))
+  expect parse(with_approval(saved, "B,1,1,1,1,1")).approved.cases.keys() == ["A", "B"]
+}
+
+test "a line that's cut short is refused" {
+  saved = with_approval([], "A,60,100,15,5,80")
+  expect refusal(saved[..each(1..saved.size - 1)]).starts_with("line 1: ")
+}
+
+test "a decision with no reason is refused" {
+  saved = with_approval([], "A,60,100,15,5,80").replace(`a\nb`, " ")
+  expect refusal(saved).contains("can't be blank")
+}
+
+test "approvals that don't follow from one another are refused" {
+  first = with_approval([], "A,60,100,15,5,80")
+  ours = with_approval(first, "A,60,100,16,5,79")
+  theirs = with_approval(first, "A,60,100,17,5,78")
+  message = "the approval of case A doesn't follow from the earlier ones"
+  expect refusal(concat([ours, theirs[first.size..]])) == "line 3: {message}"
+  expect refusal(ours[first.size..]) == "line 1: {message}"
+  expect refusal(first + first) == "line 2: {message}"
+}
