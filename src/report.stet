@@ -1,0 +1,99 @@
+// Words a review for the terminal, as a list of lines.
+import decimal
+import unicode
+import ./cases { Cases }
+import ./changes { Move }
+import ./figures { FigureMap }
+import ./groups { Group }
+import ./money
+import ./review { Review }
+
+const max_cases_named = 8
+
+pub fn review_lines(review: Review, run: Cases, map: FigureMap) -> List<Text> {
+  var lines = List<Text>()
+  if not review.missing.is_empty() {
+    lines.push("Missing from this run ({review.missing.size.with_noun("case")})")
+    for id in review.missing { lines.push("  {id}") }
+    lines.push("")
+  }
+
+  for group in review.groups {
+    lines += summary_lines(group, map)
+    lines.push("")
+  }
+
+  lines.push(verdict(review, run.size))
+  lines
+}
+
+fn verdict(review: Review, case_count: Int) -> Text {
+  checked = "{case_count.with_noun("case")} checked"
+  if review.passes { return "PASSED: {checked}, nothing to explain." }
+
+  counts = [(review.missing.size, "missing case"), (review.groups.size, "unexplained group")]
+  failures = counts.filter(((count, _)) => count > 0).map(((count, noun)) => count.with_noun(noun))
+  "FAILED: {checked}, {failures.join(", ")}."
+}
+
+fn summary_lines(group: Group, map: FigureMap) -> List<Text> {
+  ids = group.changes.keys()
+  var named = ids.first_items(max_cases_named).join(", ")
+  if ids.size > max_cases_named {
+    named += " and {(ids.size - max_cases_named).with_commas()} more"
+  }
+
+  heading: List<Text> = [
+    "Group {group.id}: {group.cause.title()} ({ids.size.with_noun("case")})",
+    "  Cases: {named}",
+  ]
+  heading + indented_table(figure_rows(group, map), [:left, :right])
+}
+
+fn figure_rows(group: Group, map: FigureMap) -> List<List<Text>> {
+  var by_figure = Map<Text, List<Move>>()
+  for _, change in group.changes {
+    for name, move in change.moves { by_figure.get_or_insert(name, []).push(move) }
+  }
+
+  map.in_feed_order(Set.of(by_figure.keys())).flat_map(name => rows_for(name, by_figure[name]))
+}
+
+// A row for each way that the figure changed: by moving, by appearing and by going blank.
+fn rows_for(figure: Text, moves: [Move]) -> List<List<Text>> {
+  var moved = List<i128>(), appeared = List<i128>(), blanked = 0
+  for move in moves {
+    match (move.was, move.now) {
+      (some(was), some(now)) => moved.push(money.cents_moved(was, now))
+      (none, some(now)) => appeared.push(now.units)
+      (_, none) => blanked += 1
+    }
+  }
+
+  var rows = List<List<Text>>()
+  if span(moved, signed_dollars) is some(text) {
+    rows.push([figure, moved.size.with_noun("case"), "moved {text}"])
+  }
+
+  if span(appeared, dollars) is some(text) {
+    rows.push([figure, appeared.size.with_noun("case"), "new, {text}"])
+  }
+
+  if blanked > 0 { rows.push([figure, blanked.with_noun("case"), "now blank"]) }
+  rows
+}
+
+fn span(cents: [i128], show: fn(i128) -> Text) -> Text? {
+  (low, high) = (try cents.min(), try cents.max())
+  if low == high { show(low) } else { "{show(low)} to {show(high)}" }
+}
+
+fn dollars(cents: i128) -> Text { decimal.text(cents, 2).with_commas() }
+
+fn signed_dollars(cents: i128) -> Text {
+  if cents > 0 { "+{dollars(cents)}" } else { dollars(cents) }
+}
+
+fn indented_table(rows: [List<Text>], alignments: [unicode.Align]) -> List<Text> {
+  unicode.format_table(rows, alignments).lines().map(line => "  {line}")
+}

@@ -1,0 +1,27 @@
+// All that a run leaves for reviewers to deal with.
+import ./cases { Cases }
+import ./comparison { is_as_approved }
+import ./figures { FigureMap }
+import ./groups { Group }
+import ./ledger { Ledger }
+
+pub data Review { passes: Bool, missing: List<Text>, groups: List<Group> }
+
+pub fn of_run(run: Cases, map: FigureMap, ledger: Ledger) -> Review {
+  claim result.passes == is_as_approved(ledger.approved.cases, run, map)
+
+  // A missing case is always a failure, and is named.
+  claim every id, _ in ledger.approved.cases {
+    run.has(id) or (not result.passes and result.missing.has(id))
+  }
+
+  approved = ledger.approved.cases
+  compared = comparison.compare(approved, run, map)
+
+  // The verdict doesn't go by the groups, so that a slip in grouping can't make a run pass.
+  Review {
+    passes: compared.is_clean(),
+    missing: compared.missing,
+    groups: groups.by_cause(compared.changes, approved, run, map),
+  }
+}
