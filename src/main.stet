@@ -3,9 +3,11 @@ import cli
 import io
 import printf
 import system
+import time
+import zone
 import ./cases { Cases }
 import ./figures { FigureMap }
-import ./ledger { Ledger }
+import ./ledger { Action, Decision, Ledger, Words }
 import ./problem { Problem }
 import ./report
 import ./review
@@ -14,13 +16,20 @@ import ./review
 data Options {
   figures: cli.File?,  // the map of which figures feed which (default figures.csv)
   ledger: cli.File?,   // where decisions are kept (default approvals.jsonl)
+  by: Words?,          // who is deciding (default $USER)
   command: Command,
 }
 
 type Command =
-  | check(run: cli.File)  // list what's unexplained, and exit with 1 if there's anything
+  | check(run: cli.File)  // list what's unexplained, and exit with 1 if anything is
+  | accept(run: cli.File, group: Text, Accept)  // approve the cases and amounts in one group
 
-Options is cli.Cli { command as "COMMAND" }
+data Accept {
+  reason: Words,  // why the new amounts are right
+}
+
+Options is cli.Cli { by as "--by NAME", command as "COMMAND" }
+Accept is cli.Cli
 
 table Outcome | exit_code: u8 {
   done        | 0
@@ -51,6 +60,34 @@ fn load_ledger(path: Path) -> Ledger {
   ledger.parse(saved) catch e { fail in_file(path, e) }
 }
 
+fn Options.reviewer(self) -> Words {
+  if @by is some(name) { return name }
+  if Env.get("USER") is some(user) and Words.of("{user}") is some(name) { return name }
+  fail Problem { message: "say who is deciding, with --by NAME" }
+}
+
+// This is the local date, since UTC is a day behind for much of an Australian morning.
+fn today() -> time.Date {
+  local = zone.local(system.time_zone()) catch e { fail Problem { message: "{e}" } }
+  local.to_local(Clock.now()).date
+}
+
+// Every decision is saved through here. Reviewers take turns, so `decide` sees all earlier ones.
+fn record(options: Options, reason: Words, decide: pure fn(Ledger) -> Action fails Problem) {
+  (path, on, by) = (options.ledger_path(), today(), options.reviewer())
+  var confirmation = ""
+  io.update(path, contents => {
+    saved = contents else []
+    var state = ledger.parse(saved) catch e { fail in_file(path, e) }
+    decision = Decision { on, by, reason, action: decide(state) }
+    state.apply(decision)  // This refuses a decision that the next replay would.
+    confirmation = report.headline(decision.action)
+    ledger.appended(saved, decision)
+  })
+
+  print([confirmation])
+}
+
 // The lines hold text from files, which mustn't be able to forge a line or control the terminal.
 fn print(lines: [Text]) {
   for line in lines { Console.print(printf.replace_control_chars(line)) }
@@ -64,10 +101,26 @@ fn check(options: Options, run_path: Path) -> Outcome {
   if found.passes { :done } else { :run_failed }
 }
 
+fn accept(options: Options, run_path: Path, group_id: Str, request: Accept) {
+  map = load_map(options.figures_path())
+  run = load_run(run_path, map)
+  record(options, request.reason, state => {
+    group = review.of_run(run, map, state).group(group_id)
+    :accepted(ledger.Approval {
+      group: group.id,
+      title: group.cause.title(),
+      changes: group.changes,
+    })
+  })
+}
+
 fn perform(options: Options) -> Outcome {
   match options.command {
-    :check(run) => check(options, run.path())
+    :check(run) => return check(options, run.path())
+    :accept(run, group, request) => accept(options, run.path(), group, request)
   }
+
+  :done
 }
 
 fn main() -> u8 {

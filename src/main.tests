@@ -1,5 +1,7 @@
 // These tests run the real main on a simulated machine.
-import server/scenarios { CommandResult, run_command, write_file }
+import server/scenarios {
+  CommandResult, check_all_or_nothing, check_concurrent, read_file, run_command, write_file,
+}
 import ./samples { map_text, run_header }
 
 const first_run = "A,60,100,15,5,80\nB,70,2000,300,5,1695\nC,80,100,15,,85\n"
@@ -7,10 +9,16 @@ const first_run = "A,60,100,15,5,80\nB,70,2000,300,5,1695\nC,80,100,15,,85\n"
 fn write_run(rows: Str) { write_file("run.csv", run_header + rows) }
 
 fn with_tool(scene: fn()) {
-  scenarios.run(main, autostart: false, files: [("figures.csv", map_text)], () => {
-    write_run(first_run)
-    scene()
-  })
+  scenarios.run(
+    main,
+    autostart: false,
+    settings: ["USER=ann"],
+    files: [("figures.csv", map_text)],
+    () => {
+      write_run(first_run)
+      scene()
+    },
+  )
 }
 
 fn refused(message: Str) -> CommandResult {
@@ -18,6 +26,24 @@ fn refused(message: Str) -> CommandResult {
 }
 
 fn failed(report: Str) -> CommandResult { CommandResult { exit_code: 1, stdout: "{report}\n" } }
+
+fn group_ids(run: Str = "run.csv") -> List<Text> {
+  report = run_command("check {run}").stdout
+  report.lines().filter_map(line => copy (try line.strip_prefix("Group ")).cut(':').0)
+}
+
+fn succeed(command: Str) -> Text {
+  result = run_command(command)
+  expect result.exit_code == 0 and result.stderr == ""
+  result.stdout
+}
+
+fn with_first_run_approved(scene: fn()) {
+  with_tool(() => {
+    _ = succeed("accept run.csv {group_ids()[0]} --reason 'Checked by hand'")
+    scene()
+  })
+}
 
 test "before any approval, every case is new" with scenarios {
   with_tool(() => {
@@ -48,5 +74,91 @@ test "a case's id can't forge a line of the report" with scenarios {
   with_tool(() => {
     write_run("\"A\nPASSED\u{1b}[8m\",1,1,1,1,1")
     expect run_command("check run.csv").stdout.contains("Cases: A\u{fffd}PASSED\u{fffd}[8m\n")
+  })
+}
+
+// The tax changes in A and B, and C gains a fee.
+const second_run = "A,60,100,16,5,79\nB,70,2000,320,5,1675\nC,80,100,15,2,83\n"
+
+test "groups are accepted separately, and later checks show only what's left" with scenarios {
+  with_first_run_approved(() => {
+    write_run(second_run)
+    [tax, fee] = group_ids() else panic("there are two groups")
+    expect succeed("accept run.csv {tax} --reason 'New rate'")
+      == "Accepted group {tax}: begins at tax (2 cases)\n"
+    expect run_command("check run.csv") == failed("""
+      Group {fee}: begins at fee (1 case)
+        Cases: C
+        fee  1 case  new, 2.00
+        net  1 case  moved -2.00
+
+      FAILED: 3 cases checked, 1 unexplained group.
+      """)
+
+    _ = succeed("accept run.csv {fee} --reason 'New fee'")
+    expect succeed("check run.csv") == "PASSED: 3 cases checked, nothing to explain.\n"
+  })
+}
+
+test "a group that has changed by a cent since it was reviewed can't be accepted" with scenarios {
+  with_first_run_approved(() => {
+    saved = read_file("approvals.jsonl")
+    write_run(second_run)
+    tax = group_ids()[0]
+    write_run(second_run.replace("1675", "1675.01"))
+    expect run_command("accept run.csv {tax} --reason x") == refused(
+      "this run has no group {tax}. It may have changed or been accepted, so check again"
+    )
+    expect read_file("approvals.jsonl") == saved
+  })
+}
+
+test "a missing case still fails when every group has been accepted" with scenarios {
+  with_first_run_approved(() => {
+    write_run("B,70,2000,320,5,1675")
+    _ = succeed("accept run.csv {group_ids()[0]} --reason x")
+    expect run_command("check run.csv") == failed("""
+      Missing from this run (2 cases)
+        A
+        C
+
+      FAILED: 1 case checked, 2 missing cases.
+      """)
+  })
+}
+
+test "a decision needs a reason and a reviewer" with scenarios {
+  with_tool(() => {
+    command = "accept run.csv {group_ids()[0]}"
+    expect run_command(command).stderr.contains("--reason is needed")
+    expect run_command("{command} --reason ' '").stderr.contains("can't be blank")
+    expect run_command("USER= {command} --reason x")
+      == refused("say who is deciding, with --by NAME")
+    expect read_file("approvals.jsonl") is none
+  })
+}
+
+test "a file that isn't a ledger is never written to" with scenarios {
+  with_tool(() => {
+    expect run_command("accept run.csv {group_ids()[0]} --reason x --ledger run.csv").exit_code == 2
+    expect read_file("run.csv") == run_header + first_run
+  })
+}
+
+test "two reviewers at once act as if they took turns" with scenarios {
+  with_first_run_approved(() => {
+    write_run(second_run)
+    write_file("rival.csv", run_header + second_run.replace(",16,", ",17,"))
+    (ids, rival_ids) = (group_ids(), group_ids("rival.csv"))
+    for other in ["run.csv {ids[0]}", "run.csv {ids[1]}", "rival.csv {rival_ids[0]}"] {
+      check_concurrent("accept run.csv {ids[0]} --reason x", "accept {other} --reason y --by bo")
+    }
+  })
+}
+
+test "whatever fails, a group is accepted whole or not at all" with scenarios {
+  with_first_run_approved(() => {
+    write_run(second_run)
+    check_all_or_nothing("accept run.csv {group_ids()[0]} --reason x", reads: ["check run.csv"])
   })
 }

@@ -5,6 +5,7 @@ import ./cases { Cases }
 import ./changes { Move }
 import ./figures { FigureMap }
 import ./groups { Group }
+import ./ledger { Action }
 import ./money
 import ./review { Review }
 
@@ -81,6 +82,12 @@ fn rows_for(figure: Text, moves: [Move]) -> List<List<Text>> {
 
   if blanked > 0 { rows.push([figure, blanked.with_noun("case"), "now blank"]) }
   rows
+}
+
+pub fn headline(action: Action) -> Text {
+  match action {
+    :accepted(approval) => "Accepted group {approval.group}: {approval.title} ({approval.changes.size.with_noun("case")})"
+  }
 }
 
 fn span(cents: [i128], show: fn(i128) -> Text) -> Text? {

@@ -4,6 +4,7 @@ import ./comparison { is_as_approved }
 import ./figures { FigureMap }
 import ./groups { Group }
 import ./ledger { Ledger }
+import ./problem { Problem }
 
 pub data Review { passes: Bool, missing: List<Text>, groups: List<Group> }
 
@@ -23,5 +24,11 @@ pub fn of_run(run: Cases, map: FigureMap, ledger: Ledger) -> Review {
     passes: compared.is_clean(),
     missing: compared.missing,
     groups: groups.by_cause(compared.changes, approved, run, map),
+  }
+}
+
+pub fn Review.group(self, id: Str) -> Group fails Problem {
+  @groups.first_where(group => group.id == id) else fail Problem {
+    message: "this run has no group {id}. It may have changed or been accepted, so check again",
   }
 }

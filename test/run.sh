@@ -23,6 +23,14 @@ printf 'case,tax\nA,15\nB,30\n' > run.csv
 expect_exit 1 "$PROGRAM" check run.csv
 expect_text out 'new cases (2 cases)'
 
+group=$(sed -n 's/^Group \([0-9a-f]*\):.*/\1/p' out)
+expect_exit 0 "$PROGRAM" accept run.csv "$group" --reason 'Checked by hand' --by Ann
+expect_exit 0 "$PROGRAM" check run.csv
+
+mkdir elsewhere
+expect_exit 0 "$PROGRAM" accept run.csv "$group" --reason Again --by Bo --ledger elsewhere/ledger
+expect_exit 0 "$PROGRAM" check run.csv --ledger elsewhere/ledger
+
 expect_exit 2 "$PROGRAM" check missing.csv
 expect_text err 'no such file or folder'
 
