@@ -50,6 +50,7 @@ test "before any approval, every case is new" with scenarios {
     expect run_command("check run.csv") == failed("""
       Group 88aae265b79a5de9: new cases (3 cases)
         Cases: A, B, C
+        Inputs: any (this is every case)
         pay  3 cases  new, 100.00 to 2,000.00
         tax  3 cases  new, 15.00 to 300.00
         fee  2 cases  new, 5.00
@@ -89,6 +90,7 @@ test "groups are accepted separately, and later checks show only what's left" wi
     expect run_command("check run.csv") == failed("""
       Group {fee}: begins at fee (1 case)
         Cases: C
+        Inputs: age is 80 (true of no other case)
         fee  1 case  new, 2.00
         net  1 case  moved -2.00
 

@@ -6,6 +6,7 @@ import ./changes { Move }
 import ./figures { FigureMap }
 import ./groups { Group }
 import ./ledger { Action }
+import ./likeness { InputTable }
 import ./money
 import ./review { Review }
 
@@ -19,8 +20,9 @@ pub fn review_lines(review: Review, run: Cases, map: FigureMap) -> List<Text> {
     lines.push("")
   }
 
+  inputs = InputTable(run)
   for group in review.groups {
-    lines += summary_lines(group, map)
+    lines += summary_lines(group, inputs, map)
     lines.push("")
   }
 
@@ -37,7 +39,7 @@ fn verdict(review: Review, case_count: Int) -> Text {
   "FAILED: {checked}, {failures.join(", ")}."
 }
 
-fn summary_lines(group: Group, map: FigureMap) -> List<Text> {
+fn summary_lines(group: Group, inputs: InputTable, map: FigureMap) -> List<Text> {
   ids = group.changes.keys()
   var named = ids.first_items(max_cases_named).join(", ")
   if ids.size > max_cases_named {
@@ -47,8 +49,24 @@ fn summary_lines(group: Group, map: FigureMap) -> List<Text> {
   heading: List<Text> = [
     "Group {group.id}: {group.cause.title()} ({ids.size.with_noun("case")})",
     "  Cases: {named}",
+    "  Inputs: {shared_inputs(group, inputs)}",
   ]
   heading + indented_table(figure_rows(group, map), [:left, :right])
+}
+
+fn shared_inputs(group: Group, inputs: InputTable) -> Text {
+  found = inputs.likeness(id => group.changes.has(id))
+  if found.conditions.is_empty() {
+    return if found.lookalikes == 0 { "any (this is every case)" } else { "no pattern was found" }
+  }
+
+  others = if found.lookalikes == 0 {
+    "no other case"
+  } else {
+    found.lookalikes.with_noun("other case")
+  }
+
+  "{found.conditions.join("; ")} (true of {others})"
 }
 
 fn figure_rows(group: Group, map: FigureMap) -> List<List<Text>> {
