@@ -22,6 +22,7 @@ data Options {
 
 type Command =
   | check(run: cli.File)  // list what's unexplained, and exit with 1 if anything is
+  | show(run: cli.File, group: Text)  // list every case and amount in one group
   | accept(run: cli.File, group: Text, Accept)  // approve the cases and amounts in one group
 
 data Accept {
@@ -101,6 +102,12 @@ fn check(options: Options, run_path: Path) -> Outcome {
   if found.passes { :done } else { :run_failed }
 }
 
+fn show(options: Options, run_path: Path, group_id: Str) {
+  map = load_map(options.figures_path())
+  found = review.of_run(load_run(run_path, map), map, load_ledger(options.ledger_path()))
+  print(report.group_lines(found.group(group_id)))
+}
+
 fn accept(options: Options, run_path: Path, group_id: Str, request: Accept) {
   map = load_map(options.figures_path())
   run = load_run(run_path, map)
@@ -117,6 +124,7 @@ fn accept(options: Options, run_path: Path, group_id: Str, request: Accept) {
 fn perform(options: Options) -> Outcome {
   match options.command {
     :check(run) => return check(options, run.path())
+    :show(run, group) => show(options, run.path(), group)
     :accept(run, group, request) => accept(options, run.path(), group, request)
   }
 

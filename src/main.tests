@@ -164,3 +164,27 @@ test "whatever fails, a group is accepted whole or not at all" with scenarios {
     check_all_or_nothing("accept run.csv {group_ids()[0]} --reason x", reads: ["check run.csv"])
   })
 }
+
+test "show lists all that a group would approve" with scenarios {
+  with_first_run_approved(() => {
+    write_run("A,60,100,,5,95\nB,70,2000,320,5,1675\nC,81,100,15.01,,85")
+    [tax, age] = group_ids() else panic("there are two groups")
+    expect succeed("show run.csv {tax}") == """
+      Group {tax}: begins at tax (2 cases)
+
+      Case A
+        Inputs: age 60
+        tax  15.00  ->  blank
+        net  80.00  ->  95.00  +15.00
+
+      Case B
+        Inputs: age 70
+        tax    300.00  ->    320.00  +20.00
+        net  1,695.00  ->  1,675.00  -20.00
+
+      """
+    expect succeed("show run.csv {age}")
+      .ends_with("Case C\n  Inputs: age 81\n  Previously: age 80\n")
+    expect run_command("show run.csv {tax[..15]}").exit_code == 2
+  })
+}

@@ -2,12 +2,12 @@
 import decimal
 import unicode
 import ./cases { Cases }
-import ./changes { Move }
+import ./changes { Change, Move }
 import ./figures { FigureMap }
 import ./groups { Group }
 import ./ledger { Action }
 import ./likeness { InputTable }
-import ./money
+import ./money { Dollars }
 import ./review { Review }
 
 const max_cases_named = 8
@@ -39,6 +39,10 @@ fn verdict(review: Review, case_count: Int) -> Text {
   "FAILED: {checked}, {failures.join(", ")}."
 }
 
+fn group_heading(group: Group) -> Text {
+  "Group {group.id}: {group.cause.title()} ({group.changes.size.with_noun("case")})"
+}
+
 fn summary_lines(group: Group, inputs: InputTable, map: FigureMap) -> List<Text> {
   ids = group.changes.keys()
   var named = ids.first_items(max_cases_named).join(", ")
@@ -47,7 +51,7 @@ fn summary_lines(group: Group, inputs: InputTable, map: FigureMap) -> List<Text>
   }
 
   heading: List<Text> = [
-    "Group {group.id}: {group.cause.title()} ({ids.size.with_noun("case")})",
+    group_heading(group),
     "  Cases: {named}",
     "  Inputs: {shared_inputs(group, inputs)}",
   ]
@@ -100,6 +104,43 @@ fn rows_for(figure: Text, moves: [Move]) -> List<List<Text>> {
 
   if blanked > 0 { rows.push([figure, blanked.with_noun("case"), "now blank"]) }
   rows
+}
+
+// Every case, input and amount that accepting the group would approve.
+pub fn group_lines(group: Group) -> List<Text> {
+  var lines: List<Text> = [group_heading(group)]
+  for id, change in group.changes {
+    lines.push("")
+    lines.push("Case {id}")
+    lines += change_lines(change)
+  }
+
+  lines
+}
+
+fn change_lines(change: Change) -> List<Text> {
+  inputs = change.inputs.map((name, value) => "{name} {value}").join("; ")
+  var lines: List<Text> = [if inputs.is_empty() { "  No inputs" } else { "  Inputs: {inputs}" }]
+  if change.approved_inputs is some(approved) and not change.has_same_inputs() {
+    before = change.changed_inputs().map(name => "{name} {approved.get(name) else "blank"}")
+    lines.push("  Previously: {before.join("; ")}")
+  }
+
+  rows = change.moves.map((figure, move) => move_row(figure, move))
+  lines + indented_table(rows, [:left, :right, :left, :right, :right])
+}
+
+fn move_row(figure: Text, move: Move) -> List<Text> {
+  var row: List<Text> = [figure, amount_or_blank(move.was), "->", amount_or_blank(move.now)]
+  if move.was is some(was) and move.now is some(now) {
+    row.push(signed_dollars(money.cents_moved(was, now)))
+  }
+
+  row
+}
+
+fn amount_or_blank(amount: Dollars?) -> Text {
+  if amount is some(known) { dollars(known.units) } else { "blank" }
 }
 
 pub fn headline(action: Action) -> Text {
