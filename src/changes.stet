@@ -16,6 +16,11 @@ pub data Change { approved_inputs: Inputs?, inputs: Inputs, moves: Moves }
 pub fn Change.has_same_inputs(self) -> Bool { @approved_inputs == @inputs }
 pub fn Change.is_empty(self) -> Bool { @has_same_inputs() and @moves.is_empty() }
 
+// A new case alters nothing, since it had no approved amounts.
+pub fn Change.alters(self, figure: Str) -> Bool {
+  @approved_inputs is not none and @moves.has(figure)
+}
+
 // The sorted names of the inputs that were added, changed or removed.
 pub fn Change.changed_inputs(self) -> List<Text> {
   before = @approved_inputs else return @inputs.keys().sorted()

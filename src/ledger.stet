@@ -5,6 +5,7 @@ import time
 import unicode
 import ./baseline { Baseline }
 import ./changes { Change }
+import ./expectations { Awaited, Expectation, Expectations }
 import ./problem { Problem }
 
 pub type Words = Text where not unicode.trim(it).is_empty(), "can't be blank"
@@ -12,19 +13,29 @@ pub type Words = Text where not unicode.trim(it).is_empty(), "can't be blank"
 pub data Decision { on: time.Date, by: Words, reason: Words, action: Action }
 pub Decision is Json { is_saved = true }
 
-pub type Action = | accepted(Approval)
+pub type Action = accepted(Approval) | expected(Expectation) | withdrew(number: Int)
 
 // `group` and `title` are as the reviewer saw them. The keys of `changes` are the cases' ids.
-pub data Approval { group: Text, title: Text, changes: Map<Text, Change> }
+// `fulfils` has the numbers of the expected changes that the reviewer says this is.
+pub data Approval { group: Text, title: Text, fulfils: List<Int> = [], changes: Map<Text, Change> }
 
 // Where things stand after some decisions.
-pub type Ledger { pub readonly approved: Baseline }
+pub type Ledger { pub readonly approved: Baseline, pub readonly expectations: Expectations }
 
-pub fn Ledger.new() -> Ledger { Ledger { approved: Baseline() } }
+pub fn Ledger.new() -> Ledger {
+  Ledger { approved: Baseline(), expectations: Expectations() }
+}
 
 pub fn Ledger.apply(edit self, decision: Decision) fails Problem {
+  // No decision makes a missing case go away, and only an approval changes what's approved.
+  claim every id, _ in old @approved.cases { @approved.cases.has(id) }
+  claim decision.action is :accepted(_) or identical(@approved, old @approved)
+
   match decision.action {
     :accepted(approval) => @accept(approval)
+    :expected(expected) =>
+      @expectations.add(Awaited { expected, by: decision.by, reason: decision.reason })
+    :withdrew(number) => @expectations.close(number)
   }
 }
 
@@ -34,6 +45,17 @@ fn Ledger.accept(edit self, approval: Approval) {
     if not @approved.is_start_of(id, change) {
       fail Problem { message: "the approval of case {id} doesn't follow from the earlier ones" }
     }
+  }
+
+  for number in approval.fulfils {
+    figure = @expectations.get(number).figure
+    if not approval.changes.any((_, change) => change.alters(figure)) {
+      fail Problem {
+        message: "expected change {number} is to {figure}, which this group doesn't change",
+      }
+    }
+
+    @expectations.close(number)
   }
 
   @approved.approve(approval.changes)

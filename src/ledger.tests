@@ -50,3 +50,16 @@ test "approvals that don't follow from one another are refused" {
   expect refusal(ours[first.size..]) == "line 1: {message}"
   expect refusal(first + first) == "line 2: {message}"
 }
+
+test "an expected change is overdue from the day after its date" {
+  var ledger = Ledger()
+  ledger.apply(decided(:expected(Expectation { number: 1, figure: "tax", due: today })))
+  expect ledger.expectations.overdue(time.Date { year: 2026, month: 12, day: 31 }).is_empty()
+  expect ledger.expectations.overdue(today).is_empty()
+  expect ledger.expectations.overdue(time.Date { ..today, day: 9 }).size == 1
+}
+
+test "two expected changes can't have one number" {
+  line = appended([], decided(:expected(Expectation { number: 1, figure: "tax", due: today })))
+  expect refusal(line + line) == "line 2: the next expected change should have the number 2"
+}

@@ -6,6 +6,7 @@ import system
 import time
 import zone
 import ./cases { Cases }
+import ./expectations { Expectation }
 import ./figures { FigureMap }
 import ./ledger { Action, Decision, Ledger, Words }
 import ./problem { Problem }
@@ -24,13 +25,28 @@ type Command =
   | check(run: cli.File)  // list what's unexplained, and exit with 1 if anything is
   | show(run: cli.File, group: Text)  // list every case and amount in one group
   | accept(run: cli.File, group: Text, Accept)  // approve the cases and amounts in one group
+  | expect_change(figure: Text, Expect)  // say that a figure should change by a date
+  | withdraw(number: Int, Withdraw)  // stop expecting a change
 
 data Accept {
-  reason: Words,  // why the new amounts are right
+  reason: Words,       // why the new amounts are right
+  fulfils: List<Int>,  // the number of an expected change that this group is
+}
+
+data Expect {
+  due: time.Date,  // the last day for it to be accepted, as in 2027-07-01
+  reason: Words,   // what should change, and why
+}
+
+data Withdraw {
+  reason: Words,  // why it's no longer expected
 }
 
 Options is cli.Cli { by as "--by NAME", command as "COMMAND" }
+Command is cli.Cli { expect_change as "expect" }
 Accept is cli.Cli
+Expect is cli.Cli { due as "--due DATE" }
+Withdraw is cli.Cli
 
 table Outcome | exit_code: u8 {
   done        | 0
@@ -96,28 +112,33 @@ fn print(lines: [Text]) {
 
 fn check(options: Options, run_path: Path) -> Outcome {
   map = load_map(options.figures_path())
-  run = load_run(run_path, map)
-  found = review.of_run(run, map, load_ledger(options.ledger_path()))
-  print(report.review_lines(found, run, map))
+  (run, state) = (load_run(run_path, map), load_ledger(options.ledger_path()))
+  found = review.of_run(run, map, state, today())
+  print(report.review_lines(found, run, map, state.expectations.open))
   if found.passes { :done } else { :run_failed }
 }
 
 fn show(options: Options, run_path: Path, group_id: Str) {
   map = load_map(options.figures_path())
-  found = review.of_run(load_run(run_path, map), map, load_ledger(options.ledger_path()))
-  print(report.group_lines(found.group(group_id)))
+  (run, state) = (load_run(run_path, map), load_ledger(options.ledger_path()))
+  print(report.group_lines(review.of_run(run, map, state, today()).group(group_id)))
 }
 
 fn accept(options: Options, run_path: Path, group_id: Str, request: Accept) {
   map = load_map(options.figures_path())
-  run = load_run(run_path, map)
+  (run, date) = (load_run(run_path, map), today())
   record(options, request.reason, state => {
-    group = review.of_run(run, map, state).group(group_id)
-    :accepted(ledger.Approval {
-      group: group.id,
-      title: group.cause.title(),
-      changes: group.changes,
-    })
+    :accepted(review.of_run(run, map, state, date).approval(group_id, request.fulfils))
+  })
+}
+
+fn expect_change(options: Options, figure: Str, request: Expect) {
+  if not load_map(options.figures_path()).figures.has(figure) {
+    fail Problem { message: "the map has no figure named {figure}" }
+  }
+
+  record(options, request.reason, state => {
+    :expected(Expectation { number: state.expectations.next_number, figure, due: request.due })
   })
 }
 
@@ -126,6 +147,8 @@ fn perform(options: Options) -> Outcome {
     :check(run) => return check(options, run.path())
     :show(run, group) => show(options, run.path(), group)
     :accept(run, group, request) => accept(options, run.path(), group, request)
+    :expect_change(figure, request) => expect_change(options, figure, request)
+    :withdraw(number, request) => record(options, request.reason, _ => :withdrew(number))
   }
 
   :done

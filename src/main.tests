@@ -188,3 +188,63 @@ test "show lists all that a group would approve" with scenarios {
     expect run_command("show run.csv {tax[..15]}").exit_code == 2
   })
 }
+
+test "an overdue change fails every run until it's withdrawn" with scenarios {
+  with_first_run_approved(() => {
+    expect succeed("expect tax --due 9999-12-31 --reason Later")
+      == "Expected change 1, to tax, due 9999-12-31\n"
+    expect succeed("check run.csv") == "PASSED: 3 cases checked, nothing to explain.\n"
+    _ = succeed("expect fee --due 1960-07-01 --reason 'New fee'")
+    expect run_command("check run.csv") == failed("""
+      Overdue: expected change 2, to fee, due 1960-07-01
+        ann: New fee
+
+      FAILED: 3 cases checked, 1 overdue change.
+      """)
+
+    expect succeed("withdraw 2 --reason Postponed") == "Withdrew expected change 2\n"
+    _ = succeed("check run.csv")
+    expect run_command("withdraw 2 --reason x") == refused("there's no open expected change 2")
+    expect run_command("expect fees --due 2030-01-01 --reason x")
+      == refused("the map has no figure named fees")
+  })
+}
+
+test "an expected change needs review, and only a change to its figure fulfils it" with scenarios {
+  with_first_run_approved(() => {
+    _ = succeed("expect fee --due 1960-07-01 --reason 'New fee'")
+    write_run(second_run + "D,1,1,1,1,1")
+    [tax, fee, new_case] = group_ids() else panic("there are three groups")
+    expect run_command("check run.csv").stdout
+        .count(`If this is "New fee", accept it with --fulfils 1`)
+      == 1
+    for other in [tax, new_case] {
+      expect run_command("accept run.csv {other} --reason x --fulfils 1")
+        == refused("expected change 1 is to fee, which this group doesn't change")
+      _ = succeed("accept run.csv {other} --reason x")
+    }
+
+    expect succeed("accept run.csv {fee} --reason x --fulfils 1")
+      == "Accepted group {fee}: begins at fee (1 case), fulfilling expected change 1\n"
+    _ = succeed("check run.csv")
+  })
+}
+
+test "another change to the same figure leaves an expected one open" with scenarios {
+  with_first_run_approved(() => {
+    _ = succeed("expect fee --due 1960-07-01 --reason 'New fee'")
+    write_run(second_run)
+    for id in group_ids() { _ = succeed("accept run.csv {id} --reason x") }
+    expect run_command("check run.csv").stdout
+      .ends_with("FAILED: 3 cases checked, 1 overdue change.\n")
+  })
+}
+
+test "a due date ends at local midnight" with scenarios {
+  with_first_run_approved(() => {
+    // These zones are 12 hours behind UTC and 12 hours ahead, so they're always a day apart.
+    _ = succeed("expect fee --due {time.date(Clock.now() - 12h)} --reason x")
+    expect run_command("TZ=WEST+12 check run.csv").exit_code == 0
+    expect run_command("TZ=EAST-12 check run.csv").exit_code == 1
+  })
+}

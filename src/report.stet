@@ -3,6 +3,7 @@ import decimal
 import unicode
 import ./cases { Cases }
 import ./changes { Change, Move }
+import ./expectations { Awaited, Expectation }
 import ./figures { FigureMap }
 import ./groups { Group }
 import ./ledger { Action }
@@ -12,7 +13,7 @@ import ./review { Review }
 
 const max_cases_named = 8
 
-pub fn review_lines(review: Review, run: Cases, map: FigureMap) -> List<Text> {
+pub fn review_lines(review: Review, run: Cases, map: FigureMap, open: [Awaited]) -> List<Text> {
   var lines = List<Text>()
   if not review.missing.is_empty() {
     lines.push("Missing from this run ({review.missing.size.with_noun("case")})")
@@ -23,6 +24,13 @@ pub fn review_lines(review: Review, run: Cases, map: FigureMap) -> List<Text> {
   inputs = InputTable(run)
   for group in review.groups {
     lines += summary_lines(group, inputs, map)
+    lines += expectation_hints(group, open)
+    lines.push("")
+  }
+
+  for awaited in review.overdue {
+    lines.push("Overdue: expected {expectation_title(awaited.expected)}")
+    lines.push("  {awaited.by}: {awaited.reason}")
     lines.push("")
   }
 
@@ -34,7 +42,11 @@ fn verdict(review: Review, case_count: Int) -> Text {
   checked = "{case_count.with_noun("case")} checked"
   if review.passes { return "PASSED: {checked}, nothing to explain." }
 
-  counts = [(review.missing.size, "missing case"), (review.groups.size, "unexplained group")]
+  counts = [
+    (review.missing.size, "missing case"),
+    (review.groups.size, "unexplained group"),
+    (review.overdue.size, "overdue change"),
+  ]
   failures = counts.filter(((count, _)) => count > 0).map(((count, noun)) => count.with_noun(noun))
   "FAILED: {checked}, {failures.join(", ")}."
 }
@@ -71,6 +83,18 @@ fn shared_inputs(group: Group, inputs: InputTable) -> Text {
   }
 
   "{found.conditions.join("; ")} (true of {others})"
+}
+
+fn expectation_hints(group: Group, open: [Awaited]) -> List<Text> {
+  open
+    .filter(awaited => group.changes.any((_, change) => change.alters(awaited.expected.figure)))
+    .map(
+      awaited => "  If this is \"{awaited.reason}\", accept it with --fulfils {awaited.expected.number}"
+    )
+}
+
+fn expectation_title(expected: Expectation) -> Text {
+  "change {expected.number}, to {expected.figure}, due {expected.due}"
 }
 
 fn figure_rows(group: Group, map: FigureMap) -> List<List<Text>> {
@@ -145,7 +169,13 @@ fn amount_or_blank(amount: Dollars?) -> Text {
 
 pub fn headline(action: Action) -> Text {
   match action {
-    :accepted(approval) => "Accepted group {approval.group}: {approval.title} ({approval.changes.size.with_noun("case")})"
+    :accepted(approval) => {
+      size = approval.changes.size.with_noun("case")
+      fulfilled = approval.fulfils.map(number => ", fulfilling expected change {number}").join("")
+      "Accepted group {approval.group}: {approval.title} ({size}){fulfilled}"
+    }
+    :expected(expected) => "Expected {expectation_title(expected)}"
+    :withdrew(number) => "Withdrew expected change {number}"
   }
 }
 
