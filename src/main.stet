@@ -27,6 +27,7 @@ type Command =
   | accept(run: cli.File, group: Text, Accept)  // approve the cases and amounts in one group
   | expect_change(figure: Text, Expect)  // say that a figure should change by a date
   | withdraw(number: Int, Withdraw)  // stop expecting a change
+  | history(case: Text?)  // list the decisions, or those about one case
 
 data Accept {
   reason: Words,       // why the new amounts are right
@@ -142,6 +143,30 @@ fn expect_change(options: Options, figure: Str, request: Expect) {
   })
 }
 
+fn history(path: Path) {
+  saved = io.read(path)
+  var lines = List<Text>()
+  state = ledger.replay(saved, decision => lines += report.decision_lines(decision)) catch e {
+    fail in_file(path, e)
+  }
+
+  print(lines + report.open_expectation_lines(state.expectations.open))
+}
+
+fn case_history(path: Path, id: Str) {
+  saved = io.read(path)
+  var lines = List<Text>()
+  _ = ledger.replay(saved, decision => lines += report.case_history_lines(decision, id)) catch e {
+    fail in_file(path, e)
+  }
+
+  if lines.is_empty() {
+    fail Problem { message: "case {id} has never been approved" }
+  }
+
+  print(lines)
+}
+
 fn perform(options: Options) -> Outcome {
   match options.command {
     :check(run) => return check(options, run.path())
@@ -149,6 +174,8 @@ fn perform(options: Options) -> Outcome {
     :accept(run, group, request) => accept(options, run.path(), group, request)
     :expect_change(figure, request) => expect_change(options, figure, request)
     :withdraw(number, request) => record(options, request.reason, _ => :withdrew(number))
+    :history(none) => history(options.ledger_path())
+    :history(some(id)) => case_history(options.ledger_path(), id)
   }
 
   :done

@@ -248,3 +248,36 @@ test "a due date ends at local midnight" with scenarios {
     expect run_command("TZ=EAST-12 check run.csv").exit_code == 1
   })
 }
+
+test "history says who decided what, when and why" with scenarios {
+  with_first_run_approved(() => {
+    write_run(second_run)
+    (fee, date) = (group_ids()[1], time.date(Clock.now()))
+    _ = succeed("expect tax --due 9999-12-31 --reason Later")
+    _ = succeed("accept run.csv {fee} --reason 'New fee' --by Bo")
+    first = "{date} Accepted group 88aae265b79a5de9: new cases (3 cases)\n  ann: Checked by hand"
+    second = "{date} Accepted group {fee}: begins at fee (1 case)\n  Bo: New fee"
+    expect succeed("history") == """
+      {first}
+      {date} Expected change 1, to tax, due 9999-12-31
+        ann: Later
+      {second}
+      Still open: expected change 1, to tax, due 9999-12-31
+
+      """
+    expect succeed("history C") == """
+      {first}
+        Inputs: age 80
+        pay  blank  ->  100.00
+        tax  blank  ->   15.00
+        net  blank  ->   85.00
+      {second}
+        Inputs: age 80
+        fee  blank  ->   2.00
+        net  85.00  ->  83.00  -2.00
+
+      """
+    expect not succeed("history A").contains("New fee")
+    expect run_command("history Z") == refused("case Z has never been approved")
+  })
+}

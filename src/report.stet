@@ -6,7 +6,7 @@ import ./changes { Change, Move }
 import ./expectations { Awaited, Expectation }
 import ./figures { FigureMap }
 import ./groups { Group }
-import ./ledger { Action }
+import ./ledger { Action, Decision }
 import ./likeness { InputTable }
 import ./money { Dollars }
 import ./review { Review }
@@ -165,6 +165,21 @@ fn move_row(figure: Text, move: Move) -> List<Text> {
 
 fn amount_or_blank(amount: Dollars?) -> Text {
   if amount is some(known) { dollars(known.units) } else { "blank" }
+}
+
+pub fn decision_lines(decision: Decision) -> List<Text> {
+  ["{decision.on} {headline(decision.action)}", "  {decision.by}: {decision.reason}"]
+}
+
+// The decision and what it approved for one case, or nothing if it wasn't about that case.
+pub fn case_history_lines(decision: Decision, id: Str) -> List<Text> {
+  :accepted(approval) = decision.action else return []
+  change = approval.changes.get(id) else return []
+  decision_lines(decision) + change_lines(change)
+}
+
+pub fn open_expectation_lines(open: [Awaited]) -> List<Text> {
+  open.map(awaited => "Still open: expected {expectation_title(awaited.expected)}")
 }
 
 pub fn headline(action: Action) -> Text {
