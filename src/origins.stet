@@ -14,20 +14,25 @@ pub fn traces(moves: Moves, approved: Amounts, actual: Amounts, map: FigureMap) 
   names = map.in_feed_order(Set.of(moves.keys()))
   var joined = graph.UnionFind.new(), knock_ons = Set<Text>()
 
-  // For each figure that passes a difference on, the position in `names` of a move in its trace.
-  var carriers = Map<Text, Size>()
+  // For each figure, the positions in `names` of the nearest moves that it passes on.
+  var carried = Map<Text, Set<Size>>()
   for name, figure in map.figures {
-    // A figure that didn't move passes nothing on. One that moved within its tolerance does, though
-    // nothing begins there.
+    // A figure that didn't move passes nothing on.
     if approved.get(name) == actual.get(name) { continue }
 
-    var linked: List<Size> = figure.fed_by.filter_map(feeder => carriers.get(feeder))
-    if not linked.is_empty() { knock_ons.add(name) }
-    if names.find(name) is some(position) { linked.push(position) }
+    var arriving = Set<Size>()
+    for feeder in figure.fed_by {
+      if carried.get(feeder) is some(positions) { arriving.add_all(positions) }
+    }
 
-    first = linked.first() else continue
-    for other in linked { _ = joined.union(first, other) }
-    carriers[name] = first
+    if names.find(name) is some(position) {
+      for earlier in arriving { _ = joined.union(earlier, position) }
+      if not arriving.is_empty() { knock_ons.add(name) }
+      carried[name] = Set.of([position])
+    } else {
+      // It moved within its tolerance, so it passes differences on, but none begin or meet here.
+      carried[name] = arriving
+    }
   }
 
   var by_root = Map<Int, Trace>()

@@ -30,3 +30,7 @@ test "a small difference passes a large one on, but isn't an origin" {
   expect traced("100.10,15.01,5,81") == ["pay: pay net"]
   expect traced("100,15.01,5,81") == ["net: net"]
 }
+
+test "origins that meet only in a small difference stay apart" {
+  expect traced("100,16,4,80.01") == ["tax: tax", "fee: fee"]
+}
