@@ -89,6 +89,13 @@ pub spec fn matches(approved: Case, actual: Case, map: FigureMap) -> Bool {
 pub fn between(approved: Case, actual: Case, map: FigureMap) -> Change {
   claim result.is_empty() == matches(approved, actual, map)
 
+  // A small difference is never offered for approval, so the approved amount stays where it was.
+  claim every name, move in result.moves {
+    move.was == approved.amounts.get(name)
+      and move.now == actual.amounts.get(name)
+      and not are_close(move.was, move.now, map.tolerance(name))
+  }
+
   moves = moves_between(approved.amounts, actual.amounts, map)
   Change { approved_inputs: approved.inputs, inputs: actual.inputs, moves }
 }

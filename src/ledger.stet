@@ -31,6 +31,17 @@ pub fn Ledger.apply(edit self, decision: Decision) fails Problem {
   claim every id, _ in old @approved.cases { @approved.cases.has(id) }
   claim decision.action is :accepted(_) or identical(@approved, old @approved)
 
+  // An approval changes just the cases and amounts that it lists.
+  claim if succeeds and decision.action is :accepted(approval) {
+    every id: Text {
+      if approval.changes.get(id) is some(change) {
+        baseline.is_updated(old @approved.cases, @approved.cases, id, change)
+      } else {
+        identical(@approved.cases.get(id), (old @approved.cases).get(id))
+      }
+    }
+  }
+
   match decision.action {
     :accepted(approval) => @accept(approval)
     :expected(expected) =>

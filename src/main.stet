@@ -55,6 +55,8 @@ table Outcome | exit_code: u8 {
   refused     | 2
 }
 
+claim never uses files except [files.read, record]
+
 fn Options.figures_path(self) -> Path { @figures?.path() else "figures.csv" }
 fn Options.ledger_path(self) -> Path { @ledger?.path() else "approvals.jsonl" }
 
@@ -95,6 +97,9 @@ fn record(options: Options, reason: Words, decide: pure fn(Ledger) -> Action fai
   (path, on, by) = (options.ledger_path(), today(), options.reviewer())
   var confirmation = ""
   io.update(path, contents => {
+    // What was saved before is kept as it was.
+    claim if succeeds and contents is some(before) { result.starts_with(before) }
+
     saved = contents else []
     var state = ledger.parse(saved) catch e { fail in_file(path, e) }
     decision = Decision { on, by, reason, action: decide(state) }
@@ -112,6 +117,10 @@ fn print(lines: [Text]) {
 }
 
 fn check(options: Options, run_path: Path) -> Outcome {
+  claim if succeeds {
+    last review.of_run returned verdict and (result.exit_code == 0) == verdict.passes
+  }
+
   map = load_map(options.figures_path())
   (run, state) = (load_run(run_path, map), load_ledger(options.ledger_path()))
   found = review.of_run(run, map, state, today())
