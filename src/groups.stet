@@ -13,6 +13,13 @@ pub type Cause =
   | other_inputs(inputs: List<Text>, origins: List<Text>)
   | calculation(origins: List<Text>)
 
+pub fn Cause.origins(self) -> List<Text> {
+  match self {
+    :new_cases => []
+    :other_inputs(_, starts) | :calculation(starts) => starts
+  }
+}
+
 pub fn Cause.title(self) -> Text {
   match self {
     :new_cases => "new cases"
@@ -29,6 +36,10 @@ pub type Group {
   pub readonly id: Text,
   pub readonly cause: Cause,
   pub readonly changes: Map<Text, Change>,
+}
+
+pub fn Group.alters(self, figure: Str) -> Bool {
+  @changes.any((_, change) => change.alters(figure))
 }
 
 const id_digits = 16

@@ -281,3 +281,25 @@ test "history says who decided what, when and why" with scenarios {
     expect run_command("history Z") == refused("case Z has never been approved")
   })
 }
+
+test "a reviewer is warned when one change may hide another" with scenarios {
+  with_first_run_approved(() => {
+    write_run("A,60,100,16,5,88\nB,70,2000,320,5,1675\nC,80,100,15,,94")
+    [tax, net] = group_ids() else panic("there are two groups")
+    expect run_command("check run.csv") == failed("""
+      Group {tax}: begins at tax (2 cases)
+        Cases: A, B
+        Inputs: age is at most 70 (true of no other case)
+        tax  2 cases  moved +1.00 to +20.00
+        net  2 cases  moved -20.00 to +8.00
+        Careful: these amounts may include another group's change to net
+
+      Group {net}: begins at net (1 case)
+        Cases: C
+        Inputs: age is 80 (true of no other case)
+        net  1 case  moved +9.00
+
+      FAILED: 3 cases checked, 2 unexplained groups.
+      """)
+  })
+}

@@ -22,8 +22,10 @@ pub fn review_lines(review: Review, run: Cases, map: FigureMap, open: [Awaited])
   }
 
   inputs = InputTable(run)
+  all_origins = Set.of(review.groups.flat_map(group => group.cause.origins())).keys()
   for group in review.groups {
     lines += summary_lines(group, inputs, map)
+    lines += overlap_warning(group, all_origins)
     lines += expectation_hints(group, open)
     lines.push("")
   }
@@ -85,9 +87,19 @@ fn shared_inputs(group: Group, inputs: InputTable) -> Text {
   "{found.conditions.join("; ")} (true of {others})"
 }
 
+// Once a figure's feeder has moved, a second change to that figure looks like a knock-on effect.
+// The only sign of it is that the figure is an origin in other cases.
+fn overlap_warning(group: Group, all_origins: [Text]) -> List<Text> {
+  own = group.cause.origins()
+  suspects = all_origins.filter(figure => not own.has(figure) and group.alters(figure))
+  if suspects.is_empty() { return [] }
+
+  ["  Careful: these amounts may include another group's change to {suspects.join(" or ")}"]
+}
+
 fn expectation_hints(group: Group, open: [Awaited]) -> List<Text> {
   open
-    .filter(awaited => group.changes.any((_, change) => change.alters(awaited.expected.figure)))
+    .filter(awaited => group.alters(awaited.expected.figure))
     .map(
       awaited => "  If this is \"{awaited.reason}\", accept it with --fulfils {awaited.expected.number}"
     )
