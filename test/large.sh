@@ -1,0 +1,48 @@
+#!/bin/sh
+# Takes the built program, $PROGRAM, through a review of 20,000 cases with 30 figures each.
+set -eu
+cases=${CASES:-20000}
+
+# Each figure feeds the next.
+awk 'BEGIN {
+  print "figure,fed_by,tolerance\nf1,,"
+  for (f = 2; f <= 30; f++) print "f" f ",f" f - 1 ","
+}' > figures.csv
+
+# Adds $1 dollars to f5 and all that follows from age 67, and to f20 and all that follows in plan p0.
+calculate() {
+  awk -v cases="$cases" -v rise="$1" 'BEGIN {
+    printf "case,age,plan,salary"
+    for (f = 1; f <= 30; f++) printf ",f%d", f
+    for (n = 1; n <= cases; n++) {
+      age = 18 + n % 80
+      printf "\nM%d,%d,p%d,%d", n, age, n % 7, n * 7919 % 300000
+      for (f = 1; f <= 30; f++)
+        printf ",%.2f", n * f / 100 + rise * ((f >= 5 && age >= 67) + (f >= 20 && n % 7 == 0))
+    }
+  }' > run.csv
+}
+
+review_and_accept() {
+  code=0
+  "$PROGRAM" check run.csv > report || code=$?
+  [ "$code" = 1 ]
+  for group in $(sed -n 's/^Group \([0-9a-f]*\):.*/\1/p' report); do
+    "$PROGRAM" show run.csv "$group" > shown
+    "$PROGRAM" accept run.csv "$group" --reason Reviewed --by Ann
+  done
+  "$PROGRAM" check run.csv
+}
+
+calculate 0
+review_and_accept
+
+calculate 1
+review_and_accept
+grep -F '2 unexplained groups' report
+grep -A2 'begins at f5 ' report | grep -F 'Inputs: age is at least 67 (true of no other case)'
+grep -A2 'begins at f20 ' report | grep -F 'age is at most 66; plan is p0 (true of no other case)'
+grep -F "may include another group's change to f20" report
+
+"$PROGRAM" history M49 > decisions
+[ "$(grep -c Accepted decisions)" = 2 ]
