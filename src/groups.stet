@@ -3,8 +3,9 @@ import codec
 import json
 import sha256
 import ./cases { Cases, Inputs }
-import ./changes { Change }
+import ./changes { Change, Moves }
 import ./figures { FigureMap }
+import ./money { Dollars }
 import ./origins
 
 // What the cases of a group have in common. The names are sorted.
@@ -37,6 +38,8 @@ pub type Group {
   pub readonly cause: Cause,
   pub readonly changes: Map<Text, Change>,
 }
+  // A group's id is made from all that accepting it would approve.
+  claim @id == digest(@changes)
 
 pub fn Group.alters(self, figure: Str) -> Bool {
   @changes.any((_, change) => change.alters(figure))
@@ -82,19 +85,74 @@ fn divide(change: Change, traces: [origins.Trace]) -> List<(Cause, Change)> {
   )
 }
 
-// Everything is sorted, so that the order of a run's rows and columns makes no difference. It goes
-// in as JSON, so that one text can't run into the next.
+// Each case goes in as JSON, so that one text can't run into the next.
 fn digest(pieces: Map<Text, Change>) -> Text {
+  // Every case goes into the id, however many there are. The limit is SHA-256's.
+  spec all_cases = pieces.entry_list().flat_map(piece => case_text(piece.key, piece.value).bytes)
+  claim if all_cases.size < 1 << 60 {
+    result.bytes == codec.hex_of(sha256.sha256_of(all_cases))[..16]
+  }
+
   var hash = sha256.Sha256.new()
   for id, change in pieces {
-    approved_inputs = change.approved_inputs.map(inputs => in_order(inputs))
-    moves = change.moves.map((name, move) => (name, move.was, move.now)).sorted_by(move => move.0)
-    hash.add(json.encode((id, approved_inputs, in_order(change.inputs), moves)))
+    spec done = pieces.entry_list()[..pieces.size - _rest.size()]
+      .flat_map(piece => case_text(piece.key, piece.value).bytes)
+
+    invariant if done.size < 1 << 60 { hash.has_input(done) }
+
+    spec before = hash
+    text = case_text(id, change)
+    hash.add(text)
+    prove if done.size + text.size < 1 << 60 { hash.has_input(done + text.bytes) } by {
+      hash.add_appends_input(before, done, text.bytes)
+    }
+  }
+
+  prove if all_cases.size < 1 << 60 { hash.digest_spec() == sha256.sha256_of(all_cases) } by {
+    hash.digest_matches_spec(all_cases)
   }
 
   codec.hex(hash.digest()).first_bytes(id_digits)
 }
 
+fn case_text(id: Text, change: Change) -> Text { json.encode(contents(id, change)) }
+
+// A case's text leaves out nothing: not its id, an input or an amount, whether old or new.
+pub proof fn case_text_is_exact(id: Text, change: Change, other_id: Text, other: Change) {
+  claim if case_text(id, change) == case_text(other_id, other) {
+    json.try_decode<Contents>(case_text(id, change)) == contents(id, change)
+      and id == other_id
+      and change == other
+  }
+
+  contents_are_exact(id, change, other_id, other)
+}
+
+// A case's id, its approved inputs, its new inputs and its moves.
+type Contents = (Text, List<(Text, Text)>?, List<(Text, Text)>, List<(Text, Dollars?, Dollars?)>)
+
+// Everything is sorted, so that the order of a run's columns makes no difference.
+fn contents(id: Text, change: Change) -> Contents {
+  approved_inputs = change.approved_inputs.map(inputs => in_order(inputs))
+  (id, approved_inputs, in_order(change.inputs), moves_in_order(change.moves))
+}
+
+proof fn contents_are_exact(id: Text, change: Change, other_id: Text, other: Change) {
+  claim if contents(id, change) == contents(other_id, other) { id == other_id and change == other }
+}
+
 fn in_order(inputs: Inputs) -> List<(Text, Text)> {
+  claim every name, value in inputs { result.has((name, value)) }
+  claim every input in result { inputs.get(input.0) == input.1 }
+
   inputs.keys().sorted().map(name => (name, inputs[name]))
+}
+
+fn moves_in_order(moves: Moves) -> List<(Text, Dollars?, Dollars?)> {
+  claim every name, move in moves { result.has((name, move.was, move.now)) }
+  claim every listed in result {
+    moves.get(listed.0) is some(move) and move.was == listed.1 and move.now == listed.2
+  }
+
+  moves.map((name, move) => (name, move.was, move.now)).sorted_by(move => move.0)
 }

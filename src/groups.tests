@@ -56,3 +56,26 @@ test "a group's id doesn't depend on the order of rows or columns" {
     cases.parse_run("net,fee,tax,pay,sex,age,case\n8,7,6,5,m,7,B\n4,3,2,1,f,6,A", sample_map())
   expect groups_between(Map(), one)[0].id == groups_between(Map(), other)[0].id
 }
+
+const large_group = 150
+
+fn large_group_id(approved: [Text], run: [Text]) -> Text {
+  only_id(approved.join("\n"), sample_run(run.join("\n")))
+}
+
+test "a large group's id changes with any one of its cases" {
+  approved = List.filled_by(large_group, number => "M{number},60,100,15,5,80")
+  reviewed = List.filled_by(large_group, number => "M{number},61,100,16,5,79")
+  var ids = Set.of([large_group_id(approved, reviewed)])
+  for at in 0..large_group {
+    var edited = copy reviewed
+    edited[at] += ".01"
+    ids.add(large_group_id(approved, edited))
+    edited[at] = reviewed[at].replace(",61,", ",62,")
+    ids.add(large_group_id(approved, edited))
+    edited.remove(at)
+    ids.add(large_group_id(approved, edited))
+  }
+
+  expect ids.size == 1 + 3 * large_group
+}

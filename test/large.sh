@@ -35,6 +35,19 @@ review_and_accept() {
 }
 
 calculate 0
+
+# A cent that changes after the review is refused, wherever its case comes in the group.
+group=$("$PROGRAM" check run.csv | sed -n 's/^Group \([0-9a-f]*\):.*/\1/p')
+sed 1d run.csv | LC_ALL=C sort -t, -k1,1 > sorted
+for id in $(sed -n "1p; $((cases / 2))p; \$p" sorted | cut -d, -f1); do
+  awk -F, -v OFS=, -v id="$id" '$1 == id { $NF = sprintf("%.2f", $NF + 0.01) } 1' run.csv > edited.csv
+  code=0
+  "$PROGRAM" accept edited.csv "$group" --reason Reviewed --by Ann 2> refusal || code=$?
+  [ "$code" = 2 ]
+  grep -F "this run has no group $group" refusal
+  [ ! -e approvals.jsonl ]
+done
+
 review_and_accept
 
 calculate 1
