@@ -113,6 +113,9 @@ fn record(options: Options, reason: Words, decide: pure fn(Ledger) -> Action fai
 
 // The lines hold text from files, which mustn't be able to forge a line or control the terminal.
 fn print(lines: [Text]) {
+  claim Console.print.calls.map(call => call.args.t)
+    == lines.map(line => printf.replace_control_chars(line))
+
   for line in lines { Console.print(printf.replace_control_chars(line)) }
 }
 

@@ -303,3 +303,43 @@ test "a reviewer is warned when one change may hide another" with scenarios {
       """)
   })
 }
+
+// These are more than any list in a report would be cut down to.
+const many = 150
+
+fn many_ids() -> List<Text> { List.filled_by(many, number => "M{number.zero_pad(3)}") }
+
+// Each number names a figure, whose amount is 1.25, and an input, whose value is the case's id.
+fn write_grid(ids: [Text], numbers: [Text]) {
+  write_file("figures.csv", "figure,fed_by,tolerance\n" + numbers.map(n => "f{n},,\n").join(""))
+  header = numbers.map(n => ",i{n},f{n}").join("")
+  rows = ids.map(id => id + ",{id},1.25".repeat(numbers.size))
+  write_file("run.csv", "case{header}\n{rows.join("\n")}")
+}
+
+test "show lists a long or a wide group to its end" with scenarios {
+  (ids, columns) = each((many_ids(), 2), (many_ids().filter(id => id < "M002"), many))
+  with_tool(() => {
+    numbers = List.filled_by(columns, number => number.zero_pad(3))
+    write_grid(ids, numbers)
+    group = group_ids()[0]
+    var listing = "Group {group}: new cases ({ids.size} cases)\n"
+    for id in ids {
+      listing += "\nCase {id}\n  Inputs: {numbers.map(n => "i{n} {id}").join("; ")}\n"
+      for n in numbers { listing += "  f{n}  blank  ->  1.25\n" }
+    }
+
+    expect succeed("show run.csv {group}") == listing
+  })
+}
+
+test "show gives inputs that were added or removed, and a case that has none" with scenarios {
+  with_first_run_approved(() => {
+    write_file("run.csv", "case,plan,pay,tax,fee,net\nA,gold,100,15,5,80\nC,,100,15,,85")
+    [removed, replaced] = group_ids() else panic("there are two groups")
+    expect succeed("show run.csv {removed}")
+      .ends_with("Case C\n  No inputs\n  Previously: age 80\n")
+    expect succeed("show run.csv {replaced}")
+      .ends_with("Case A\n  Inputs: plan gold\n  Previously: age 60; plan blank\n")
+  })
+}

@@ -144,14 +144,21 @@ fn rows_for(figure: Text, moves: [Move]) -> List<List<Text>> {
 
 // Every case, input and amount that accepting the group would approve.
 pub fn group_lines(group: Group) -> List<Text> {
-  var lines: List<Text> = [group_heading(group)]
-  for id, change in group.changes {
-    lines.push("")
-    lines.push("Case {id}")
-    lines += change_lines(change)
-  }
+  // No case is left out or cut short, however large the group is.
+  claim result
+    == [group_heading(group)]
+      + group.changes.entry_list().flat_map(case => case_lines(case.key, case.value))
 
+  var lines: List<Text> = [group_heading(group)]
+  for id, change in group.changes { lines += case_lines(id, change) }
   lines
+}
+
+fn case_lines(id: Str, change: Change) -> List<Text> {
+  claim result.has("Case {id}")
+
+  heading: List<Text> = ["", "Case {id}"]
+  heading + change_lines(change)
 }
 
 fn change_lines(change: Change) -> List<Text> {

@@ -1,6 +1,7 @@
 #!/bin/sh
 # Takes the built program, $PROGRAM, through a review of 20,000 cases with 30 figures each.
 set -eu
+export LC_ALL=C
 cases=${CASES:-20000}
 
 # Each figure feeds the next.
@@ -23,22 +24,40 @@ calculate() {
   }' > run.csv
 }
 
+# Prints a sorted line for each amount in a run: the case, the figure and the amount.
+amounts_in_run() {
+  awk -F, 'NR > 1 { for (f = 1; f <= 30; f++) print $1, "f" f, $(f + 4) }' run.csv | sort
+}
+
+# The same for the new amounts that `show` listed.
+amounts_shown() {
+  tr -d , < shown | awk '$1 == "Case" { id = $2 } $3 == "->" { print id, $1, $4 }' | sort
+}
+
 review_and_accept() {
   code=0
   "$PROGRAM" check run.csv > report || code=$?
   [ "$code" = 1 ]
+  : > shown
   for group in $(sed -n 's/^Group \([0-9a-f]*\):.*/\1/p' report); do
-    "$PROGRAM" show run.csv "$group" > shown
+    "$PROGRAM" show run.csv "$group" >> shown
     "$PROGRAM" accept run.csv "$group" --reason Reviewed --by Ann
   done
   "$PROGRAM" check run.csv
+
+  # The reviewer was shown each amount that has now been approved, once, and no other.
+  amounts_in_run > amounts
+  comm -13 approved amounts > differences
+  amounts_shown | cmp - differences
+  mv amounts approved
 }
 
+: > approved
 calculate 0
 
 # A cent that changes after the review is refused, wherever its case comes in the group.
 group=$("$PROGRAM" check run.csv | sed -n 's/^Group \([0-9a-f]*\):.*/\1/p')
-sed 1d run.csv | LC_ALL=C sort -t, -k1,1 > sorted
+sed 1d run.csv | sort -t, -k1,1 > sorted
 for id in $(sed -n "1p; $((cases / 2))p; \$p" sorted | cut -d, -f1); do
   awk -F, -v OFS=, -v id="$id" '$1 == id { $NF = sprintf("%.2f", $NF + 0.01) } 1' run.csv > edited.csv
   code=0
