@@ -343,3 +343,19 @@ test "show gives inputs that were added or removed, and a case that has none" wi
       .ends_with("Case A\n  Inputs: plan gold\n  Previously: age 60; plan blank\n")
   })
 }
+
+test "every missing case is named, however many there are" with scenarios {
+  with_tool(() => {
+    write_grid(many_ids(), ["1"])
+    expect run_command("check run.csv").stdout
+      .contains("Cases: M000, M001, M002, M003, M004, M005, M006, M007 and 142 more\n")
+    _ = succeed("accept run.csv {group_ids()[0]} --reason x")
+    write_grid(many_ids()[..1], ["1"])
+    expect run_command("check run.csv") == failed("""
+      Missing from this run (149 cases)
+        {many_ids()[1..].join("\n  ")}
+
+      FAILED: 1 case checked, 149 missing cases.
+      """)
+  })
+}

@@ -14,6 +14,15 @@ import ./review { Review }
 const max_cases_named = 8
 
 pub fn review_lines(review: Review, run: Cases, map: FigureMap, open: [Awaited]) -> List<Text> {
+  // Every missing case, group and overdue change is named, however many there are.
+  claim every id in review.missing { result.has("  {id}") }
+  claim every group in review.groups { result.has(group_heading(group)) }
+  claim every awaited in review.overdue { result.has(overdue_heading(awaited.expected)) }
+
+  // The last line has the verdict.
+  claim result.last() is some(last)
+    and last.starts_with(if review.passes { "PASSED" } else { "FAILED" })
+
   var lines = List<Text>()
   if not review.missing.is_empty() {
     lines.push("Missing from this run ({review.missing.size.with_noun("case")})")
@@ -23,7 +32,9 @@ pub fn review_lines(review: Review, run: Cases, map: FigureMap, open: [Awaited])
 
   inputs = InputTable(run)
   all_origins = Set.of(review.groups.flat_map(group => group.cause.origins())).keys()
-  for group in review.groups {
+  for at, group in review.groups {
+    invariant every done in review.groups[..at] { lines.has(group_heading(done)) }
+
     lines += summary_lines(group, inputs, map)
     lines += overlap_warning(group, all_origins)
     lines += expectation_hints(group, open)
@@ -31,7 +42,7 @@ pub fn review_lines(review: Review, run: Cases, map: FigureMap, open: [Awaited])
   }
 
   for awaited in review.overdue {
-    lines.push("Overdue: expected {expectation_title(awaited.expected)}")
+    lines.push(overdue_heading(awaited.expected))
     lines.push("  {awaited.by}: {awaited.reason}")
     lines.push("")
   }
@@ -58,6 +69,8 @@ fn group_heading(group: Group) -> Text {
 }
 
 fn summary_lines(group: Group, inputs: InputTable, map: FigureMap) -> List<Text> {
+  claim result.has(group_heading(group))
+
   ids = group.changes.keys()
   var named = ids.first_items(max_cases_named).join(", ")
   if ids.size > max_cases_named {
@@ -103,6 +116,10 @@ fn expectation_hints(group: Group, open: [Awaited]) -> List<Text> {
     .map(
       awaited => "  If this is \"{awaited.reason}\", accept it with --fulfils {awaited.expected.number}"
     )
+}
+
+fn overdue_heading(expected: Expectation) -> Text {
+  "Overdue: expected {expectation_title(expected)}"
 }
 
 fn expectation_title(expected: Expectation) -> Text {

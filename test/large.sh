@@ -78,3 +78,11 @@ grep -F "may include another group's change to f20" report
 
 "$PROGRAM" history M49 > decisions
 [ "$(grep -c Accepted decisions)" = 2 ]
+
+# With all but one of the cases gone, the report names each of the others.
+sed 2q run.csv > first_case.csv
+code=0
+"$PROGRAM" check first_case.csv > report || code=$?
+[ "$code" = 1 ]
+sed 1,2d run.csv | cut -d, -f1 | sort > missing
+sed -n 's/^  //p' report | sort | cmp - missing
