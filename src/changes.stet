@@ -86,7 +86,29 @@ pub spec fn matches(approved: Case, actual: Case, map: FigureMap) -> Bool {
   }
 }
 
+// The change has the case's inputs, and just the amounts that need review, each as it was approved
+// and as it is now. `approved` is none for a new case.
+pub spec fn is_change_between(
+  change: Change,
+  approved: Case?,
+  actual: Case,
+  map: FigureMap,
+) -> Bool {
+  identical(change.approved_inputs, approved?.inputs)
+    and identical(change.inputs, actual.inputs)
+    and every name: Text {
+      was: Dollars? = if approved is some(known) { known.amounts.get(name) } else { none }
+      now = actual.amounts.get(name)
+      if are_close(was, now, map.tolerance(name)) {
+        not change.moves.has(name)
+      } else {
+        change.moves.get(name) == Move { was, now }
+      }
+    }
+}
+
 pub fn between(approved: Case, actual: Case, map: FigureMap) -> Change {
+  claim is_change_between(result, approved, actual, map)
   claim result.is_empty() == matches(approved, actual, map)
 
   // A small difference is never offered for approval, so the approved amount stays where it was.
@@ -101,6 +123,8 @@ pub fn between(approved: Case, actual: Case, map: FigureMap) -> Change {
 }
 
 pub fn for_new_case(actual: Case, map: FigureMap) -> Change {
+  claim is_change_between(result, none, actual, map)
+
   moves = moves_between(Map(), actual.amounts, map)
   Change { approved_inputs: none, inputs: actual.inputs, moves }
 }

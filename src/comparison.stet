@@ -1,6 +1,6 @@
 // Compares a whole run with the approved cases.
 import ./cases { Cases }
-import ./changes { Change, matches }
+import ./changes { Change, is_change_between, matches }
 import ./figures { FigureMap }
 
 // `missing` has the approved cases that the run lacks, and `changes` has those that need review.
@@ -15,8 +15,25 @@ pub spec fn is_as_approved(approved: Cases, run: Cases, map: FigureMap) -> Bool 
   }
 }
 
+// `changed` has just the run's cases that don't match their approval, with all that differs in
+// each.
+pub spec fn are_differences(
+  changed: Map<Text, Change>,
+  approved: Cases,
+  run: Cases,
+  map: FigureMap,
+) -> Bool {
+  (every id, actual in run {
+    changed.has(id) == not (approved.get(id) is some(known) and matches(known, actual, map))
+  })
+    and every id, change in changed {
+      run.get(id) is some(actual) and is_change_between(change, approved.get(id), actual, map)
+    }
+}
+
 pub fn compare(approved: Cases, run: Cases, map: FigureMap) -> Comparison {
   claim result.is_clean() == is_as_approved(approved, run, map)
+  claim are_differences(result.changes, approved, run, map)
   claim every id: Text {
     result.missing.has(id) == (approved.has(id) and not run.has(id))
   }
@@ -30,6 +47,10 @@ pub fn compare(approved: Cases, run: Cases, map: FigureMap) -> Comparison {
 fn changed_cases(approved: Cases, run: Cases, map: FigureMap) -> Map<Text, Change> {
   claim every id, actual in run {
     result.has(id) == not (approved.get(id) is some(known) and matches(known, actual, map))
+  }
+
+  claim every id, change in result {
+    run.get(id) is some(actual) and is_change_between(change, approved.get(id), actual, map)
   }
 
   // A missing case is never offered for approval.
