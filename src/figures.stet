@@ -21,6 +21,10 @@ pub fn FigureMap.tolerance(self, name: Str) -> Tolerance {
 
 // Any that have left the map come last.
 pub fn FigureMap.in_feed_order(self, names: Set<Text>) -> List<Text> {
+  // It has each of the names once.
+  claim every name: Text { result.has(name) == names.has(name) }
+  claim every at, name in result { result.find(name) == at }
+
   listed = @figures.keys().filter(name => names.has(name))
   listed + names.keys().filter(name => not @figures.has(name))
 }
