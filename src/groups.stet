@@ -2,7 +2,7 @@
 import codec
 import json
 import sha256
-import ./cases { Cases, Inputs }
+import ./cases { Case, Cases, Inputs }
 import ./changes { Change, Moves }
 import ./figures { FigureMap }
 import ./money { Dollars }
@@ -45,6 +45,36 @@ pub fn Group.alters(self, figure: Str) -> Bool {
   @changes.any((_, change) => change.alters(figure))
 }
 
+// Whether accepting the group would approve this amount.
+pub spec fn Group.holds(self, id: Text, figure: Text) -> Bool {
+  @changes.get(id) is some(piece) and piece.moves.has(figure)
+}
+
+// The piece has the case's inputs and some of its moves. If those inputs aren't approved yet, it
+// has all of them.
+pub spec fn is_piece_of(piece: Change, whole: Change) -> Bool {
+  identical(piece.approved_inputs, whole.approved_inputs)
+    and identical(piece.inputs, whole.inputs)
+    and (whole.approved_inputs == whole.inputs or identical(piece.moves, whole.moves))
+    and every figure, move in piece.moves { whole.moves.get(figure) == move }
+}
+
+// Two pieces of one case share no amount, and accepting the first leaves the inputs as they were.
+pub spec fn are_apart(one: Change, other: Change) -> Bool {
+  one.approved_inputs == one.inputs and every figure, _ in one.moves { not other.moves.has(figure) }
+}
+
+// No difference is in two of the groups.
+pub spec fn are_separate(groups: [Group]) -> Bool {
+  every i, one in groups {
+    every j, other in groups {
+      every id, piece in one.changes {
+        if i != j and other.changes.get(id) is some(second) { are_apart(piece, second) }
+      }
+    }
+  }
+}
+
 const id_digits = 16
 
 // `changed` comes from comparing `run` with `approved`. The largest group is first.
@@ -54,17 +84,44 @@ pub fn by_cause(
   run: Cases,
   map: FigureMap,
 ) -> List<Group> {
-  var members = Map<Cause, Map<Text, Change>>()
-  for id in changed.keys().sorted() {
-    change = changed[id]
-    if approved.get(id) is some(known) {
-      traces = origins.traces(change.moves, known.amounts, run[id].amounts, map)
-      for (cause, piece) in divide(change, traces) {
-        members.get_or_insert(cause, Map())[id] = piece
-      }
-    } else {
-      members.get_or_insert(:new_cases, Map())[id] = change
+  // A group has nothing but pieces of those changes.
+  claim every group in result {
+    every id, piece in group.changes {
+      changed.get(id) is some(whole) and is_piece_of(piece, whole)
     }
+  }
+
+  // Each amount that differs is in exactly one group, and so is each case whose inputs do.
+  claim every id, change in changed {
+    every figure, _ in change.moves {
+      any group in result { group.holds(id, figure) }
+    }
+  }
+
+  claim every id, change in changed {
+    change.approved_inputs == change.inputs or any group in result { group.changes.has(id) }
+  }
+
+  claim are_separate(result)
+
+  largest_first(members_by_cause(changed, approved, run, map))
+}
+
+// For each cause, the pieces that have it, by their cases' ids.
+type Members = Map<Cause, Map<Text, Change>>
+
+spec fn piece_for(members: Members, cause: Cause, id: Text) -> Change? {
+  if members.get(cause) is some(pieces) { pieces.get(id) } else { none }
+}
+
+fn largest_first(members: Members) -> List<Group> {
+  claim every group in result { identical(members.get(group.cause), group.changes) }
+  claim every cause, _ in members {
+    any group in result { group.cause == cause }
+  }
+
+  claim every i, one in result {
+    every j, other in result { i == j or one.cause != other.cause }
   }
 
   var groups = members.map((cause, pieces) => Group { id: digest(pieces), cause, changes: pieces })
@@ -72,9 +129,99 @@ pub fn by_cause(
   groups
 }
 
+// The case's pieces are apart, and together they make the whole change.
+spec fn is_shared_out(members: Members, id: Text, whole: Change) -> Bool {
+  (every cause: Cause {
+    if piece_for(members, cause, id) is some(piece) { is_piece_of(piece, whole) }
+  })
+    and (every one: Cause {
+      every other: Cause {
+        if one != other
+            and piece_for(members, one, id) is some(piece)
+            and piece_for(members, other, id) is some(second) {
+          are_apart(piece, second)
+        }
+      }
+    })
+    and (every figure, _ in whole.moves {
+      any cause: Cause {
+        piece_for(members, cause, id) is some(piece) and piece.moves.has(figure)
+      }
+    })
+    and (whole.approved_inputs == whole.inputs
+      or any cause: Cause { piece_for(members, cause, id) is not none })
+}
+
+fn members_by_cause(
+  changed: Map<Text, Change>,
+  approved: Cases,
+  run: Cases,
+  map: FigureMap,
+) -> Members {
+  claim every id, change in changed { is_shared_out(result, id, change) }
+  claim every cause: Cause {
+    every id: Text { changed.has(id) or piece_for(result, cause, id) is none }
+  }
+
+  var members: Members = Map()
+  ids = changed.keys().sorted()
+  for at, id in ids {
+    invariant every done in ids[..at] {
+      changed.get(done) is some(whole) and is_shared_out(members, done, whole)
+    }
+
+    invariant every cause: Cause {
+      every other: Text {
+        ids[..at].has(other) or piece_for(members, cause, other) is none
+      }
+    }
+
+    prove not ids[..at].has(id)
+    change = changed[id]
+    add_case(edit members, id, divide(change, approved.get(id), run[id], map))
+    prove is_shared_out(members, id, change)
+  }
+
+  members
+}
+
+// Two pieces with one cause would have the same place, and one would be lost.
+fn add_case(edit members: Members, id: Text, pieces: [(Cause, Change)]) {
+  proved require every i, one in pieces {
+    every j, other in pieces { i == j or one.0 != other.0 }
+  }
+
+  claim every added in pieces { identical(piece_for(members, added.0, id), added.1) }
+  claim every cause: Cause {
+    every other: Text {
+      (other == id and any added in pieces { added.0 == cause })
+        or identical(piece_for(members, cause, other), piece_for(old members, cause, other))
+    }
+  }
+
+  for (cause, piece) in pieces { members.get_or_insert(cause, Map())[id] = piece }
+}
+
 // A case with other inputs stays in one piece. Accepting a part of it would approve old amounts for
 // inputs that they were never calculated from.
-fn divide(change: Change, traces: [origins.Trace]) -> List<(Cause, Change)> {
+fn divide(
+  change: Change,
+  approved: read Case?,
+  actual: Case,
+  map: FigureMap,
+) -> List<(Cause, Change)> {
+  claim every part in result { is_piece_of(part.1, change) }
+  claim every figure, _ in change.moves {
+    any part in result { part.1.moves.has(figure) }
+  }
+
+  claim change.approved_inputs == change.inputs or result.size == 1
+  claim every i, one in result {
+    every j, other in result { i == j or (one.0 != other.0 and are_apart(one.1, other.1)) }
+  }
+
+  known = approved else return [(:new_cases, change)]
+  traces = origins.traces(change.moves, known.amounts, actual.amounts, map)
   if not change.has_same_inputs() {
     starts = traces.flat_map(found => found.origins).sorted()
     return [(:other_inputs(change.changed_inputs(), starts), change)]
