@@ -34,6 +34,16 @@ pub fn Baseline.approve(edit self, reviewed: Map<Text, Change>) {
   for id, change in reviewed { @approve_case(id, change) }
 }
 
+pub spec fn is_after_approving(before: Cases, after: Cases, reviewed: Map<Text, Change>) -> Bool {
+  every id: Text {
+    if reviewed.get(id) is some(change) {
+      is_updated(before, after, id, change)
+    } else {
+      identical(after.get(id), before.get(id))
+    }
+  }
+}
+
 pub spec fn is_updated(before: Cases, after: Cases, id: Text, change: Change) -> Bool {
   after.get(id) is some(case) and identical(case.inputs, change.inputs) and every figure: Text {
     case.amounts.get(figure)

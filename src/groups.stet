@@ -64,14 +64,16 @@ pub spec fn are_apart(one: Change, other: Change) -> Bool {
   one.approved_inputs == one.inputs and every figure, _ in one.moves { not other.moves.has(figure) }
 }
 
+pub spec fn Group.is_apart_from(self, other: Group) -> Bool {
+  every id, piece in @changes {
+    if other.changes.get(id) is some(second) { are_apart(piece, second) }
+  }
+}
+
 // No difference is in two of the groups.
 pub spec fn are_separate(groups: [Group]) -> Bool {
   every i, one in groups {
-    every j, other in groups {
-      every id, piece in one.changes {
-        if i != j and other.changes.get(id) is some(second) { are_apart(piece, second) }
-      }
-    }
+    every j, other in groups { i == j or one.is_apart_from(other) }
   }
 }
 

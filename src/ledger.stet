@@ -33,13 +33,7 @@ pub fn Ledger.apply(edit self, decision: Decision) fails Problem {
 
   // An approval changes just the cases and amounts that it lists.
   claim if succeeds and decision.action is :accepted(approval) {
-    every id: Text {
-      if approval.changes.get(id) is some(change) {
-        baseline.is_updated(old @approved.cases, @approved.cases, id, change)
-      } else {
-        identical(@approved.cases.get(id), (old @approved.cases).get(id))
-      }
-    }
+    baseline.is_after_approving(old @approved.cases, @approved.cases, approval.changes)
   }
 
   match decision.action {

@@ -1,6 +1,8 @@
 // All that a run leaves for reviewers to deal with.
 import time
+import ./baseline { amount, is_after_approving }
 import ./cases { Cases }
+import ./changes { Change, are_close }
 import ./comparison { is_as_approved }
 import ./expectations { Awaited }
 import ./figures { FigureMap }
@@ -9,6 +11,22 @@ import ./ledger { Approval, Ledger }
 import ./problem { Problem }
 
 pub data Review { passes: Bool, missing: List<Text>, groups: List<Group>, overdue: List<Awaited> }
+
+spec fn needs_review(approved: Cases, run: Cases, map: FigureMap, id: Text, figure: Text) -> Bool {
+  run.has(id)
+    and not are_close(amount(approved, id, figure), amount(run, id, figure), map.tolerance(figure))
+}
+
+// The group's old inputs and amounts are the approved ones, and its new ones are the run's.
+spec fn is_faithful(group: Group, approved: Cases, run: Cases) -> Bool {
+  every id, piece in group.changes {
+    identical(piece.approved_inputs, approved.get(id)?.inputs)
+      and identical(run.get(id)?.inputs, piece.inputs)
+      and every figure, move in piece.moves {
+        move.was == amount(approved, id, figure) and move.now == amount(run, id, figure)
+      }
+  }
+}
 
 pub fn of_run(run: Cases, map: FigureMap, ledger: Ledger, today: time.Date) -> Review {
   claim result.passes
@@ -20,26 +38,127 @@ pub fn of_run(run: Cases, map: FigureMap, ledger: Ledger, today: time.Date) -> R
     run.has(id) or (not result.passes and result.missing.has(id))
   }
 
+  // The groups hold just the amounts that need review, and every case that's new or has other
+  // inputs.
+  claim every id: Text {
+    every figure: Text {
+      (any group in result.groups { group.holds(id, figure) })
+        == needs_review(ledger.approved.cases, run, map, id, figure)
+    }
+  }
+
+  claim every id, actual in run {
+    ledger.approved.cases.get(id)?.inputs == actual.inputs
+      or any group in result.groups { group.changes.has(id) }
+  }
+
+  claim groups.are_separate(result.groups)
+  claim every group in result.groups { is_faithful(group, ledger.approved.cases, run) }
+
+  // A run never fails with nothing for a reviewer to look at.
+  claim result.passes or result.missing.size + result.groups.size + result.overdue.size > 0
+
   approved = ledger.approved.cases
   compared = comparison.compare(approved, run, map)
   overdue = ledger.expectations.overdue(today)
+  grouped = groups.by_cause(compared.changes, approved, run, map)
+  prove every group in grouped {
+    is_faithful(group, approved, run) and has_no_small_difference(group, map)
+  } by {
+    pieces_are_faithful(group, compared.changes, approved, run, map)
+  }
 
   // The verdict doesn't go by the groups, so that a slip in grouping can't make a run pass.
   Review {
     passes: compared.is_clean() and overdue.is_empty(),
     missing: compared.missing,
-    groups: groups.by_cause(compared.changes, approved, run, map),
+    groups: grouped,
     overdue,
   }
 }
 
+spec fn has_no_small_difference(group: Group, map: FigureMap) -> Bool {
+  every _, piece in group.changes {
+    every figure, move in piece.moves { not are_close(move.was, move.now, map.tolerance(figure)) }
+  }
+}
+
+proof fn pieces_are_faithful(
+  group: Group,
+  changed: Map<Text, Change>,
+  approved: Cases,
+  run: Cases,
+  map: FigureMap,
+) {
+  require comparison.are_differences(changed, approved, run, map)
+  require every id, piece in group.changes {
+    changed.get(id) is some(whole) and groups.is_piece_of(piece, whole)
+  }
+
+  claim is_faithful(group, approved, run), has_no_small_difference(group, map)
+}
+
+// These two join the claims of `of_run` to those of `Ledger.apply`. Accepting a group makes its
+// amounts the run's, and moves no other by even a cent.
+pub proof fn accepting_approves_just_the_group(
+  group: Group,
+  run: Cases,
+  before: Cases,
+  after: Cases,
+) {
+  require is_faithful(group, before, run), is_after_approving(before, after, group.changes)
+
+  claim every id: Text {
+    every figure: Text {
+      amount(after, id, figure)
+        == if group.holds(id, figure) {
+          amount(run, id, figure)
+        } else {
+          amount(before, id, figure)
+        }
+    }
+  }
+
+  claim every id, _ in group.changes { after.get(id)?.inputs == run.get(id)?.inputs }
+}
+
+// Another group's old inputs and amounts are still the approved ones afterward.
+pub proof fn accepting_leaves_other_groups(
+  group: Group,
+  other: Group,
+  run: Cases,
+  before: Cases,
+  after: Cases,
+) {
+  require is_faithful(group, before, run), is_after_approving(before, after, group.changes)
+  require is_faithful(other, before, run), group.is_apart_from(other)
+
+  claim every id, piece in other.changes {
+    piece.approved_inputs == after.get(id)?.inputs
+      and every figure, move in piece.moves { move.was == amount(after, id, figure) }
+  }
+}
+
 pub fn Review.group(self, id: Str) -> Group fails Problem {
+  claim succeeds == any group in @groups { group.id == id }
+  claim if succeeds {
+    result.id == id and any group in @groups { identical(group, result) }
+  }
+
   @groups.first_where(group => group.id == id) else fail Problem {
     message: "this run has no group {id}. It may have changed or been accepted, so check again",
   }
 }
 
 pub fn Review.approval(self, group_id: Str, fulfils: List<Int>) -> Approval fails Problem {
+  // An approval has just what `show` lists for that id.
+  claim succeeds == (@group(group_id) succeeds)
+  claim if succeeds {
+    result.group == group_id
+      and result.fulfils == fulfils
+      and identical(result.changes, @group(group_id).changes)
+  }
+
   group = @group(group_id)
   Approval { group: group.id, title: group.cause.title(), fulfils, changes: group.changes }
 }
