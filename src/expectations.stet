@@ -9,6 +9,11 @@ pub data Expectation { number: Int, figure: Text, due: time.Date }
 pub data Awaited { expected: Expectation, by: Text, reason: Text }
 
 pub type Expectations { pub readonly open: List<Awaited>, pub readonly next_number: Int }
+  // Each has its own number, so closing one can't close another.
+  claim every awaited in @open { awaited.expected.number < @next_number }
+  claim every one in @open {
+    every other in @open { one.expected.number != other.expected.number or one == other }
+  }
 
 pub fn Expectations.new() -> Expectations { Expectations { open: [], next_number: 1 } }
 
@@ -31,6 +36,9 @@ pub fn Expectations.get(self, number: Int) -> Expectation fails Problem {
 pub fn Expectations.close(edit self, number: Int) fails Problem {
   // Dealing with one leaves the others open.
   claim every awaited in old @open { awaited.expected.number == number or @open.has(awaited) }
+  claim every awaited in @open {
+    (old @open).has(awaited) and awaited.expected.number != number
+  }
 
   _ = @get(number)
   @open.retain(awaited => awaited.expected.number != number)

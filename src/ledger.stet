@@ -19,6 +19,22 @@ pub type Action = accepted(Approval) | expected(Expectation) | withdrew(number: 
 // `fulfils` has the numbers of the expected changes that the reviewer says this is.
 pub data Approval { group: Text, title: Text, fulfils: List<Int> = [], changes: Map<Text, Change> }
 
+// Whether it names this expected change as fulfilled or withdrawn.
+spec fn Action.closes(self, number: Int) -> Bool {
+  match self {
+    :accepted(approval) => approval.fulfils.has(number)
+    :expected(_) => false
+    :withdrew(withdrawn) => withdrawn == number
+  }
+}
+
+// Whether it changes this figure in a case that was already approved.
+spec fn Approval.moves(self, figure: Text) -> Bool {
+  any _, change in @changes {
+    change.approved_inputs is not none and change.moves.has(figure)
+  }
+}
+
 // Where things stand after some decisions.
 pub type Ledger { pub readonly approved: Baseline, pub readonly expectations: Expectations }
 
@@ -34,6 +50,30 @@ pub fn Ledger.apply(edit self, decision: Decision) fails Problem {
   // An approval changes just the cases and amounts that it lists.
   claim if succeeds and decision.action is :accepted(approval) {
     baseline.is_after_approving(old @approved.cases, @approved.cases, approval.changes)
+  }
+
+  // An expected change stays open, as it was, unless this decision fulfils or withdraws it.
+  claim every awaited in old @expectations.open {
+    decision.action.closes(awaited.expected.number) or @expectations.open.has(awaited)
+  }
+
+  claim if succeeds {
+    every awaited in @expectations.open { not decision.action.closes(awaited.expected.number) }
+  }
+
+  // Only an approval that changes its figure can fulfil it.
+  claim if decision.action is :accepted(approval) {
+    every awaited in old @expectations.open {
+      approval.moves(awaited.expected.figure) or @expectations.open.has(awaited)
+    }
+  }
+
+  // Expecting a change opens it, and nothing else opens one.
+  claim if succeeds and decision.action is :expected(expected) {
+    @expectations.open
+      == old @expectations.open + [Awaited { expected, by: decision.by, reason: decision.reason }]
+  } else {
+    every awaited in @expectations.open { (old @expectations.open).has(awaited) }
   }
 
   match decision.action {

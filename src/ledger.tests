@@ -63,3 +63,49 @@ test "two expected changes can't have one number" {
   line = appended([], decided(:expected(Expectation { number: 1, figure: "tax", due: today })))
   expect refusal(line + line) == "line 2: the next expected change should have the number 2"
 }
+
+type SampleFigure = pay | fee
+type SampleNumber = Int where 1 <= it <= 4
+
+type Step =
+  | expect_change(SampleFigure)
+  | withdraw(SampleNumber)
+  | accept(SampleFigure, fulfils: List<SampleNumber>)
+
+test "saved expected changes agree with a plain list" (steps: List<Step>) {
+  var saved = with_approval([], "A,60,0,0,0,0"), ledger = parse(saved)
+  var open = List<(Int, SampleFigure)>(), count = 0, dollars = [0, 0]
+  for step in steps {
+    var next_open = copy open, next_dollars = dollars
+    (action, is_allowed) = match step {
+      :expect_change(figure) => {
+        count += 1
+        next_open.push((count, figure))
+        (Action.expected(Expectation { number: count, figure: figure.name, due: today }), true)
+      }
+      :withdraw(number) => {
+        next_open.retain(awaited => awaited.0 != number)
+        (Action.withdrew(number), next_open != open)
+      }
+      :accept(figure, numbers) => {
+        next_dollars[Int(figure)] += 1
+        approval = approval_of("A,60,{next_dollars[0]},0,{next_dollars[1]},0", ledger)
+        fulfils = numbers.map(number => Int(number))
+        next_open.retain(awaited => awaited.1 != figure or not fulfils.has(awaited.0))
+        (
+          Action.accepted(Approval { ..approval, fulfils }),
+          next_open.size + fulfils.size == open.size,
+        )
+      }
+    }
+
+    proposed = appended(saved, decided(action))
+    expect (refusal(proposed) == "accepted") == is_allowed
+    if is_allowed { (saved, open, dollars) = (proposed, next_open, next_dollars) }
+
+    ledger = parse(saved)
+    expect ledger.expectations.open.map(
+      awaited => "{awaited.expected.number} {awaited.expected.figure}"
+    ) == open.map(((number, figure)) => "{number} {figure.name}")
+  }
+}

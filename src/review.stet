@@ -38,6 +38,12 @@ pub fn of_run(run: Cases, map: FigureMap, ledger: Ledger, today: time.Date) -> R
     run.has(id) or (not result.passes and result.missing.has(id))
   }
 
+  // So is each expected change that's past its date.
+  claim every awaited: Awaited {
+    result.overdue.has(awaited)
+      == (ledger.expectations.open.has(awaited) and today > awaited.expected.due)
+  }
+
   // The groups hold just the amounts that need review, and every case that's new or has other
   // inputs.
   claim every id: Text {
