@@ -65,17 +65,47 @@ fn in_file(path: Path, problem: Problem) -> Problem {
 }
 
 fn load_map(path: Path) -> FigureMap {
+  claim if succeeds {
+    any io.read_text(from) returned text { from == path and identical(result, figures.parse(text)) }
+  }
+
   text = io.read_text(path)
   figures.parse(text) catch e { fail in_file(path, e) }
 }
 
 fn load_run(path: Path, map: FigureMap) -> Cases {
+  claim if succeeds {
+    any io.read_text(from) returned text {
+      from == path and identical(result, cases.parse_run(text, map))
+    }
+  }
+
   text = io.read_text(path)
   cases.parse_run(text, map) catch e { fail in_file(path, e) }
 }
 
+// They were loaded from the files that the command line names, and haven't been altered since.
+spec fn are_loaded(run: Cases, map: FigureMap, options: Options, run_path: Path) -> Bool {
+  (any load_map(path) returned loaded { path == options.figures_path() and identical(loaded, map) })
+    and any load_run(path, columns) returned loaded {
+      path == run_path and identical(columns, map) and identical(loaded, run)
+    }
+}
+
+spec fn is_loaded(state: Ledger, options: Options) -> Bool {
+  any load_ledger(path) returned loaded {
+    path == options.ledger_path() and identical(loaded, state)
+  }
+}
+
 // There's no ledger until the first decision. Without one every case is new, so no run passes.
 fn load_ledger(path: Path) -> Ledger {
+  claim before io.read(from) { from == path }
+  claim if succeeds {
+    (any io.read returned saved { identical(result, ledger.parse(saved)) })
+      or (io.read failed io.Error { reason: :missing, .. } and identical(result, Ledger()))
+  }
+
   saved = io.read(path) catch io.Error { reason: :missing, .. } { return Ledger() }
   ledger.parse(saved) catch e { fail in_file(path, e) }
 }
@@ -124,6 +154,20 @@ fn check(options: Options, run_path: Path) -> Outcome {
     last review.of_run returned verdict and (result.exit_code == 0) == verdict.passes
   }
 
+  // That review is of the run, map and ledger that were loaded, as of today.
+  claim before review.of_run(run, map, state, date) {
+    are_loaded(run, map, options, run_path) and is_loaded(state, options) and today returned date
+  }
+
+  // It's the one that's reported, too.
+  claim before report.review_lines(reported) {
+    last review.of_run returned verdict and identical(reported, verdict)
+  }
+
+  claim if succeeds {
+    last report.review_lines returned lines and last print(printed) returned _ and printed == lines
+  }
+
   map = load_map(options.figures_path())
   (run, state) = (load_run(run_path, map), load_ledger(options.ledger_path()))
   found = review.of_run(run, map, state, today())
@@ -132,6 +176,19 @@ fn check(options: Options, run_path: Path) -> Outcome {
 }
 
 fn show(options: Options, run_path: Path, group_id: Str) {
+  claim before review.of_run(run, map, state) {
+    are_loaded(run, map, options, run_path) and is_loaded(state, options)
+  }
+
+  // It prints all of the group that has this id.
+  claim before report.group_lines(group) {
+    last review.of_run returned found and identical(group, found.group(group_id))
+  }
+
+  claim if succeeds {
+    last report.group_lines returned lines and last print(printed) returned _ and printed == lines
+  }
+
   map = load_map(options.figures_path())
   (run, state) = (load_run(run_path, map), load_ledger(options.ledger_path()))
   print(report.group_lines(review.of_run(run, map, state, today()).group(group_id)))
@@ -180,6 +237,12 @@ fn case_history(path: Path, id: Str) {
 }
 
 fn perform(options: Options) -> Outcome {
+  claim if succeeds and options.command is :check(run) {
+    any check(given, path) returned outcome {
+      identical(given, options) and path == run.path() and outcome == result
+    }
+  }
+
   match options.command {
     :check(run) => return check(options, run.path())
     :show(run, group) => show(options, run.path(), group)
@@ -194,6 +257,10 @@ fn perform(options: Options) -> Outcome {
 }
 
 fn main() -> u8 {
+  // Neither a failed run nor a refusal can exit with 0.
+  claim every perform returned outcome { (result == 0) == (outcome == :done) }
+  claim if perform failed _ { result == 2 }
+
   options = cli.read<Options>("signoff", reject_repeats: true) catch e { return cli.report(e) }
   outcome = perform(options) catch e {
     message: Text = match e {

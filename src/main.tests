@@ -359,3 +359,14 @@ test "every missing case is named, however many there are" with scenarios {
       """)
   })
 }
+
+test "a check goes by the map and the ledger that are named" with scenarios {
+  with_first_run_approved(() => {
+    write_run(first_run.replace("1695", "1695.02"))
+    write_file("strict.csv", map_text.replace("0.02", ""))
+    _ = succeed("check run.csv")
+    expect run_command("check run.csv --figures strict.csv").stdout
+      .contains("begins at net (1 case)")
+    expect run_command("check run.csv --ledger other").stdout.contains("new cases (3 cases)")
+  })
+}
