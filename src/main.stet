@@ -124,11 +124,24 @@ fn today() -> time.Date {
 
 // Every decision is saved through here. Reviewers take turns, so `decide` sees all earlier ones.
 fn record(options: Options, reason: Words, decide: pure fn(Ledger) -> Action fails Problem) {
+  // It writes only the ledger, and doesn't confirm a decision until that's saved.
+  claim never uses files except [files.read, io.update]
+  claim before io.update(path) { path == options.ledger_path() }
+  claim before print { io.update returned _ }
+  claim if succeeds { io.update returned _ }
+
+  // The decision has the reviewer's reason, and has passed the ledger's checks.
+  claim before ledger.appended(_, decision) {
+    decision.reason == reason
+      and any Ledger.apply(_, applied) returned _ { identical(applied, decision) }
+  }
+
   (path, on, by) = (options.ledger_path(), today(), options.reviewer())
   var confirmation = ""
   io.update(path, contents => {
     // What was saved before is kept as it was.
     claim if succeeds and contents is some(before) { result.starts_with(before) }
+    claim if succeeds { last ledger.appended returned bytes and result == bytes }
 
     saved = contents else []
     var state = ledger.parse(saved) catch e { fail in_file(path, e) }
@@ -195,6 +208,21 @@ fn show(options: Options, run_path: Path, group_id: Str) {
 }
 
 fn accept(options: Options, run_path: Path, group_id: Str, request: Accept) {
+  claim before review.of_run(run, map, state) {
+    are_loaded(run, map, options, run_path)
+      and last ledger.parse returned parsed
+      and identical(parsed, state)
+  }
+
+  // What's saved is just the group that has this id, in a review against the ledger as it stands.
+  claim before ledger.appended(saved, decision) {
+    last ledger.parse(saved) returned _
+      and last review.of_run returned found
+      and decision.action is :accepted(approval)
+      and identical(approval.changes, found.group(group_id).changes)
+      and approval.fulfils == request.fulfils
+  }
+
   map = load_map(options.figures_path())
   (run, date) = (load_run(run_path, map), today())
   record(options, request.reason, state => {
