@@ -35,14 +35,20 @@ spec fn Approval.moves(self, figure: Text) -> Bool {
   }
 }
 
-// Where things stand after some decisions.
-pub type Ledger { pub readonly approved: Baseline, pub readonly expectations: Expectations }
+// Where things stand after some decisions. Only proofs keep the list of them.
+pub type Ledger {
+  pub readonly approved: Baseline,
+  pub readonly expectations: Expectations,
+  decisions: ProofOnly<List<Decision>>,
+}
 
 pub fn Ledger.new() -> Ledger {
-  Ledger { approved: Baseline(), expectations: Expectations() }
+  Ledger { approved: Baseline(), expectations: Expectations(), decisions: proof_only([]) }
 }
 
 pub fn Ledger.apply(edit self, decision: Decision) fails Problem {
+  claim if succeeds { identical(@decisions, old @decisions + [decision]) }
+
   // No decision makes a missing case go away, and only an approval changes what's approved.
   claim every id, _ in old @approved.cases { @approved.cases.has(id) }
   claim decision.action is :accepted(_) or identical(@approved, old @approved)
@@ -82,6 +88,8 @@ pub fn Ledger.apply(edit self, decision: Decision) fails Problem {
       @expectations.add(Awaited { expected, by: decision.by, reason: decision.reason })
     :withdrew(number) => @expectations.close(number)
   }
+
+  @decisions = proof_only(@decisions + [decision])
 }
 
 fn Ledger.accept(edit self, approval: Approval) {
@@ -106,10 +114,27 @@ fn Ledger.accept(edit self, approval: Approval) {
   @approved.approve(approval.changes)
 }
 
+spec fn filled(lines: [[u8]]) -> [[u8]] { lines.filter(line => line.trim().size > 0) }
+spec fn decision_lines(saved: [u8]) -> [[u8]] { filled(saved.parts('\n')) }
+
+spec fn are_read_from(decisions: [Decision], lines: [[u8]]) -> Bool {
+  decisions.size == lines.size and every at, line in lines {
+    json.decode_saved<Decision>(line) returns decision and identical(decision, decisions[at])
+  }
+}
+
 // Applies the saved decisions in order, and shows each to `visit`.
 pub fn replay(saved: [u8], visit: fn(Decision)) -> Ledger fails Problem {
+  // No line is skipped, repeated or taken out of turn.
+  claim if succeeds { are_read_from(result.decisions, decision_lines(saved)) }
+
   var ledger = Ledger(), line_number = 0
   for line in saved.split('\n') {
+    spec lines = saved.parts('\n')
+
+    invariant 0 <= line_number <= lines.size and _rest.remaining() == lines[line_number..]
+    invariant are_read_from(ledger.decisions, filled(lines[..line_number]))
+
     line_number += 1
     if line.trim().is_empty() { continue }
 
@@ -125,15 +150,54 @@ pub fn replay(saved: [u8], visit: fn(Decision)) -> Ledger fails Problem {
 }
 
 pub fn parse(saved: [u8]) -> Ledger fails Problem {
+  claim if succeeds { are_read_from(result.decisions, decision_lines(saved)) }
+
   replay(saved, _ => {})
 }
 
 pub fn appended(saved: [u8], decision: Decision) -> List<u8> {
   claim result.starts_with(saved)
 
+  // The decision gets a line of its own, after all the earlier ones.
+  claim decision_lines(result) == decision_lines(saved) + [json.encode(decision).bytes]
+
   var bytes = copy saved
   if saved.last() is some(last) and last != '\n' { bytes.push('\n') }
-  bytes.extend(json.encode(decision))
+  spec ended = bytes
+  line = json.encode(decision)
+  bytes.extend(line)
   bytes.push('\n')
+
+  prove not line.bytes.has('\n')
+  prove line.bytes.trim().size > 0
+  proof newline_adds_nothing(saved)
+  proof line_is_added(ended, line.bytes)
+  prove bytes == ended + line.bytes + ['\n']
   bytes
+}
+
+proof fn newline_adds_nothing(saved: [u8]) {
+  claim decision_lines(saved + ['\n']) == decision_lines(saved)
+
+  parts_join(saved, '\n', [])
+}
+
+proof fn line_is_added(ended: [u8], line: [u8]) {
+  require ended.size == 0 or ended[ended.size - 1] == '\n'
+  require not line.has('\n'), line.trim().size > 0
+
+  claim decision_lines(ended + line + ['\n']) == decision_lines(ended) + [line]
+
+  newline_adds_nothing(ended + line)
+  parts_one(line, '\n')
+  if ended.size > 0 {
+    earlier = ended[..ended.size - 1]
+    prove ended == earlier + ['\n']
+    newline_adds_nothing(earlier)
+    parts_join(earlier, '\n', line)
+  }
+}
+
+pub proof fn a_decision_reads_back(decision: Decision) {
+  claim json.decode_saved<Decision>(json.encode(decision)) == decision
 }

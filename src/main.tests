@@ -370,3 +370,22 @@ test "a check goes by the map and the ledger that are named" with scenarios {
     expect run_command("check run.csv --ledger other").stdout.contains("new cases (3 cases)")
   })
 }
+
+test "no command goes past a damaged line of the ledger" with scenarios {
+  with_first_run_approved(() => {
+    damaged = (read_file("approvals.jsonl") else panic("it was saved")) + "<<<<<<< HEAD\n"
+    write_file("approvals.jsonl", damaged)
+    for command in [
+      "check run.csv",
+      "history",
+      "history A",
+      "expect tax --due 2030-01-01 --reason x",
+    ] {
+      result = run_command(command)
+      expect result.exit_code == 2 and result.stdout == ""
+      expect result.stderr.starts_with("signoff: approvals.jsonl: line 2: ")
+    }
+
+    expect read_file("approvals.jsonl") == damaged
+  })
+}
