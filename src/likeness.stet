@@ -1,5 +1,6 @@
 // Describes what the inputs of a group's cases share, and how well that sets them apart.
 import decimal { Unbounded }
+import json
 import time
 import ./cases { Cases }
 
@@ -136,7 +137,7 @@ fn Column.listing(self, is_held: [Bool], row_count: Size) -> Text? {
 }
 
 fn Column.either(self, flags: [Bool], wanted: Bool) -> Text {
-  var names = List<Str>()
+  var names = List<Text>()
   for at, value in @values {
     if flags[at] == wanted { names.push(shown(value)) }
   }
@@ -144,6 +145,15 @@ fn Column.either(self, flags: [Bool], wanted: Bool) -> Text {
   names.join(" or ")
 }
 
-fn shown(value: Str) -> Str {
-  if value.is_empty() { "blank" } else { value }
+// A value goes in quotes if it could be taken for the description's own words.
+fn shown(value: Str) -> Text {
+  if value.is_empty() { return "blank" }
+
+  is_unclear = value == "blank"
+    or value.words().has("or")
+    or value.starts_with("at least")
+    or value.starts_with("at most")
+    or value.has(';')
+    or value.has('"')
+  if is_unclear { json.encode(copy value) } else { value }
 }

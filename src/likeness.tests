@@ -59,3 +59,12 @@ test "a blank can be shared, but isn't in any range" {
   expect described("salary", ["in1,", "in2,", "out1,5"]) == "salary is blank (0)"
   expect described("salary", ["in1,", "in2,1", "out1,5"]) == " (1)"
 }
+
+test "a value that reads like a condition is quoted" {
+  expect described("form", ["in1,blank", "out1,"]) == `form is "blank" (0)`
+  expect described("form", ["in1,", "out1,blank"]) == "form is blank (0)"
+  expect described("status", ["in1,single or widowed", "out1,single"])
+    == `status is "single or widowed" (0)`
+  expect described("years", ["in1,at least 5", "out1,7"]) == `years is "at least 5" (0)`
+  expect described("status", ["in1,de facto", "out1,single"]) == "status is de facto (0)"
+}
