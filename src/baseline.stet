@@ -15,8 +15,17 @@ pub spec fn amount(cases: Cases, id: Text, figure: Text) -> Dollars? {
   if cases.get(id) is some(case) { case.amounts.get(figure) } else { none }
 }
 
+// The change calls the case new just if it is, and otherwise has its approved inputs and amounts.
+pub spec fn starts_from(cases: Cases, id: Text, change: Change) -> Bool {
+  change.approved_inputs == cases.get(id)?.inputs
+    and (not cases.has(id)
+      or every figure, move in change.moves { move.was == amount(cases, id, figure) })
+}
+
 // Whether the change starts from what's approved now for that case.
-pub fn Baseline.is_start_of(self, id: Str, change: Change) -> Bool {
+pub fn Baseline.is_start_of(self, id: Text, change: Change) -> Bool {
+  claim result == starts_from(@cases, id, change)
+
   known = @cases.get(id) else return change.approved_inputs is none
   change.approved_inputs == known.inputs
     and change.moves.all((figure, move) => move.was == known.amounts.get(figure))

@@ -58,6 +58,15 @@ pub fn Ledger.apply(edit self, decision: Decision) fails Problem {
     baseline.is_after_approving(old @approved.cases, @approved.cases, approval.changes)
   }
 
+  // An approval is refused if it's out of date. If it fulfils nothing, that's the only reason.
+  claim if decision.action is :accepted(approval) {
+    is_current = every id, change in approval.changes {
+      baseline.starts_from(old @approved.cases, id, change)
+    }
+
+    if approval.fulfils.is_empty() { succeeds == is_current } else { fails or is_current }
+  }
+
   // An expected change stays open, as it was, unless this decision fulfils or withdraws it.
   claim every awaited in old @expectations.open {
     decision.action.closes(awaited.expected.number) or @expectations.open.has(awaited)

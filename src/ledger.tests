@@ -48,6 +48,8 @@ test "approvals that don't follow from one another are refused" {
   message = "the approval of case A doesn't follow from the earlier ones"
   expect refusal(concat([ours, theirs[first.size..]])) == "line 3: {message}"
   expect refusal(ours[first.size..]) == "line 1: {message}"
+  expect refusal(concat([with_approval(first, "A,61,100,15,5,80"), ours[first.size..]]))
+    == "line 3: {message}"
   expect refusal(first + first) == "line 2: {message}"
 }
 
