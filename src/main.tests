@@ -389,3 +389,29 @@ test "no command goes past a damaged line of the ledger" with scenarios {
     expect read_file("approvals.jsonl") == damaged
   })
 }
+
+test "a summary and a history take in the last of many" with scenarios {
+  with_tool(() => {
+    write_grid(many_ids(), ["1"])
+    run = read_file("run.csv") else panic("it was written")
+    write_file("run.csv", run.replace("M149,1.25", "M149,900"))
+    expect run_command("check run.csv").stdout.contains("  f1  150 cases  new, 1.25 to 900.00\n")
+
+    for number in 1..=20 { _ = succeed("expect f1 --due 1960-07-01 --reason r{number}") }
+    reasons = succeed("history").lines().filter_map(line => copy line.strip_prefix("  ann: "))
+    expect reasons == List.filled_by(20, at => "r{at + 1}")
+  })
+}
+
+test "show gives the old value of each of many inputs and amounts" with scenarios {
+  with_tool(() => {
+    numbers = List.filled_by(many, number => number.zero_pad(3))
+    write_grid(["A"], numbers)
+    _ = succeed("accept run.csv {group_ids()[0]} --reason x")
+    run = read_file("run.csv") else panic("it was written")
+    write_file("run.csv", run.replace(",A,1.25", ",B,1.26"))
+    previously = numbers.map(n => "i{n} A").join("; ")
+    moves = numbers.map(n => "  f{n}  1.25  ->  1.26  +0.01\n").join("")
+    expect succeed("show run.csv {group_ids()[0]}").ends_with("  Previously: {previously}\n{moves}")
+  })
+}
