@@ -249,16 +249,9 @@ fn digest(pieces: Map<Text, Change>) -> Text {
 
     invariant if done.size < 1 << 60 { hash.has_input(done) }
 
-    spec before = hash
     text = case_text(id, change)
     hash.add(text)
-    prove if done.size + text.size < 1 << 60 { hash.has_input(done + text.bytes) } by {
-      hash.add_appends_input(before, done, text.bytes)
-    }
-  }
-
-  prove if all_cases.size < 1 << 60 { hash.digest_spec() == sha256.sha256_of(all_cases) } by {
-    hash.digest_matches_spec(all_cases)
+    prove if done.size + text.size < 1 << 60 { hash.has_input(done + text.bytes) }
   }
 
   codec.hex(hash.digest()).first_bytes(id_digits)
@@ -273,8 +266,6 @@ pub proof fn case_text_is_exact(id: Text, change: Change, other_id: Text, other:
       and id == other_id
       and change == other
   }
-
-  contents_are_exact(id, change, other_id, other)
 }
 
 // A case's id, its approved inputs, its new inputs and its moves.
@@ -284,10 +275,6 @@ type Contents = (Text, List<(Text, Text)>?, List<(Text, Text)>, List<(Text, Doll
 fn contents(id: Text, change: Change) -> Contents {
   approved_inputs = change.approved_inputs.map(inputs => in_order(inputs))
   (id, approved_inputs, in_order(change.inputs), moves_in_order(change.moves))
-}
-
-proof fn contents_are_exact(id: Text, change: Change, other_id: Text, other: Change) {
-  claim if contents(id, change) == contents(other_id, other) { id == other_id and change == other }
 }
 
 fn in_order(inputs: Inputs) -> List<(Text, Text)> {

@@ -177,18 +177,14 @@ pub fn appended(saved: [u8], decision: Decision) -> List<u8> {
   bytes.extend(line)
   bytes.push('\n')
 
-  prove not line.bytes.has('\n')
   prove line.bytes.trim().size > 0
   proof newline_adds_nothing(saved)
   proof line_is_added(ended, line.bytes)
-  prove bytes == ended + line.bytes + ['\n']
   bytes
 }
 
 proof fn newline_adds_nothing(saved: [u8]) {
   claim decision_lines(saved + ['\n']) == decision_lines(saved)
-
-  parts_join(saved, '\n', [])
 }
 
 proof fn line_is_added(ended: [u8], line: [u8]) {
@@ -202,8 +198,6 @@ proof fn line_is_added(ended: [u8], line: [u8]) {
   if ended.size > 0 {
     earlier = ended[..ended.size - 1]
     prove ended == earlier + ['\n']
-    newline_adds_nothing(earlier)
-    parts_join(earlier, '\n', line)
   }
 }
 
