@@ -285,7 +285,12 @@ fn perform(options: Options) -> Outcome {
 }
 
 fn main() -> u8 {
-  // Neither a failed run nor a refusal can exit with 0.
+  // The command that was given is carried out, and neither a failed run nor a refusal exits with 0.
+  claim cli.read<Options> called
+  claim after cli.read<Options> returned given {
+    (any perform(performed) returned _ { identical(performed, given) }) or perform failed _
+  }
+
   claim every perform returned outcome { (result == 0) == (outcome == :done) }
   claim if perform failed _ { result == 2 }
 
