@@ -188,20 +188,20 @@ fn members_by_cause(
 }
 
 // Two pieces with one cause would have the same place, and one would be lost.
-fn add_case(edit members: Members, id: Text, pieces: [(Cause, Change)]) {
+fn add_case(edit members: Members, id: Text, take pieces: List<(Cause, Change)>) {
   proved require every i, one in pieces {
     every j, other in pieces { i == j or one.0 != other.0 }
   }
 
-  claim every added in pieces { identical(piece_for(members, added.0, id), added.1) }
+  claim every added in old pieces { identical(piece_for(members, added.0, id), added.1) }
   claim every cause: Cause {
     every other: Text {
-      (other == id and any added in pieces { added.0 == cause })
+      (other == id and any added in old pieces { added.0 == cause })
         or identical(piece_for(members, cause, other), piece_for(old members, cause, other))
     }
   }
 
-  for (cause, piece) in pieces { members.get_or_insert(cause, Map())[id] = piece }
+  for (cause, piece) in take pieces { members.get_or_insert(cause, Map())[id] = piece }
 }
 
 // A case with other inputs stays in one piece. Accepting a part of it would approve old amounts for
