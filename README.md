@@ -67,17 +67,23 @@ Each command reads the whole ledger, so it slows as that grows. With 20,000 case
 
 ## What's proved and what's tested
 
-Proved, for the cases, map and ledger as they were read:
+Proved, for runs and ledgers of any size. Each item says where its proof stops.
 
-- A check passes exactly when no approved case is missing, every case has its approved inputs, every amount is within its tolerance of the approved one, and no open expected change is past its date.
-- Applying an approval changes only the cases and amounts that it lists. No other decision changes an approved amount, and none forgets a case.
-- Comparing a case offers for approval only amounts that are beyond tolerance, exactly as they are in the run. That those reach a group and its approval unchanged is only tested.
-- Saving a decision keeps all that the ledger held before.
+- **The verdict.** A check that isn't refused exits with 0 exactly when no approved case is missing, every case has its approved inputs, every amount is within its tolerance of the approved one, and no open expected change is past its date. It goes by the run, map and ledger just as they were loaded. Choosing those files from the options, reading CSV, rounding to cents and finding the local date are only tested.
+- **The report** names every missing case, group and overdue change, and ends with the right verdict. The rest of its wording and its summaries of amounts are only tested.
+- **Groups.** Each amount that's beyond its tolerance is in exactly one group, as it was approved and as it is in the run, and no smaller difference is in any. A case that's new or has other inputs is in exactly one group too. That it's the group with the right origin is only tested.
+- **A group's id** is made from every case, input and amount in the group, old and new. It has 64 bits of SHA-256, and we assume that two different groups don't get the same ones.
+- **`show`** prints a section for every case in the group that has that id. That a section has all of its case's inputs and amounts is only tested.
+- **`accept`** saves just the changes of the group that has that id, in a review against the ledger as it stands. Applying them makes the group's inputs and amounts the run's, and moves no other amount. The other groups' old inputs and amounts are still the approved ones. That those groups keep their origins and ids is only tested.
+- **Approved results** change only by an approval, and no decision forgets a case.
+- **An expected change** stays open, with its date, until a decision withdraws it, or names it as fulfilled and changes its figure. That `expect` and `withdraw` record what was asked for is only tested.
+- **The ledger.** Saving a decision keeps all that was there, and adds a line that reads back as that decision. It isn't confirmed until it's saved. Reading the ledger applies every line once, in order, or refuses the file.
 
 Only tested:
 
-- Finding origins, grouping, and accepting one group without disturbing the others. These are compared with a plain model, on generated maps and runs.
-- Reading the files and replaying the ledger, rounding to cents, group ids, the descriptions of inputs, fulfilling expected changes, the local date and the wording of reports.
-- Two reviewers who accept at once, and a crash, power cut or disk failure during `accept`.
+- Origins, and the groups that are left after an approval, are compared with a plain model on generated maps and runs.
+- A group's description is read back and applied to generated cases. It has to be true of each case in the group, and give the right count of others.
+- Stale ids, the amounts that `show` lists and the list of missing cases are also tried on 20,000 cases, with the built program.
+- `history`, two reviewers who accept at once, and a crash, power cut or disk failure during `accept`.
 
 Checked on every run: each decision in the ledger has a reviewer and a reason, and each approval starts from the amounts that the earlier ones left. That catches conflicting merges, but not a deliberate edit.
