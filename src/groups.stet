@@ -251,7 +251,6 @@ fn digest(pieces: Map<Text, Change>) -> Text {
 
     text = case_text(id, change)
     hash.add(text)
-    prove if done.size + text.size < 1 << 60 { hash.has_input(done + text.bytes) }
   }
 
   codec.hex(hash.digest()).first_bytes(id_digits)
