@@ -53,6 +53,14 @@ test "approvals that don't follow from one another are refused" {
   expect refusal(first + first) == "line 2: {message}"
 }
 
+test "a merge can't put one branch's inputs with another's amounts" {
+  first = with_approval([], "A,60,100,15,5,80")
+  taxed = with_approval(first, "A,60,100,90,5,5")
+  older = with_approval(first, "A,61,100,15,5,80")
+  expect refusal(concat([taxed, older[first.size..]]))
+    == "line 3: the approval of case A doesn't follow from the earlier ones"
+}
+
 test "an expected change is overdue from the day after its date" {
   var ledger = Ledger()
   ledger.apply(decided(:expected(Expectation { number: 1, figure: "tax", due: today })))

@@ -115,6 +115,19 @@ test "a group that has changed by a cent since it was reviewed can't be accepted
   })
 }
 
+test "new inputs can't be accepted with other amounts than they were reviewed with" with scenarios {
+  with_first_run_approved(() => {
+    write_run("A,61,100,15,5,80")
+    reviewed = group_ids()[0]
+    write_run("A,60,100,90,5,5")
+    _ = succeed("accept run.csv {group_ids()[0]} --reason 'More tax until 61'")
+    write_run("A,61,100,90,5,5")
+    expect run_command("accept run.csv {reviewed} --reason x") == refused(
+      "this run has no group {reviewed}. It may have changed or been accepted, so check again"
+    )
+  })
+}
+
 test "a missing case still fails when every group has been accepted" with scenarios {
   with_first_run_approved(() => {
     write_run("B,70,2000,320,5,1675")
