@@ -145,6 +145,24 @@ pub proof fn accepting_leaves_other_groups(
   }
 }
 
+// Approving other inputs for a case vouches for all of its amounts, even those that didn't move. So
+// it follows only from the very amounts that it was reviewed against, whatever is approved `later`.
+pub proof fn new_inputs_get_only_reviewed_amounts(
+  group: Group,
+  run: Cases,
+  reviewed: Cases,
+  later: Cases,
+) {
+  require is_faithful(group, reviewed, run)
+
+  claim every id, piece in group.changes { baseline.starts_from(reviewed, id, piece) }
+  claim every id, piece in group.changes {
+    if piece.approved_inputs != piece.inputs and baseline.starts_from(later, id, piece) {
+      every figure: Text { amount(later, id, figure) == amount(reviewed, id, figure) }
+    }
+  }
+}
+
 pub fn Review.group(self, id: Str) -> Group fails Problem {
   claim succeeds == any group in @groups { group.id == id }
   claim if succeeds {
