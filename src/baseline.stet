@@ -18,8 +18,10 @@ pub spec fn amount(cases: Cases, id: Text, figure: Text) -> Dollars? {
 // The change calls the case new just if it is, and otherwise has its approved inputs and amounts.
 pub spec fn starts_from(cases: Cases, id: Text, change: Change) -> Bool {
   change.approved_inputs == cases.get(id)?.inputs
-    and (not cases.has(id)
-      or every figure, move in change.moves { move.was == amount(cases, id, figure) })
+    and if cases.get(id) is some(known) {
+      (change.approved_amounts is none or change.approved_amounts == known.amounts)
+        and every figure, move in change.moves { move.was == amount(cases, id, figure) }
+    }
 }
 
 // Whether the change starts from what's approved now for that case.
@@ -28,6 +30,7 @@ pub fn Baseline.is_start_of(self, id: Text, change: Change) -> Bool {
 
   known = @cases.get(id) else return change.approved_inputs is none
   change.approved_inputs == known.inputs
+    and (change.approved_amounts is none or change.approved_amounts == known.amounts)
     and change.moves.all((figure, move) => move.was == known.amounts.get(figure))
 }
 

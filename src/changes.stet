@@ -11,7 +11,15 @@ pub type Moves = Map<Text, Move>
 
 // `approved_inputs` is none for a case that has never been approved. `moves` leaves out the small
 // differences, so that accepting a change never approves an amount that the reviewer wasn't shown.
-pub data Change { approved_inputs: Inputs?, inputs: Inputs, moves: Moves }
+pub data Change {
+  approved_inputs: Inputs?,
+
+  // If an approved case has other inputs, all of its approved amounts. Those that don't move are
+  // kept for the new inputs, so they're part of what's reviewed. Early ledgers don't have this.
+  approved_amounts: Amounts?,
+  inputs: Inputs,
+  moves: Moves,
+}
 
 pub fn Change.has_same_inputs(self) -> Bool { @approved_inputs == @inputs }
 pub fn Change.is_empty(self) -> Bool { @has_same_inputs() and @moves.is_empty() }
@@ -26,6 +34,22 @@ pub fn Change.changed_inputs(self) -> List<Text> {
   before = @approved_inputs else return @inputs.keys().sorted()
   names = Set.of(before.keys() + @inputs.keys())
   names.keys().filter(name => before.get(name) != @inputs.get(name)).sorted()
+}
+
+// The approved amounts that the change carries over to other inputs.
+pub fn Change.kept_amounts(self) -> Amounts {
+  var kept: Amounts = @approved_amounts else Map()
+  kept.retain((figure, _) => not @moves.has(figure))
+  kept
+}
+
+// It has the case's approved amounts just if it changes that case's inputs.
+pub spec fn Change.has_amounts_of(self, approved: Case?) -> Bool {
+  if approved is some(known) and known.inputs != @inputs {
+    identical(@approved_amounts, known.amounts)
+  } else {
+    @approved_amounts is none
+  }
 }
 
 // Both are blank, or they're no more than the tolerance apart.
@@ -96,6 +120,7 @@ pub spec fn is_change_between(
 ) -> Bool {
   identical(change.approved_inputs, approved?.inputs)
     and identical(change.inputs, actual.inputs)
+    and change.has_amounts_of(approved)
     and every name: Text {
       was: Dollars? = if approved is some(known) { known.amounts.get(name) } else { none }
       now = actual.amounts.get(name)
@@ -119,12 +144,18 @@ pub fn between(approved: Case, actual: Case, map: FigureMap) -> Change {
   }
 
   moves = moves_between(approved.amounts, actual.amounts, map)
-  Change { approved_inputs: approved.inputs, inputs: actual.inputs, moves }
+  approved_amounts: Amounts? = if approved.inputs == actual.inputs {
+    none
+  } else {
+    approved.amounts
+  }
+
+  Change { approved_inputs: approved.inputs, approved_amounts, inputs: actual.inputs, moves }
 }
 
 pub fn for_new_case(actual: Case, map: FigureMap) -> Change {
   claim is_change_between(result, none, actual, map)
 
   moves = moves_between(Map(), actual.amounts, map)
-  Change { approved_inputs: none, inputs: actual.inputs, moves }
+  Change { approved_inputs: none, approved_amounts: none, inputs: actual.inputs, moves }
 }

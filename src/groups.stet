@@ -2,7 +2,7 @@
 import codec
 import json
 import sha256
-import ./cases { Case, Cases, Inputs }
+import ./cases { Case, Cases }
 import ./changes { Change, Moves }
 import ./figures { FigureMap }
 import ./money { Dollars }
@@ -54,6 +54,7 @@ pub spec fn Group.holds(self, id: Text, figure: Text) -> Bool {
 // has all of them.
 pub spec fn is_piece_of(piece: Change, whole: Change) -> Bool {
   identical(piece.approved_inputs, whole.approved_inputs)
+    and identical(piece.approved_amounts, whole.approved_amounts)
     and identical(piece.inputs, whole.inputs)
     and (whole.approved_inputs == whole.inputs or identical(piece.moves, whole.moves))
     and every figure, move in piece.moves { whole.moves.get(figure) == move }
@@ -267,20 +268,23 @@ pub proof fn case_text_is_exact(id: Text, change: Change, other_id: Text, other:
   }
 }
 
-// A case's id, its approved inputs, its new inputs and its moves.
-type Contents = (Text, List<(Text, Text)>?, List<(Text, Text)>, List<(Text, Dollars?, Dollars?)>)
+type Named<T> = List<(Text, T)>
+
+// A case's id, its approved inputs and amounts, its new inputs and its moves.
+type Contents = (Text, Named<Text>?, Named<Dollars>?, Named<Text>, List<(Text, Dollars?, Dollars?)>)
 
 // Everything is sorted, so that the order of a run's columns makes no difference.
 fn contents(id: Text, change: Change) -> Contents {
   approved_inputs = change.approved_inputs.map(inputs => in_order(inputs))
-  (id, approved_inputs, in_order(change.inputs), moves_in_order(change.moves))
+  approved_amounts = change.approved_amounts.map(amounts => in_order(amounts))
+  (id, approved_inputs, approved_amounts, in_order(change.inputs), moves_in_order(change.moves))
 }
 
-fn in_order(inputs: Inputs) -> List<(Text, Text)> {
-  claim every name, value in inputs { result.has((name, value)) }
-  claim every input in result { inputs.get(input.0) == input.1 }
+fn in_order<T: Equal + Copy>(values: Map<Text, T>) -> Named<T> {
+  claim every name, value in values { result.has((name, value)) }
+  claim every listed in result { values.get(listed.0) == listed.1 }
 
-  inputs.keys().sorted().map(name => (name, inputs[name]))
+  values.keys().sorted().map(name => (name, values[name]))
 }
 
 fn moves_in_order(moves: Moves) -> List<(Text, Dollars?, Dollars?)> {

@@ -61,6 +61,14 @@ test "a merge can't put one branch's inputs with another's amounts" {
     == "line 3: the approval of case A doesn't follow from the earlier ones"
 }
 
+test "an early ledger, whose changes of inputs have no amounts, is still read" {
+  first = with_approval([], "A,60,100,15,5,80")
+  changes = `{"A":{"approved_inputs":{"age":"60"},"inputs":{"age":"61"},"moves":{}}}`
+  action = `{"accepted":{"group":"e4e75e8dddd756fc","title":"","changes":` + changes + "}}"
+  line = `{"on":"2027-01-08","by":"Ann","reason":"x","action":` + action + "}"
+  expect parse(concat([first, line])).approved.cases == sample_run("A,61,100,15,5,80")
+}
+
 test "an expected change is overdue from the day after its date" {
   var ledger = Ledger()
   ledger.apply(decided(:expected(Expectation { number: 1, figure: "tax", due: today })))

@@ -48,7 +48,7 @@ fn with_first_run_approved(scene: fn()) {
 test "before any approval, every case is new" with scenarios {
   with_tool(() => {
     expect run_command("check run.csv") == failed("""
-      Group 88aae265b79a5de9: new cases (3 cases)
+      Group 8a89f603d7ab6018: new cases (3 cases)
         Cases: A, B, C
         Inputs: any (this is every case)
         pay  3 cases  new, 100.00 to 2,000.00
@@ -196,8 +196,17 @@ test "show lists all that a group would approve" with scenarios {
         net  1,695.00  ->  1,675.00  -20.00
 
       """
-    expect succeed("show run.csv {age}")
-      .ends_with("Case C\n  Inputs: age 81\n  Previously: age 80\n")
+    expect succeed("show run.csv {age}") == """
+      Group {age}: inputs changed (age) (1 case)
+
+      Case C
+        Inputs: age 81
+        Previously: age 80
+        pay  100.00  kept
+        tax   15.00  kept
+        net   85.00  kept
+
+      """
     expect run_command("show run.csv {tax[..15]}").exit_code == 2
   })
 }
@@ -268,7 +277,7 @@ test "history says who decided what, when and why" with scenarios {
     (fee, date) = (group_ids()[1], time.date(Clock.now()))
     _ = succeed("expect tax --due 9999-12-31 --reason Later")
     _ = succeed("accept run.csv {fee} --reason 'New fee' --by Bo")
-    first = "{date} Accepted group 88aae265b79a5de9: new cases (3 cases)\n  ann: Checked by hand"
+    first = "{date} Accepted group 8a89f603d7ab6018: new cases (3 cases)\n  ann: Checked by hand"
     second = "{date} Accepted group {fee}: begins at fee (1 case)\n  Bo: New fee"
     expect succeed("history") == """
       {first}
@@ -350,10 +359,25 @@ test "show gives inputs that were added or removed, and a case that has none" wi
   with_first_run_approved(() => {
     write_file("run.csv", "case,plan,pay,tax,fee,net\nA,gold,100,15,5,80\nC,,100,15,,85")
     [removed, replaced] = group_ids() else panic("there are two groups")
-    expect succeed("show run.csv {removed}")
-      .ends_with("Case C\n  No inputs\n  Previously: age 80\n")
-    expect succeed("show run.csv {replaced}")
-      .ends_with("Case A\n  Inputs: plan gold\n  Previously: age 60; plan blank\n")
+    expect succeed("show run.csv {removed}").ends_with("""
+      Case C
+        No inputs
+        Previously: age 80
+        pay  100.00  kept
+        tax   15.00  kept
+        net   85.00  kept
+
+      """)
+    expect succeed("show run.csv {replaced}").ends_with("""
+      Case A
+        Inputs: plan gold
+        Previously: age 60; plan blank
+        pay  100.00  kept
+        tax   15.00  kept
+        fee    5.00  kept
+        net   80.00  kept
+
+      """)
   })
 }
 

@@ -186,7 +186,8 @@ fn change_lines(change: Change) -> List<Text> {
     lines.push("  Previously: {before.join("; ")}")
   }
 
-  rows = change.moves.map((figure, move) => move_row(figure, move))
+  var rows = change.moves.map((figure, move) => move_row(figure, move))
+  for figure, amount in change.kept_amounts() { rows.push([figure, dollars(amount.units), "kept"]) }
   lines + indented_table(rows, [:left, :right, :left, :right, :right])
 }
 

@@ -22,6 +22,7 @@ spec fn is_faithful(group: Group, approved: Cases, run: Cases) -> Bool {
   every id, piece in group.changes {
     identical(piece.approved_inputs, approved.get(id)?.inputs)
       and identical(run.get(id)?.inputs, piece.inputs)
+      and piece.has_amounts_of(approved.get(id))
       and every figure, move in piece.moves {
         move.was == amount(approved, id, figure) and move.now == amount(run, id, figure)
       }
