@@ -115,6 +115,19 @@ test "a group that has changed by a cent since it was reviewed can't be accepted
   })
 }
 
+test "a run that was made to share the start of another's id isn't taken for it" with scenarios {
+  with_tool(() => {
+    write_file("figures.csv", "figure,fed_by,tolerance\nnet,,\n")
+    write_file("run.csv", "case,ref,net\nA,bbghoafkkhjdakpd,400\n")
+    write_file("forged.csv", "case,ref,net\nA,blgmlicimkhmadid,500\n")
+    reviewed = group_ids()[0]
+    expect group_ids("forged.csv")[0][..16] == reviewed[..16]
+    expect run_command("accept forged.csv {reviewed} --reason x") == refused(
+      "this run has no group {reviewed}. It may have changed or been accepted, so check again"
+    )
+  })
+}
+
 test "new inputs can't be accepted with other amounts than they were reviewed with" with scenarios {
   with_first_run_approved(() => {
     write_run("A,61,100,15,5,80")
