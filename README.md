@@ -8,13 +8,13 @@ Keeps the approved results for a pension calculator's made-up cases. It sorts ea
     cp -r example tmp/demo && PATH="$PWD/tmp:$PATH" && cd tmp/demo
 
     signoff check before.csv
-    signoff accept before.csv 85212ea849a76926 --by Ann --reason "Matches the actuary's workbook"
+    signoff accept before.csv 85212ea849a76926fcc32fa3d6f834c2 --by Ann --reason "Matches the actuary's workbook"
     signoff expect employer_contribution --due 2025-07-01 --by Ann --reason "Guarantee rises to 12%"
     signoff check after.csv
 
 The last command prints:
 
-    Group 1f3a5ab7933ac883: begins at employer_contribution (5 cases)
+    Group 1f3a5ab7933ac8830f20e1cca1adf60f: begins at employer_contribution (5 cases)
       Cases: M01, M02, M03, M04, M05
       Inputs: account is accumulation (true of no other case)
       employer_contribution  5 cases  moved +225.00 to +660.00
@@ -23,7 +23,7 @@ The last command prints:
       closing_balance        5 cases  moved +197.47 to +579.23
       If this is "Guarantee rises to 12%", accept it with --fulfils 1
 
-    Group 934606dd974083b4: begins at minimum_drawdown (3 cases)
+    Group 934606dd974083b4300581a520e8de87: begins at minimum_drawdown (3 cases)
       Cases: M09, M10, M11
       Inputs: account is pension; age is at least 65; age is at most 74; salary is blank (true of no other case)
       minimum_drawdown  3 cases  moved -6,550.00 to -970.00
@@ -37,8 +37,8 @@ The last command prints:
 
 Look at the first group and accept it. The next check shows only the second, which is a bug in the calculator.
 
-    signoff show after.csv 1f3a5ab7933ac883
-    signoff accept after.csv 1f3a5ab7933ac883 --fulfils 1 --by Bo --reason "12% of salary"
+    signoff show after.csv 1f3a5ab7933ac8830f20e1cca1adf60f
+    signoff accept after.csv 1f3a5ab7933ac8830f20e1cca1adf60f --fulfils 1 --by Bo --reason "12% of salary"
     signoff check after.csv
     signoff history M01
 
@@ -72,7 +72,7 @@ Proved, for runs and ledgers of any size. Each item says where its proof stops.
 - **The verdict.** A check that isn't refused exits with 0 exactly when no approved case is missing, every case has its approved inputs, every amount is within its tolerance of the approved one, and no open expected change is past its date. It goes by the run, map and ledger just as they were loaded. Choosing those files from the options, reading CSV, rounding to cents and finding the local date are only tested.
 - **The report** names every missing case, group and overdue change, and ends with the right verdict. The rest of its wording and its summaries of amounts are only tested.
 - **Groups.** Each amount that's beyond its tolerance is in exactly one group, as it was approved and as it is in the run, and no smaller difference is in any. A case that's new or has other inputs is in exactly one group too. That it's the group with the right origin is only tested.
-- **A group's id** is made from every case, input and amount in the group, old and new. It has 64 bits of SHA-256, and we assume that two different groups don't get the same ones.
+- **A group's id** is made from every case, input and amount in the group, old and new. It has 128 bits of SHA-256, and we assume that two different groups don't get the same ones.
 - **`show`** prints a section for every case in the group that has that id. That a section has all of its case's inputs and amounts is only tested.
 - **`accept`** saves just the changes of the group that has that id, in a review against the ledger as it stands. Applying them makes the group's inputs and amounts the run's, and moves no other amount. The other groups' old inputs and amounts are still the approved ones. That those groups keep their origins and ids is only tested.
 - **Approved results** change only by an approval, and no decision forgets a case. An approval of other inputs for a case is refused if any of its approved amounts has changed since the review, unless its line is from an early ledger and has no `approved_amounts`.

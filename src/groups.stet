@@ -78,7 +78,7 @@ pub spec fn are_separate(groups: [Group]) -> Bool {
   }
 }
 
-const id_digits = 16
+const id_digits = 32
 
 // `changed` comes from comparing `run` with `approved`. The largest group is first.
 pub fn by_cause(

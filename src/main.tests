@@ -48,7 +48,7 @@ fn with_first_run_approved(scene: fn()) {
 test "before any approval, every case is new" with scenarios {
   with_tool(() => {
     expect run_command("check run.csv") == failed("""
-      Group 8a89f603d7ab6018: new cases (3 cases)
+      Group 8a89f603d7ab6018b60a7ac5df44ef09: new cases (3 cases)
         Cases: A, B, C
         Inputs: any (this is every case)
         pay  3 cases  new, 100.00 to 2,000.00
@@ -290,7 +290,7 @@ test "history says who decided what, when and why" with scenarios {
     (fee, date) = (group_ids()[1], time.date(Clock.now()))
     _ = succeed("expect tax --due 9999-12-31 --reason Later")
     _ = succeed("accept run.csv {fee} --reason 'New fee' --by Bo")
-    first = "{date} Accepted group 8a89f603d7ab6018: new cases (3 cases)\n  ann: Checked by hand"
+    first = "{date} Accepted group 8a89f603d7ab6018b60a7ac5df44ef09: new cases (3 cases)\n  ann: Checked by hand"
     second = "{date} Accepted group {fee}: begins at fee (1 case)\n  Bo: New fee"
     expect succeed("history") == """
       {first}
