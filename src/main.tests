@@ -394,6 +394,36 @@ test "show gives inputs that were added or removed, and a case that has none" wi
   })
 }
 
+test "show and history quote an input that could be taken for another" with scenarios {
+  (age, shown) = each(
+    ("blank", `"blank"`),
+    ("60; plan gold", `"60; plan gold"`),
+    ("60\u{a0}", `"60\u00a0"`),
+    ("6\u{200b}0", `"6\u200b0"`),
+  )
+  with_first_run_approved(() => {
+    write_run("A,{age},100,15,5,80")
+    expect succeed("show run.csv {group_ids()[0]}").contains("  Inputs: age {shown}\n")
+    _ = succeed("accept run.csv {group_ids()[0]} --reason x")
+    expect succeed("history A").contains("  Inputs: age {shown}\n")
+    write_run(first_run)
+    expect succeed("show run.csv {group_ids()[0]}").contains("  Previously: age {shown}\n")
+  })
+}
+
+test "check quotes an id or a column's name that could be taken for another" with scenarios {
+  with_tool(() => {
+    write_run("A\u{a0},60,1,,,\nB,60,1,,,")
+    _ = succeed("accept run.csv {group_ids()[0]} --reason x")
+    write_file("run.csv", "case,age\u{a0},pay,tax,fee,net\nB,60,1,,,\n\"C, D\",70,1,,,")
+    report = run_command("check run.csv").stdout
+    expect report.lines().has(`  "A\u00a0"`)
+    expect report.lines().has(`  Cases: "C, D"`)
+    expect report.contains(`inputs changed (age, "age\u00a0")`)
+    expect report.contains(`Inputs: "age\u00a0" is 70`)
+  })
+}
+
 test "every missing case is named, however many there are" with scenarios {
   with_tool(() => {
     write_grid(many_ids(), ["1"])
