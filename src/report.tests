@@ -1,7 +1,8 @@
-// Reads a group's description as a reviewer would, and checks it against the cases. The reader here
-// calls none of the program's code.
+// Reads a group's description and its cases as a reviewer would, and checks them against the run.
+// The readers here call none of the program's code.
 import json
 import random { Rng }
+import ./cases { Case }
 import ./comparison
 
 // The values that an input may have. A blank is "", and the numbers are exact as floats.
@@ -23,7 +24,26 @@ const awkward: List<Text> = [
   `"blank"`,
   "or",
   "de facto",
+  "de\u{a0}facto",
+  "single\u{200b}",
+  "single\u{fe0f}",
+  "single\u{e0041}",
+  "a\tb",
+  "a\u{202e}b",
+  "a, b",
+  "a\\",
+  "Zoë",
 ]
+
+// Some of those characters look like a space, and the others can't be made out.
+fn as_seen(line: Str) -> Text {
+  var seen = ""
+  for c in line.chars {
+    if c == '\u{a0}' { seen.push(' ') } else if c is ' '..='~' | 'ë' { seen.push_char(c) }
+  }
+
+  seen
+}
 
 fn is_same(one: Str, other: Str) -> Bool {
   one == other or (one.to_float() is some(number) and other.to_float() == number)
@@ -43,7 +63,9 @@ fn split_phrases(text: Str, separator: Str) -> List<Text> {
   var phrases = List<Text>(), is_in_quotes = false
   for part in text.split_text(separator) {
     if is_in_quotes { phrases[phrases.size - 1] += separator + part } else { phrases.push(part) }
-    if (part.count(`"`) - part.count(`\"`)) % 2 == 1 { is_in_quotes = not is_in_quotes }
+    if part.replace(`\\`, "").replace(`\"`, "").count(`"`) % 2 == 1 {
+      is_in_quotes = not is_in_quotes
+    }
   }
 
   phrases
@@ -90,7 +112,7 @@ fn description(members: [List<Text>], others: [List<Text>]) -> Text {
 }
 
 fn check_description(members: [List<Text>], others: [List<Text>]) {
-  described = description(members, others)
+  described = as_seen(description(members, others))
   (listed, ending) = described.cut_text(" (true of ")
   conditions: List<Text> = if ending is none { [] } else { split_phrases(listed, "; ") }
   expect conditions.filter(condition => members.all(row => meets(row, condition))) == conditions
@@ -150,4 +172,69 @@ test "the last of many cases counts in a description" {
   members.push(["100", "NT"])
   others.push(["100", "NT"])
   expect description(members, others) == "0 is at least 67; 1 is NT (true of 401 other cases)"
+}
+
+fn unquoted(text: Str) -> Text { json.unquote(text) else text }
+
+// Sets each of the listed inputs, or removes it if it's blank.
+fn read_inputs(listing: Str, edit inputs: cases.Inputs) {
+  for phrase in split_phrases(listing, "; ") {
+    words = split_phrases(phrase, " ")
+    (name, value) = (unquoted(words[0]), words[1..].join(" "))
+    if value == "blank" { _ = inputs.swap_remove(name) } else { inputs[name] = unquoted(value) }
+  }
+}
+
+// Reads a case's section of `show` as its id, the case as it was, and the case as it will be.
+fn read_case(lines: [Text]) -> (Text, Case, Case) {
+  var id = "", was = Case { inputs: Map(), amounts: Map() }, now = copy was
+  for line in lines.map(printed => as_seen(printed)) {
+    if line.strip_prefix("Case ") is some(name) {
+      id = unquoted(name)
+    } else if line.strip_prefix("  Inputs: ") is some(listing) {
+      read_inputs(listing, edit now.inputs)
+      was.inputs = now.inputs
+    } else if line.strip_prefix("  Previously: ") is some(listing) {
+      read_inputs(listing, edit was.inputs)
+    } else if line.starts_with("  f") {
+      cells = line.words().map(cell => cell.replace(",", ""))
+      latest = if cells[2] == "kept" { cells[1] } else { cells[3] }
+      if Dollars.read(cells[1]) is some(amount) { was.amounts[cells[0]] = amount }
+      if Dollars.read(latest) is some(amount) { now.amounts[cells[0]] = amount }
+    }
+  }
+
+  (id, was, now)
+}
+
+fn awkward_text(edit rng: Rng) -> Text {
+  some_of(awkward[1..], edit rng).first_items(1 + rng.below(2)).join(" ")
+}
+
+fn random_case(edit rng: Rng) -> Case {
+  var case = Case { inputs: Map(), amounts: Map() }
+  for _ in 0..rng.below(4) {
+    name = awkward_text(edit rng)
+    case.inputs[name] = awkward_text(edit rng)
+  }
+
+  for _ in 0..rng.below(6) {
+    figure = "f{rng.below(4)}"
+    case.amounts[figure] = Dollars.units([-1, 0, 123_456_789][rng.below(3)])
+  }
+
+  case
+}
+
+test "a case that's shown reads back with its old and new inputs and amounts" (seed: u32) {
+  var rng = random.new(seed)
+  (id, was, now) = (awkward_text(edit rng), random_case(edit rng), random_case(edit rng))
+  change = changes.between(was, now, FigureMap { figures: Map() })
+  var expected = (copy id, copy was, copy now)
+  if was.inputs == now.inputs {
+    expected.1.amounts.retain((figure, amount) => now.amounts.get(figure) != amount)
+    expected.2.amounts.retain((figure, amount) => was.amounts.get(figure) != amount)
+  }
+
+  expect read_case(case_lines(id, change)) == expected
 }
