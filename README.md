@@ -70,7 +70,7 @@ Each command reads the whole ledger, so it slows as that grows. With 20,000 case
 Proved, for runs and ledgers of any size. Each item says where its proof stops.
 
 - **The verdict.** A check that isn't refused exits with 0 exactly when no approved case is missing, every case has its approved inputs, every amount is within its tolerance of the approved one, and no open expected change is past its date. It goes by the run, map and ledger just as they were loaded. Choosing those files from the options, reading CSV, rounding to cents and finding the local date are only tested.
-- **The report** names every missing case, group and overdue change, and ends with the right verdict. The rest of its wording and its summaries of amounts are only tested.
+- **The report** names every missing case, group and overdue change, and ends with the right verdict. An id of plain letters, digits, `-` and `_` is given as it is. Quoting other ids, the rest of the wording and the summaries of amounts are only tested.
 - **Groups.** Each amount that's beyond its tolerance is in exactly one group, as it was approved and as it is in the run, and no smaller difference is in any. A case that's new or has other inputs is in exactly one group too. That it's the group with the right origin is only tested.
 - **A group's id** is made from every case, input and amount in the group, old and new. It has 128 bits of SHA-256, and we assume that two different groups don't get the same ones.
 - **`show`** prints a section for every case in the group that has that id. That a section has all of its case's inputs and amounts is only tested.
@@ -83,6 +83,7 @@ Only tested:
 
 - Origins, and the groups that are left after an approval, are compared with a plain model on generated maps and runs.
 - A group's description is read back and applied to generated cases. It has to be true of each case in the group, and give the right count of others.
+- What `show` prints for a generated case is read back, and has to give its id and its old and new inputs and amounts.
 - Stale ids, the amounts that `show` lists and the list of missing cases are also tried on 20,000 cases, with the built program.
 - `history`, two reviewers who accept at once, and a crash, power cut or disk failure during `accept`.
 

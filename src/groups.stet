@@ -7,6 +7,7 @@ import ./changes { Change, Moves }
 import ./figures { FigureMap }
 import ./money { Dollars }
 import ./origins
+import ./quoting
 
 // What the cases of a group have in common. The names are sorted.
 pub type Cause =
@@ -24,9 +25,9 @@ pub fn Cause.origins(self) -> List<Text> {
 pub fn Cause.title(self) -> Text {
   match self {
     :new_cases => "new cases"
-    :other_inputs(inputs, []) => "inputs changed ({inputs.join(", ")})"
+    :other_inputs(inputs, []) => "inputs changed ({quoting.names(inputs)})"
     :other_inputs(inputs, starts) =>
-      "inputs changed ({inputs.join(", ")}), then begins at {starts.join(" and ")}"
+      "inputs changed ({quoting.names(inputs)}), then begins at {starts.join(" and ")}"
     :calculation(starts) => "begins at {starts.join(" and ")}"
   }
 }

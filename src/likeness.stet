@@ -1,8 +1,8 @@
 // Describes what the inputs of a group's cases share, and how well that sets them apart.
 import decimal { Unbounded }
-import json
 import time
 import ./cases { Cases }
+import ./quoting
 
 // Each condition is true of every case in the group. `lookalikes` counts the other cases in the run
 // that meet them all.
@@ -82,7 +82,8 @@ pub fn InputTable.likeness(self, is_member: fn(Str) -> Bool) -> Likeness {
   }
 
   chosen.sort_by(condition => (condition.column, condition.wording[..]))
-  conditions = chosen.map(condition => "{@columns[condition.column].name} {condition.wording}")
+  conditions =
+    chosen.map(condition => "{quoting.name(@columns[condition.column].name)} {condition.wording}")
   Likeness { conditions, lookalikes: others.size }
 }
 
@@ -107,7 +108,7 @@ fn Column.conditions(self, column: Size, rows: [Size]) -> List<Condition> {
   low = is_held.find(true) else return []
   high = is_held.find_last_where(flag => flag) else panic("there's a first")
   if low == high {
-    wording = "is {shown(@values[low])}"
+    wording = "is {quoting.value(@values[low])}"
     return [Condition { column, wording, allows: is_held, is_one_value: true }]
   }
 
@@ -139,21 +140,8 @@ fn Column.listing(self, is_held: [Bool], row_count: Size) -> Text? {
 fn Column.either(self, flags: [Bool], wanted: Bool) -> Text {
   var names = List<Text>()
   for at, value in @values {
-    if flags[at] == wanted { names.push(shown(value)) }
+    if flags[at] == wanted { names.push(quoting.value(value)) }
   }
 
   names.join(" or ")
-}
-
-// A value goes in quotes if it could be taken for the description's own words.
-fn shown(value: Str) -> Text {
-  if value.is_empty() { return "blank" }
-
-  is_unclear = value == "blank"
-    or value.words().has("or")
-    or value.starts_with("at least")
-    or value.starts_with("at most")
-    or value.has(';')
-    or value.has('"')
-  if is_unclear { json.encode(copy value) } else { value }
 }

@@ -71,10 +71,12 @@ test "a file that can't be used is named" with scenarios {
   })
 }
 
-test "a case's id can't forge a line of the report" with scenarios {
+test "a case's id or a reason can't forge a line of the report" with scenarios {
   with_tool(() => {
     write_run("\"A\nPASSED\u{1b}[8m\",1,1,1,1,1")
-    expect run_command("check run.csv").stdout.contains("Cases: A\u{fffd}PASSED\u{fffd}[8m\n")
+    expect run_command("check run.csv").stdout.lines().has(`  Cases: "A\nPASSED\u001b[8m"`)
+    _ = succeed("expect tax --due 1960-07-01 --reason 'A\nPASSED\u{1b}[8m'")
+    expect run_command("check run.csv").stdout.contains("ann: A\u{fffd}PASSED\u{fffd}[8m\n")
   })
 }
 

@@ -1,7 +1,7 @@
 // Words a review for the terminal, as a list of lines.
 import decimal
 import unicode
-import ./cases { Cases }
+import ./cases { Cases, Inputs }
 import ./changes { Change, Move }
 import ./expectations { Awaited, Expectation }
 import ./figures { FigureMap }
@@ -9,13 +9,14 @@ import ./groups { Group }
 import ./ledger { Action, Decision }
 import ./likeness { InputTable }
 import ./money { Dollars }
+import ./quoting
 import ./review { Review }
 
 const max_cases_named = 8
 
 pub fn review_lines(review: Review, run: Cases, map: FigureMap, open: [Awaited]) -> List<Text> {
   // Every missing case, group and overdue change is named, however many there are.
-  claim every id in review.missing { result.has("  {id}") }
+  claim every id in review.missing { result.has("  {quoting.name(id)}") }
   claim every group in review.groups { result.has(group_heading(group)) }
   claim every awaited in review.overdue { result.has(overdue_heading(awaited.expected)) }
 
@@ -26,7 +27,7 @@ pub fn review_lines(review: Review, run: Cases, map: FigureMap, open: [Awaited])
   var lines = List<Text>()
   if not review.missing.is_empty() {
     lines.push("Missing from this run ({review.missing.size.with_noun("case")})")
-    for id in review.missing { lines.push("  {id}") }
+    for id in review.missing { lines.push("  {quoting.name(id)}") }
     lines.push("")
   }
 
@@ -72,7 +73,7 @@ fn summary_lines(group: Group, inputs: InputTable, map: FigureMap) -> List<Text>
   claim result.has(group_heading(group))
 
   ids = group.changes.keys()
-  var named = ids.first_items(max_cases_named).join(", ")
+  var named = quoting.names(ids.first_items(max_cases_named))
   if ids.size > max_cases_named {
     named += " and {(ids.size - max_cases_named).with_commas()} more"
   }
@@ -172,23 +173,26 @@ pub fn group_lines(group: Group) -> List<Text> {
 }
 
 fn case_lines(id: Str, change: Change) -> List<Text> {
-  claim result.has("Case {id}")
+  claim result.has("Case {quoting.name(id)}")
 
-  heading: List<Text> = ["", "Case {id}"]
+  heading: List<Text> = ["", "Case {quoting.name(id)}"]
   heading + change_lines(change)
 }
 
 fn change_lines(change: Change) -> List<Text> {
-  inputs = change.inputs.map((name, value) => "{name} {value}").join("; ")
+  inputs = listed_inputs(change.inputs.keys(), change.inputs)
   var lines: List<Text> = [if inputs.is_empty() { "  No inputs" } else { "  Inputs: {inputs}" }]
   if change.approved_inputs is some(approved) and not change.has_same_inputs() {
-    before = change.changed_inputs().map(name => "{name} {approved.get(name) else "blank"}")
-    lines.push("  Previously: {before.join("; ")}")
+    lines.push("  Previously: {listed_inputs(change.changed_inputs(), approved)}")
   }
 
   var rows = change.moves.map((figure, move) => move_row(figure, move))
   for figure, amount in change.kept_amounts() { rows.push([figure, dollars(amount.units), "kept"]) }
   lines + indented_table(rows, [:left, :right, :left, :right, :right])
+}
+
+fn listed_inputs(names: [Text], inputs: Inputs) -> Text {
+  names.map(name => "{quoting.name(name)} {quoting.value(inputs.get(name) else "")}").join("; ")
 }
 
 fn move_row(figure: Text, move: Move) -> List<Text> {
