@@ -55,6 +55,11 @@ test "numbers and dates go by their values" {
     == "born is at most 1960-06-30 (0)"
 }
 
+test "two spellings of a number are different values, as they are in a comparison" {
+  expect described("rules", ["in1,1.10", "in2,1.10", "out1,1.1", "out2,1.2"]) == "rules is 1.10 (0)"
+  expect described("fund", ["in1,0800", "out1,800"]) == "fund is 0800 (0)"
+}
+
 test "a blank can be shared, but isn't in any range" {
   expect described("salary", ["in1,", "in2,", "out1,5"]) == "salary is blank (0)"
   expect described("salary", ["in1,", "in2,1", "out1,5"]) == " (1)"
