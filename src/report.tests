@@ -45,10 +45,6 @@ fn as_seen(line: Str) -> Text {
   seen
 }
 
-fn is_same(one: Str, other: Str) -> Bool {
-  one == other or (one.to_float() is some(number) and other.to_float() == number)
-}
-
 fn is_at_most(low: Str, high: Str) -> Bool {
   if low.is_empty() or high.is_empty() { return false }
   if low.to_float() is some(left) and high.to_float() is some(right) {
@@ -74,7 +70,7 @@ fn split_phrases(text: Str, separator: Str) -> List<Text> {
 fn is_listed(value: Str, listing: Str) -> Bool {
   split_phrases(listing, " or ").any(word => {
     if word == "blank" { return value.is_empty() }
-    if word.starts_with(`"`) { json.try_decode<Text>(word) == value } else { is_same(word, value) }
+    if word.starts_with(`"`) { json.try_decode<Text>(word) == value } else { word == value }
   })
 }
 
@@ -131,8 +127,7 @@ fn check_description(members: [List<Text>], others: [List<Text>]) {
   // An input with one value throughout the group, but not throughout the run, is always given.
   var fixed_count = 0
   for name, value in members[0] {
-    if members.all(row => is_same(row[name], value))
-        and others.any(row => not is_same(row[name], value)) {
+    if members.all(row => row[name] == value) and others.any(row => row[name] != value) {
       expect conditions.any(condition => condition.starts_with("{name} is "))
       fixed_count += 1
     }
