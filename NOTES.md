@@ -24,6 +24,6 @@
 - A blank amount means that the figure doesn't apply, and differs from 0.00 whatever the tolerance. Dropping a figure from the map makes its approved amounts blank, which needs review.
 - Ids and inputs are compared as text, without the spaces around them, so an age that goes from 67 to 67.0 has changed.
 - A run is refused if it has no cases, repeats an id, lacks a figure's column or has an amount that isn't a number. A map is refused if it has a cycle or an unlisted feeder.
-- A group's description gives each input that has one value throughout the group but not throughout the run, and up to three bounds or lists that set the group apart.
+- A group's description gives each input that has one value throughout the group but not throughout the run, and up to three bounds or lists that set the group apart. Only a bound treats 1.1 and 1.10 as the same.
 - An input's value is in quotes if it could be taken for the report's own words, such as "blank" or "single or widowed". So is an id or an input's name that has a space or a comma. In any of them, a character that can't be seen is spelled out, as in `"60\u00a0"`.
 - An expected change is overdue from the day after its date, in the machine's time zone. Only a group that changes its figure in an already approved case can fulfil it.

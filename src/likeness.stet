@@ -10,8 +10,8 @@ pub data Likeness { conditions: List<Text>, lookalikes: Size }
 
 // One input across the whole run. `values` has each of its values once, in order, with a blank
 // first. `cells` has each case's position in `values`. It's a scale if they're all numbers or
-// dates.
-type Column { name: Text, is_scale: Bool, values: List<Text>, cells: List<Size> }
+// dates. `ranks` has each value's place on that scale, which spellings such as 67 and 67.0 share.
+type Column { name: Text, is_scale: Bool, values: List<Text>, ranks: List<Size>, cells: List<Size> }
 
 // A run's inputs by column. It's built once, so that no group has to parse them again.
 pub type InputTable { ids: List<Text>, columns: List<Column> }
@@ -33,16 +33,15 @@ fn Column.new(name: Str, texts: [Text]) -> Column {
   are_numbers = values.all(value => value.is_empty() or Unbounded.read(value) is not none)
   if are_numbers { values.sort_with(is_lower_number) }
 
-  // Two spellings of one number, such as 67 and 67.0, get the same position.
-  var distinct = List<Text>(), positions = Map<Text, Size>()
-  for value in values {
-    is_repeat = are_numbers and distinct.last() is some(last) and not is_lower_number(last, value)
-    if not is_repeat { distinct.push(value) }
-    positions[value] = distinct.size - 1
+  var ranks = List<Size>(), positions = Map<Text, Size>()
+  for at, value in values {
+    is_tie = are_numbers and at > 0 and not is_lower_number(values[at - 1], value)
+    ranks.push(if is_tie { ranks[at - 1] } else { at })
+    positions[value] = at
   }
 
   cells = texts.map(text => positions[text])
-  Column { name, is_scale: are_numbers or are_dates, values: distinct, cells }
+  Column { name, is_scale: are_numbers or are_dates, values, ranks, cells }
 }
 
 // A blank is lower than any number.
@@ -114,8 +113,9 @@ fn Column.conditions(self, column: Size, rows: [Size]) -> List<Condition> {
 
   var found = List<Condition>()
   if @is_scale and not @values[low].is_empty() {
-    from_low = List.filled_by(@values.size, at => at >= low)
-    up_to_high = List.filled_by(@values.size, at => at <= high and not @values[at].is_empty())
+    from_low = List.filled_by(@values.size, at => @ranks[at] >= @ranks[low])
+    up_to_high =
+      List.filled_by(@values.size, at => @ranks[at] <= @ranks[high] and not @values[at].is_empty())
     found.push(Condition { column, wording: "is at least {@values[low]}", allows: from_low })
     found.push(Condition { column, wording: "is at most {@values[high]}", allows: up_to_high })
   }

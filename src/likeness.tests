@@ -50,7 +50,8 @@ test "other cases that are just as alike are counted" {
 
 test "numbers and dates go by their values" {
   expect described("age", ["in1,100", "in2,67", "out1,9", "out2,"]) == "age is at least 67 (0)"
-  expect described("age", ["in1,67", "in2,67.0", "out1,6.7e1", "out2,9"]) == "age is 6.7e1 (1)"
+  expect described("age", ["in1,67", "in2,67.0", "out1,6.7e1", "out2,9"])
+    == "age is at least 67 (1)"
   expect described("born", ["in1,1959-12-31", "in2,1960-06-30", "out1,1960-07-01", "out2,"])
     == "born is at most 1960-06-30 (0)"
 }
