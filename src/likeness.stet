@@ -104,7 +104,7 @@ fn Column.conditions(self, column: Size, rows: [Size]) -> List<Condition> {
   var is_held = List.filled(@values.size, false)
   for row in rows { is_held[@cells[row]] = true }
 
-  low = is_held.find(true) else return []
+  low = is_held.find(true) else panic("a group has a case")
   high = is_held.find_last_where(flag => flag) else panic("there's a first")
   if low == high {
     wording = "is {quoting.value(@values[low])}"
