@@ -71,6 +71,15 @@ test "a file that can't be used is named" with scenarios {
   })
 }
 
+test "a mistyped check doesn't pass" with scenarios {
+  with_first_run_approved(() => {
+    for command in ["check", "chek run.csv", "check run.csv more.csv", "check run.csv --leger x"] {
+      result = run_command(command)
+      expect result.exit_code == 2 and result.stdout == ""
+    }
+  })
+}
+
 test "a case's id or a reason can't forge a line of the report" with scenarios {
   with_tool(() => {
     write_run("\"A\nPASSED\u{1b}[8m\",1,1,1,1,1")
