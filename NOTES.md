@@ -5,6 +5,12 @@
 - **What is an expected change?** We took it to be a reviewer's notice that a figure should change by a date. It approves nothing, and stays open until a reviewer says which group fulfils it, or withdraws it.
 - **How small is a small difference?** Each figure has its own tolerance in the map, and it's zero unless one is given.
 - **Should a fraction of a cent be refused?** We round it to the nearest cent as the run is read, with halves going away from zero.
+- **Should a wider tolerance need a reviewer's decision?** It doesn't now, so editing the map can make a failing run pass with nothing in the ledger. The ledger could hold the tolerances instead.
+- **Is version control enough to protect the ledger?** An approved amount that's edited by hand is believed, and deleting the last line undoes its decision. Checking each line against its group's id would catch an accidental edit, but a deliberate one would take signatures.
+- **Can a small difference be an origin?** If tax moves by a tolerated 2 cents and the balance that it feeds moves by $10, we say that it begins at the balance. We could name the tax.
+- **Should unrelated changes that meet in one total be accepted separately?** Each combination of origins is its own group, since the total can't be divided. So five changes that overlap can make 31 groups, and a change to rounding everywhere can make nearly one for each case.
+- **Should new cases, and those whose inputs changed, wait until the other groups are explained?** Their amounts may include a bug that another group shows, and they can be accepted with no warning of that.
+- **Should an expected change be allowed for a figure that isn't in the map yet, or be fulfilled after its group was accepted?** Neither is. A reviewer who forgets `--fulfils` has to withdraw it.
 
 ## Rules that must always hold
 1. A run passes only if every case in it has been approved with those very inputs, and every amount is within its tolerance of the approved one.

@@ -53,7 +53,7 @@ Look at the first group and accept it. The next check shows only the second, whi
 | `withdraw N --reason TEXT` | Stops expecting a change |
 | `history [CASE]` | Lists the decisions and the open expected changes, or one case's approvals |
 
-The exit code is 1 if `check` finds anything, 2 if a file or a request is refused, and otherwise 0. A decision is recorded under `--by NAME`, or else `$USER`.
+The exit code is 1 if `check` finds anything, 2 if a file or a request is refused, and otherwise 0. If its output can't be written, a command may end with 101 or 141 even though its decision was saved, so look at `history`. A decision is recorded under `--by NAME`, or else `$USER`.
 
 A group's id is a digest of its cases, inputs and amounts. If any of those change after the review, `accept` refuses the old id.
 
@@ -67,10 +67,10 @@ Each command reads the whole ledger, so it slows as that grows. With 20,000 case
 
 ## What's proved and what's tested
 
-Proved, for runs and ledgers of any size. Each item says where its proof stops.
+Proved, for runs and ledgers of any size. Each item says where its proof stops. That good files aren't refused is only tested, and so is handing the command line's arguments to any command but `check`.
 
 - **The verdict.** A check that isn't refused exits with 0 exactly when no approved case is missing, every case has its approved inputs, every amount is within its tolerance of the approved one, and no open expected change is past its date. It goes by the run, map and ledger just as they were loaded. Choosing those files from the options, reading CSV, rounding to cents and finding the local date are only tested.
-- **The report** names every missing case, group and overdue change, and ends with the right verdict. An id of plain letters, digits, `-` and `_` is given as it is. Quoting other ids, the rest of the wording and the summaries of amounts are only tested.
+- **The report** names every missing case, has a heading for every group and overdue change, and ends with the right verdict. A missing case's id is given as it is if it has just ASCII letters, digits, `-` and `_`. Quoting other ids, what the headings say, the rest of the wording and the summaries of amounts are only tested.
 - **Groups.** Each amount that's beyond its tolerance is in exactly one group, as it was approved and as it is in the run, and no smaller difference is in any. A case that's new or has other inputs is in exactly one group too. That it's the group with the right origin is only tested.
 - **A group's id** is made from every case, input and amount in the group, old and new. It has 128 bits of SHA-256, and we assume that two different groups don't get the same ones.
 - **`show`** prints a section for every case in the group that has that id. That a section has all of its case's inputs and amounts is only tested.
@@ -87,4 +87,4 @@ Only tested:
 - Stale ids, the amounts that `show` lists and the list of missing cases are also tried on 20,000 cases, with the built program.
 - `history`, two reviewers who accept at once, and a crash, power cut or disk failure during `accept`.
 
-Checked on every run: each decision in the ledger has a reviewer and a reason, and each approval starts from the amounts that the earlier ones left. That catches conflicting merges, but not a deliberate edit.
+Checked on every run: each decision in the ledger has a reviewer and a reason, and each approval starts from the amounts that the earlier ones left. That catches conflicting merges. It doesn't catch an edit to a case's latest amount, or the loss of a line that no later one depends on.
