@@ -506,3 +506,47 @@ test "show gives the old value of each of many inputs and amounts" with scenario
     expect succeed("show run.csv {group_ids()[0]}").ends_with("  Previously: {previously}\n{moves}")
   })
 }
+
+// In after.csv, a bug doubles A's tax. In grown.csv, it also reaches B, whose age has changed, and
+// the new case C.
+fn with_doubled_tax(scene: fn()) {
+  with_tool(() => {
+    write_file("figures.csv", "figure,fed_by,tolerance\ntax,,0.02\nfee,,\n")
+    write_file("wide.csv", "figure,fed_by,tolerance\ntax,,20\nfee,,\n")
+    write_file("before.csv", "case,age,tax,fee\nA,60,15,5\nB,61,15,5\n")
+    write_file("after.csv", "case,age,tax,fee\nA,60,30,5\nB,61,15,5\n")
+    write_file("grown.csv", "case,age,tax,fee\nA,60,30,5\nB,62,30,5\nC,63,30,5\n")
+    group = "e07bcd4415f10cfe81aa44838f566202"
+    expect succeed("accept before.csv {group} --by Ann --reason 'Matches the workbook'")
+      == "Accepted group {group}: new cases (2 cases)\n"
+    scene()
+  })
+}
+
+test "a wider tolerance is refused until a reviewer approves it" with scenarios {
+  with_doubled_tax(() => {
+    (saved, new_case) = (read_file("approvals.jsonl"), group_ids("grown.csv")[2])
+    for command in [
+      "check after.csv",
+      "show grown.csv {new_case}",
+      "accept grown.csv {new_case} --reason x",
+    ] {
+      expect run_command("{command} --figures wide.csv") == refused(
+        "the map gives tax a tolerance of 20.00, which is wider than the 0.02 on record. "
+          + "To approve it, run signoff tolerate tax --reason TEXT with this map and ledger"
+      )
+    }
+
+    expect read_file("approvals.jsonl") == saved
+    expect succeed("tolerate tax --figures wide.csv --by Bo --reason 'Tax is only an estimate'")
+      == "Set the tolerance of tax to 20.00\n"
+    expect succeed("check after.csv --figures wide.csv")
+      == "PASSED: 2 cases checked, nothing to explain.\n"
+    expect succeed("history").ends_with(
+      "{time.date(Clock.now())} Set the tolerance of tax to 20.00\n  Bo: Tax is only an estimate\n"
+    )
+
+    // That approved no amount, so the narrower map still finds the bug.
+    expect group_ids("after.csv") == ["e8f3d9eb0b772d4eb8a0e2651707f46c"]
+  })
+}
