@@ -19,6 +19,26 @@ pub fn FigureMap.tolerance(self, name: Str) -> Tolerance {
   if @figures.get(name) is some(figure) { figure.tolerance } else { 0 }
 }
 
+// The key is the figure's name.
+pub type Tolerances = Map<Text, Tolerance>
+
+pub fn FigureMap.tolerances_not_in(self, recorded: Tolerances) -> Tolerances {
+  claim every name: Text {
+    if @figures.get(name) is some(figure) and not recorded.has(name) {
+      result.get(name) == figure.tolerance
+    } else {
+      not result.has(name)
+    }
+  }
+
+  var tolerances: Tolerances = Map()
+  for name, figure in @figures {
+    if not recorded.has(name) { tolerances[name] = figure.tolerance }
+  }
+
+  tolerances
+}
+
 // Any that have left the map come last.
 pub fn FigureMap.in_feed_order(self, names: Set<Text>) -> List<Text> {
   // It has each of the names once.

@@ -6,6 +6,7 @@ import unicode
 import ./baseline { Baseline }
 import ./changes { Change }
 import ./expectations { Awaited, Expectation, Expectations }
+import ./figures { Tolerances }
 import ./problem { Problem }
 
 pub type Words = Text where not unicode.trim(it).is_empty(), "can't be blank"
@@ -17,7 +18,15 @@ pub type Action = accepted(Approval) | expected(Expectation) | withdrew(number: 
 
 // `group` and `title` are as the reviewer saw them. The keys of `changes` are the cases' ids.
 // `fulfils` has the numbers of the expected changes that the reviewer says this is.
-pub data Approval { group: Text, title: Text, fulfils: List<Int> = [], changes: Map<Text, Change> }
+pub data Approval {
+  group: Text,
+  title: Text,
+  fulfils: List<Int> = [],
+
+  // The map's tolerances for the figures that had none on record. Older ledgers don't have this.
+  tolerances: Tolerances = Map(),
+  changes: Map<Text, Change>,
+}
 
 // Whether it names this expected change as fulfilled or withdrawn.
 spec fn Action.closes(self, number: Int) -> Bool {
@@ -39,11 +48,17 @@ spec fn Approval.moves(self, figure: Text) -> Bool {
 pub type Ledger {
   pub readonly approved: Baseline,
   pub readonly expectations: Expectations,
+  pub readonly tolerances: Tolerances,
   decisions: ProofOnly<List<Decision>>,
 }
 
 pub fn Ledger.new() -> Ledger {
-  Ledger { approved: Baseline(), expectations: Expectations(), decisions: proof_only([]) }
+  Ledger {
+    approved: Baseline(),
+    expectations: Expectations(),
+    tolerances: Map(),
+    decisions: proof_only([]),
+  }
 }
 
 pub fn Ledger.apply(edit self, decision: Decision) fails Problem {
@@ -91,6 +106,17 @@ pub fn Ledger.apply(edit self, decision: Decision) fails Problem {
     every awaited in @expectations.open { (old @expectations.open).has(awaited) }
   }
 
+  // An approval records a figure's first tolerance, and never changes one that's on record.
+  claim if succeeds {
+    every figure: Text {
+      match decision.action {
+        :accepted(approval) if not (old @tolerances).has(figure) =>
+          @tolerances.get(figure) == approval.tolerances.get(figure)
+        else => @tolerances.get(figure) == (old @tolerances).get(figure)
+      }
+    }
+  }
+
   match decision.action {
     :accepted(approval) => @accept(approval)
     :expected(expected) =>
@@ -118,6 +144,12 @@ fn Ledger.accept(edit self, approval: Approval) {
     }
 
     @expectations.close(number)
+  }
+
+  // Two branches may each have recorded a figure's first tolerance. After a merge, the earlier
+  // stands.
+  for figure, tolerance in approval.tolerances {
+    if not @tolerances.has(figure) { @tolerances[figure] = tolerance }
   }
 
   @approved.approve(approval.changes)

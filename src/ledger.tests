@@ -69,6 +69,18 @@ test "an early ledger, whose changes of inputs have no amounts, is still read" {
   expect parse(concat([first, line])).approved.cases == sample_run("A,61,100,15,5,80")
 }
 
+test "a merge of two approvals keeps the tolerance that was recorded first" {
+  ours = Approval { ..approval_of("A,,,,,", Ledger()), tolerances: Map.of_pairs([("tax", 0)]) }
+  theirs = Approval {
+    ..approval_of("B,,,,,", Ledger()),
+    tolerances: Map.of_pairs([("tax", 20), ("fee", 0.02)]),
+  }
+
+  merged = appended(appended([], decided(:accepted(ours))), decided(:accepted(theirs)))
+  expect parse(merged).tolerances.map((figure, tolerance) => "{figure} {tolerance}")
+    == ["tax 0.00", "fee 0.02"]
+}
+
 test "an expected change is overdue from the day after its date" {
   var ledger = Ledger()
   ledger.apply(decided(:expected(Expectation { number: 1, figure: "tax", due: today })))

@@ -8,7 +8,7 @@ import zone
 import ./cases { Cases }
 import ./expectations { Expectation }
 import ./figures { FigureMap }
-import ./ledger { Action, Decision, Ledger, Words }
+import ./ledger { Action, Approval, Decision, Ledger, Words }
 import ./problem { Problem }
 import ./report
 import ./review
@@ -223,10 +223,18 @@ fn accept(options: Options, run_path: Path, group_id: Str, request: Accept) {
       and approval.fulfils == request.fulfils
   }
 
+  // With it go the map's tolerances for the figures that have none on record.
+  claim before ledger.appended(_, decision) {
+    last review.of_run(_, map, state) returned _
+      and decision.action is :accepted(approval)
+      and identical(approval.tolerances, map.tolerances_not_in(state.tolerances))
+  }
+
   map = load_map(options.figures_path())
   (run, date) = (load_run(run_path, map), today())
   record(options, request.reason, state => {
-    :accepted(review.of_run(run, map, state, date).approval(group_id, request.fulfils))
+    approval = review.of_run(run, map, state, date).approval(group_id, request.fulfils)
+    :accepted(Approval { ..approval, tolerances: map.tolerances_not_in(state.tolerances) })
   })
 }
 
