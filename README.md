@@ -51,6 +51,7 @@ Look at the first group and accept it. The next check shows only the second, whi
 | `accept RUN GROUP --reason TEXT [--fulfils N]` | Approves that group, and can close an expected change |
 | `expect FIGURE --due DATE --reason TEXT` | Records that a figure should change by a date |
 | `withdraw N --reason TEXT` | Stops expecting a change |
+| `tolerate FIGURE --reason TEXT` | Records the map's tolerance for a figure, wider or narrower, and approves no amount |
 | `history [CASE]` | Lists the decisions and the open expected changes, or one case's approvals |
 
 The exit code is 1 if `check` finds anything, 2 if a file or a request is refused, and otherwise 0. If its output can't be written, a command may end with 101 or 141 even though its decision was saved, so look at `history`. A decision is recorded under `--by NAME`, or else `$USER`.

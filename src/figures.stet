@@ -12,6 +12,14 @@ pub data Figure { fed_by: List<Text>, tolerance: Tolerance }
 // `parse` puts each figure after all those that feed it.
 pub data FigureMap { figures: Map<Text, Figure> }
 
+pub fn FigureMap.check_has(self, name: Str) fails Problem {
+  claim succeeds == @figures.has(name)
+
+  if not @figures.has(name) {
+    fail Problem { message: "the map has no figure named {name}" }
+  }
+}
+
 // A figure that has left the map may still have approved amounts. It has no tolerance.
 pub fn FigureMap.tolerance(self, name: Str) -> Tolerance {
   claim if @figures.get(name) is some(figure) { result == figure.tolerance } else { result == 0 }

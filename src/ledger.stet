@@ -7,6 +7,7 @@ import ./baseline { Baseline }
 import ./changes { Change }
 import ./expectations { Awaited, Expectation, Expectations }
 import ./figures { Tolerances }
+import ./money { Tolerance }
 import ./problem { Problem }
 
 pub type Words = Text where not unicode.trim(it).is_empty(), "can't be blank"
@@ -14,7 +15,11 @@ pub type Words = Text where not unicode.trim(it).is_empty(), "can't be blank"
 pub data Decision { on: time.Date, by: Words, reason: Words, action: Action }
 pub Decision is Json { is_saved = true }
 
-pub type Action = accepted(Approval) | expected(Expectation) | withdrew(number: Int)
+pub type Action =
+  | accepted(Approval)
+  | expected(Expectation)
+  | withdrew(number: Int)
+  | tolerated(figure: Text, tolerance: Tolerance)
 
 // `group` and `title` are as the reviewer saw them. The keys of `changes` are the cases' ids.
 // `fulfils` has the numbers of the expected changes that the reviewer says this is.
@@ -32,7 +37,7 @@ pub data Approval {
 spec fn Action.closes(self, number: Int) -> Bool {
   match self {
     :accepted(approval) => approval.fulfils.has(number)
-    :expected(_) => false
+    :expected(_) | :tolerated(_, _) => false
     :withdrew(withdrawn) => withdrawn == number
   }
 }
@@ -106,12 +111,13 @@ pub fn Ledger.apply(edit self, decision: Decision) fails Problem {
     every awaited in @expectations.open { (old @expectations.open).has(awaited) }
   }
 
-  // An approval records a figure's first tolerance, and never changes one that's on record.
+  // An approval can record a figure's first tolerance. Only a decision to set it can change it.
   claim if succeeds {
     every figure: Text {
       match decision.action {
         :accepted(approval) if not (old @tolerances).has(figure) =>
           @tolerances.get(figure) == approval.tolerances.get(figure)
+        :tolerated(named, tolerance) if named == figure => @tolerances.get(figure) == tolerance
         else => @tolerances.get(figure) == (old @tolerances).get(figure)
       }
     }
@@ -122,6 +128,7 @@ pub fn Ledger.apply(edit self, decision: Decision) fails Problem {
     :expected(expected) =>
       @expectations.add(Awaited { expected, by: decision.by, reason: decision.reason })
     :withdrew(number) => @expectations.close(number)
+    :tolerated(figure, tolerance) => @tolerances[figure] = tolerance
   }
 
   @decisions = proof_only(@decisions + [decision])

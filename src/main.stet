@@ -27,6 +27,7 @@ type Command =
   | accept(run: cli.File, group: Text, Accept)  // approve the cases and amounts in one group
   | expect_change(figure: Text, Expect)  // say that a figure should change by a date
   | withdraw(number: Int, Withdraw)  // stop expecting a change
+  | tolerate(figure: Text, Tolerate)  // record the tolerance that the map gives a figure
   | history(case: Text?)  // list the decisions, or those about one case
 
 data Accept {
@@ -43,11 +44,16 @@ data Withdraw {
   reason: Words,  // why it's no longer expected
 }
 
+data Tolerate {
+  reason: Words,  // why that tolerance is right
+}
+
 Options is cli.Cli { by as "--by NAME", command as "COMMAND" }
 Command is cli.Cli { expect_change as "expect" }
 Accept is cli.Cli
 Expect is cli.Cli { due as "--due DATE" }
 Withdraw is cli.Cli
+Tolerate is cli.Cli
 
 table Outcome | exit_code: u8 {
   done        | 0
@@ -239,13 +245,24 @@ fn accept(options: Options, run_path: Path, group_id: Str, request: Accept) {
 }
 
 fn expect_change(options: Options, figure: Str, request: Expect) {
-  if not load_map(options.figures_path()).figures.has(figure) {
-    fail Problem { message: "the map has no figure named {figure}" }
-  }
-
+  load_map(options.figures_path()).check_has(figure)
   record(options, request.reason, state => {
     :expected(Expectation { number: state.expectations.next_number, figure, due: request.due })
   })
+}
+
+fn tolerate(options: Options, figure: Str, request: Tolerate) {
+  claim before ledger.appended(_, decision) {
+    last load_map returned map
+      and map.figures.has(figure)
+      and decision.action is :tolerated(named, tolerance)
+      and named == figure
+      and tolerance == map.tolerance(figure)
+  }
+
+  map = load_map(options.figures_path())
+  map.check_has(figure)
+  record(options, request.reason, _ => :tolerated(figure, map.tolerance(figure)))
 }
 
 fn history(path: Path) {
@@ -279,12 +296,20 @@ fn perform(options: Options) -> Outcome {
     }
   }
 
+  // No other command sets a tolerance.
+  claim before ledger.appended(_, decision) {
+    if decision.action is :tolerated(figure, _) {
+      options.command is :tolerate(named, _) and named == figure
+    }
+  }
+
   match options.command {
     :check(run) => return check(options, run.path())
     :show(run, group) => show(options, run.path(), group)
     :accept(run, group, request) => accept(options, run.path(), group, request)
     :expect_change(figure, request) => expect_change(options, figure, request)
     :withdraw(number, request) => record(options, request.reason, _ => :withdrew(number))
+    :tolerate(figure, request) => tolerate(options, figure, request)
     :history(none) => history(options.ledger_path())
     :history(some(id)) => case_history(options.ledger_path(), id)
   }

@@ -550,3 +550,22 @@ test "a wider tolerance is refused until a reviewer approves it" with scenarios 
     expect group_ids("after.csv") == ["e8f3d9eb0b772d4eb8a0e2651707f46c"]
   })
 }
+
+test "tolerate records the map's tolerance, and history lists it" with scenarios {
+  with_tool(() => {
+    expect run_command("tolerate levy --reason x") == refused("the map has no figure named levy")
+    expect run_command("tolerate tax").stderr.contains("--reason is needed")
+    expect succeed("tolerate fee --reason Exact") == "Set the tolerance of fee to 0.00\n"
+    write_file("figures.csv", map_text.replace("0.02", "1000"))
+    expect succeed("tolerate tax --reason Rough") == "Set the tolerance of tax to 1,000.00\n"
+
+    date = time.date(Clock.now())
+    expect succeed("history") == """
+      {date} Set the tolerance of fee to 0.00
+        ann: Exact
+      {date} Set the tolerance of tax to 1,000.00
+        ann: Rough
+
+      """
+  })
+}

@@ -232,6 +232,7 @@ pub fn headline(action: Action) -> Text {
     }
     :expected(expected) => "Expected {expectation_title(expected)}"
     :withdrew(number) => "Withdrew expected change {number}"
+    :tolerated(figure, tolerance) => "Set the tolerance of {figure} to {dollars(tolerance.units)}"
   }
 }
 
