@@ -30,6 +30,10 @@ pub fn FigureMap.tolerance(self, name: Str) -> Tolerance {
 // The key is the figure's name.
 pub type Tolerances = Map<Text, Tolerance>
 
+pub spec fn FigureMap.is_within(self, recorded: Tolerances) -> Bool {
+  every name, widest in recorded { @tolerance(name) <= widest }
+}
+
 pub fn FigureMap.tolerances_not_in(self, recorded: Tolerances) -> Tolerances {
   claim every name: Text {
     if @figures.get(name) is some(figure) and not recorded.has(name) {

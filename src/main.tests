@@ -1,4 +1,5 @@
 // These tests run the real main on a simulated machine.
+import random
 import server/scenarios {
   CommandResult, check_all_or_nothing, check_concurrent, read_file, run_command, write_file,
 }
@@ -567,5 +568,66 @@ test "tolerate records the map's tolerance, and history lists it" with scenarios
         ann: Rough
 
       """
+  })
+}
+
+// A line that approves A and B as in before.csv, from before tolerances were recorded.
+fn older_ledger(group: Str) -> Text {
+  moves = `"moves":{"tax":{"now":15.00},"fee":{"now":5.00}}`
+  `{"on":"2026-07-01","by":"Ann","reason":"Matches the workbook","action":{"accepted":{"group":"`
+    + group
+    + `","title":"new cases","fulfils":[],"changes":{`
+    + (`"A":{"inputs":{"age":"60"},` + moves + "},")
+    + (`"B":{"inputs":{"age":"61"},` + moves + "}}}}}\n")
+}
+
+// The tolerances are in cents. The map also has pay, so that it's never empty.
+fn write_map(tolerances: Map<Text, Int>) {
+  rows = tolerances.map((figure, cents) => "{figure},,0.0{cents}\n")
+  write_file("figures.csv", "figure,fed_by,tolerance\npay,,\n" + rows.join(""))
+}
+
+test "however the map is edited, runs go by the decided tolerances" (seed: u32) with scenarios {
+  with_tool(() => {
+    var rng = random.new(seed), mapped = Map<Text, Int>(), recorded = Map<Text, Int>(), added = ""
+    write_file("approvals.jsonl", older_ledger("e07bcd4415f10cfe81aa44838f566202"))
+    for step in 0..8 {
+      for name in ["tax", "fee"] {
+        if rng.below(6) == 0 { _ = mapped.swap_remove(name) } else { mapped[name] = rng.below(3) }
+      }
+
+      write_map(mapped)
+      figure = ["tax", "fee"][rng.below(2)]
+      is_too_wide = mapped.any((name, cents) => recorded.get(name) is some(most) and cents > most)
+
+      (tax, fee) = (rng.below(3), rng.below(3))
+      write_file("run.csv", "case,age,pay,tax,fee\nA,60,,15.0{tax},5.0{fee}\nB,61,,15,5{added}")
+      passes = mapped.size == 2 and tax <= mapped["tax"] and fee <= mapped["fee"]
+      expect run_command("check run.csv").exit_code
+        == if is_too_wide { 2 } else if passes { 0 } else { 1 }
+
+      match rng.below(3) {
+        0 => {
+          write_file("new.csv", "case,pay,tax,fee\nN{step},,,")
+          saved = read_file("approvals.jsonl")
+          group = group_ids("new.csv --ledger absent")[0]
+          accepted = run_command("accept new.csv {group} --reason x")
+          expect accepted.exit_code == if is_too_wide { 2 } else { 0 }
+          if is_too_wide {
+            expect read_file("approvals.jsonl") == saved
+            continue
+          }
+
+          added += "\nN{step},,,,"
+          for name, cents in mapped { _ = recorded.get_or_insert(name, cents) }
+        }
+        1 => {
+          tolerated = run_command("tolerate {figure} --reason x")
+          expect tolerated.exit_code == if mapped.has(figure) { 0 } else { 2 }
+          if mapped.get(figure) is some(cents) { recorded[figure] = cents }
+        }
+        else => _ = succeed("expect pay --due 9999-12-31 --reason x")
+      }
+    }
   })
 }

@@ -30,9 +30,20 @@ spec fn is_faithful(group: Group, approved: Cases, run: Cases) -> Bool {
 }
 
 pub fn of_run(run: Cases, map: FigureMap, ledger: Ledger, today: time.Date) -> Review {
+  proved require map.is_within(ledger.tolerances)
+
   claim result.passes
     == (is_as_approved(ledger.approved.cases, run, map)
       and every awaited in ledger.expectations.open { today <= awaited.expected.due })
+
+  // Whatever the map says, no amount passes that's beyond the tolerance on record.
+  claim if result.passes {
+    every id, _ in run {
+      every figure, recorded in ledger.tolerances {
+        are_close(amount(ledger.approved.cases, id, figure), amount(run, id, figure), recorded)
+      }
+    }
+  }
 
   // A missing case is always a failure, and is named.
   claim every id, _ in ledger.approved.cases {
