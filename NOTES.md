@@ -8,14 +8,16 @@
 5. Every difference is in exactly one group, and accepting one group leaves the others as they were.
 6. An expected change that's past its date fails every run until a reviewer deals with it.
 7. Every decision has a reason, and no decision is ever lost or rewritten.
+8. No run passes by a tolerance wider than the one on record, and only `tolerate` changes a recorded one.
 
 ## Other rules
 - A difference begins at a figure that's beyond its tolerance, when no other such figure reaches it through figures that moved. A small difference passes a large one on, but is never an origin.
 - A case's origins share a group if their effects meet in an amount that needs review. Otherwise the case is in a group for each.
 - A second change to a figure whose feeder has moved can't be told from a knock-on effect. The report warns of it if that figure is the origin of another group.
 - New cases make one group. A case whose inputs changed is grouped by those inputs and its origins, and is accepted whole. Its amounts that didn't move are kept for the new inputs, so `show` lists them, and the approval is refused if they've changed since.
-- Small differences aren't shown, and accepting a group doesn't approve them. Tolerances come from today's map, and aren't in the ledger.
+- Small differences aren't shown, and accepting a group doesn't approve them.
 - Each figure has its own tolerance. A run's fractions of a cent are rounded as it's read, with halves going away from zero.
+- If a merge of ledgers has two approvals that each record a figure's first tolerance, the earlier line's stands.
 - A blank amount means that the figure doesn't apply, and differs from 0.00 whatever the tolerance. Dropping a figure from the map makes its approved amounts blank, which needs review.
 - Ids and inputs are compared as text, without the spaces around them, so an age that goes from 67 to 67.0 has changed.
 - A run is refused if it has no cases, repeats an id, lacks a figure's column or has an amount that isn't a number. A map is refused if it has a cycle or an unlisted feeder.

@@ -58,6 +58,12 @@ The exit code is 1 if `check` finds anything, 2 if a file or a request is refuse
 
 A group's id is a digest of its cases, inputs and amounts. If any of those change after the review, `accept` refuses the old id.
 
+## Tolerances
+
+`accept` also records the map's tolerance, even zero, for each figure that has none on record. From then on `check`, `show` and `accept` refuse a map with a wider one, until a reviewer approves it with `tolerate`. A narrower one applies at once and leaves the record alone, as does dropping the figure from the map.
+
+A figure with none on record goes by the map. That's every figure in an older ledger, until its next `accept`, or a `tolerate` of that figure.
+
 ## Files
 
 - **The map,** figures.csv or `--figures PATH`, has the columns `figure`, `fed_by` (other figures, separated by spaces) and `tolerance` (in dollars, and zero if it's blank).
@@ -71,6 +77,7 @@ Each command reads the whole ledger, so it slows as that grows. With 20,000 case
 Proved, for runs and ledgers of any size. Each item says where its proof stops. That good files aren't refused is only tested, and so is handing the command line's arguments to any command but `check`.
 
 - **The verdict.** A check that isn't refused exits with 0 exactly when no approved case is missing, every case has its approved inputs, every amount is within its tolerance of the approved one, and no open expected change is past its date. It goes by the run, map and ledger just as they were loaded. Choosing those files from the options, reading CSV, rounding to cents and finding the local date are only tested.
+- **Tolerances.** `check`, `show` and `accept` never review a run by a tolerance wider than the recorded one, so no amount beyond that passes. `accept` records the map's for the figures that have none. Only `tolerate` changes a recorded one, and it records the map's for the figure that it's given.
 - **The report** names every missing case, has a heading for every group and overdue change, and ends with the right verdict. A missing case's id is given as it is if it has just ASCII letters, digits, `-` and `_`. Quoting other ids, what the headings say, the rest of the wording and the summaries of amounts are only tested.
 - **Groups.** Each amount that's beyond its tolerance is in exactly one group, as it was approved and as it is in the run, and no smaller difference is in any. A case that's new or has other inputs is in exactly one group too. That it's the group with the right origin is only tested.
 - **A group's id** is made from every case, input and amount in the group, old and new. It has 128 bits of SHA-256, and we assume that two different groups don't get the same ones.

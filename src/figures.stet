@@ -34,6 +34,21 @@ pub spec fn FigureMap.is_within(self, recorded: Tolerances) -> Bool {
   every name, widest in recorded { @tolerance(name) <= widest }
 }
 
+pub fn FigureMap.check_within(self, recorded: Tolerances) fails Problem {
+  claim succeeds == @is_within(recorded)
+
+  for name, widest in recorded {
+    tolerance = @tolerance(name)
+    if tolerance > widest {
+      fail Problem {
+        message: "the map gives {name} a tolerance of {tolerance.text().with_commas()}, "
+          + "which is wider than the {widest.text().with_commas()} on record. "
+          + "To approve it, run signoff tolerate {name} --reason TEXT with this map and ledger",
+      }
+    }
+  }
+}
+
 pub fn FigureMap.tolerances_not_in(self, recorded: Tolerances) -> Tolerances {
   claim every name: Text {
     if @figures.get(name) is some(figure) and not recorded.has(name) {

@@ -189,6 +189,7 @@ fn check(options: Options, run_path: Path) -> Outcome {
 
   map = load_map(options.figures_path())
   (run, state) = (load_run(run_path, map), load_ledger(options.ledger_path()))
+  map.check_within(state.tolerances)
   found = review.of_run(run, map, state, today())
   print(report.review_lines(found, run, map, state.expectations.open))
   if found.passes { :done } else { :run_failed }
@@ -210,6 +211,7 @@ fn show(options: Options, run_path: Path, group_id: Str) {
 
   map = load_map(options.figures_path())
   (run, state) = (load_run(run_path, map), load_ledger(options.ledger_path()))
+  map.check_within(state.tolerances)
   print(report.group_lines(review.of_run(run, map, state, today()).group(group_id)))
 }
 
@@ -239,6 +241,7 @@ fn accept(options: Options, run_path: Path, group_id: Str, request: Accept) {
   map = load_map(options.figures_path())
   (run, date) = (load_run(run_path, map), today())
   record(options, request.reason, state => {
+    map.check_within(state.tolerances)
     approval = review.of_run(run, map, state, date).approval(group_id, request.fulfils)
     :accepted(Approval { ..approval, tolerances: map.tolerances_not_in(state.tolerances) })
   })
