@@ -631,3 +631,28 @@ test "however the map is edited, runs go by the decided tolerances" (seed: u32) 
     }
   })
 }
+
+test "every command refuses an approval whose amount was edited" with scenarios {
+  with_doubled_tax(() => {
+    (group, new_case) = ("e07bcd4415f10cfe81aa44838f566202", group_ids("grown.csv")[2])
+    tax_of_a = `"60"},"moves":{"tax":{"now":`
+    edited = older_ledger(group).replace("{tax_of_a}15.00", "{tax_of_a}30.00")
+    write_file("approvals.jsonl", edited)
+    for command in [
+      "check after.csv",
+      "show grown.csv {new_case}",
+      "accept grown.csv {new_case} --reason x",
+      "expect tax --due 2099-07-01 --reason x",
+      "withdraw 1 --reason x",
+      "tolerate tax --reason x",
+      "history",
+      "history A",
+    ] {
+      expect run_command(command) == refused(
+        "approvals.jsonl: line 1: the approval's cases, inputs or amounts aren't those of group {group}"
+      )
+    }
+
+    expect read_file("approvals.jsonl") == edited
+  })
+}
