@@ -237,7 +237,7 @@ fn divide(
 }
 
 // Each case goes in as JSON, so that one text can't run into the next.
-fn digest(pieces: Map<Text, Change>) -> Text {
+pub fn digest(pieces: Map<Text, Change>) -> Text {
   // Every case goes into the id, however many there are. The limit is SHA-256's. The id keeps 128
   // bits, since whoever prepares two runs can make n bits agree in about 2^(n/2) tries.
   spec all_cases = pieces.entry_list().flat_map(piece => case_text(piece.key, piece.value).bytes)

@@ -7,6 +7,7 @@ import ./baseline { Baseline }
 import ./changes { Change }
 import ./expectations { Awaited, Expectation, Expectations }
 import ./figures { Tolerances }
+import ./groups
 import ./money { Tolerance }
 import ./problem { Problem }
 
@@ -56,6 +57,12 @@ pub type Ledger {
   pub readonly tolerances: Tolerances,
   decisions: ProofOnly<List<Decision>>,
 }
+  // Unless it has an early id, an approval counts only for the changes that its id was made from.
+  claim every decision in @decisions {
+    if decision.action is :accepted(approval) {
+      approval.group.size == 16 or approval.group == groups.digest(approval.changes)
+    }
+  }
 
 pub fn Ledger.new() -> Ledger {
   Ledger {
