@@ -9,6 +9,7 @@
 6. An expected change that's past its date fails every run until a reviewer deals with it.
 7. Every decision has a reason, and no decision is ever lost or rewritten.
 8. No run passes by a tolerance wider than the one on record, and only `tolerate` changes a recorded one.
+9. An approval with a 32-digit id counts only for the cases, inputs and amounts that the id was made from.
 
 ## Other rules
 - A difference begins at a figure that's beyond its tolerance, when no other such figure reaches it through figures that moved. A small difference passes a large one on, but is never an origin.
@@ -18,6 +19,7 @@
 - Small differences aren't shown, and accepting a group doesn't approve them.
 - Each figure has its own tolerance. A run's fractions of a cent are rounded as it's read, with halves going away from zero.
 - If a merge of ledgers has two approvals that each record a figure's first tolerance, the earlier line's stands.
+- An approval whose id has neither 16 nor 32 hex digits is refused. The order of the cases, inputs and amounts in its line doesn't matter.
 - A blank amount means that the figure doesn't apply, and differs from 0.00 whatever the tolerance. Dropping a figure from the map makes its approved amounts blank, which needs review.
 - Ids and inputs are compared as text, without the spaces around them, so an age that goes from 67 to 67.0 has changed.
 - A run is refused if it has no cases, repeats an id, lacks a figure's column or has an amount that isn't a number. A map is refused if it has a cycle or an unlisted feeder.

@@ -70,6 +70,13 @@ A figure with none on record goes by the map. That's every figure in an older le
 - **A run** is a CSV file with a column named `case` for the ids, and a column for each figure, in dollars. Every other column is an input.
 - **The ledger,** approvals.jsonl or `--ledger PATH`, gets a line for each decision. Keep it and the map in version control.
 
+Every command refuses a ledger in which an approval's cases, inputs or amounts aren't those of its group's id, and names the line. These are left to version control:
+
+- Approvals with the early ids of 16 digits, which aren't checked against their ids.
+- All other fields, such as the reviewer, the reason, the date and the recorded tolerances.
+- A removed line, unless a later one depends on it.
+- A forger who makes a new id, or cuts one down to 16 digits.
+
 Each command reads the whole ledger, so it slows as that grows. With 20,000 cases of 30 figures and three large approvals, a check took half a second and 200 MB.
 
 ## What's proved and what's tested
@@ -85,7 +92,7 @@ Proved, for runs and ledgers of any size. Each item says where its proof stops. 
 - **`accept`** saves just the changes of the group that has that id, in a review against the ledger as it stands. Applying them makes the group's inputs and amounts the run's, and moves no other amount. The other groups' old inputs and amounts are still the approved ones. That those groups keep their origins and ids is only tested.
 - **Approved results** change only by an approval, and no decision forgets a case. An approval of other inputs for a case is refused if any of its approved amounts has changed since the review, unless its line is from an early ledger and has no `approved_amounts`.
 - **An expected change** stays open, with its date, until a decision withdraws it, or names it as fulfilled and changes its figure. That `expect` and `withdraw` record what was asked for is only tested.
-- **The ledger.** Saving a decision keeps all that was there, and adds a line that reads back as that decision. It isn't confirmed until it's saved. Reading the ledger applies every line once, in order, or refuses the file.
+- **The ledger.** Saving a decision keeps all that was there, and adds a line that reads back as that decision. It isn't confirmed until it's saved. Reading the ledger applies every line once, in order, or refuses the file. In a ledger that's read, each approval has the very cases, inputs and amounts that its id was made from, unless that id has 16 digits. That a refusal names the line is only tested.
 
 Only tested:
 
@@ -95,4 +102,4 @@ Only tested:
 - Stale ids, the amounts that `show` lists and the list of missing cases are also tried on 20,000 cases, with the built program.
 - `history`, two reviewers who accept at once, and a crash, power cut or disk failure during `accept`.
 
-Checked on every run: each decision in the ledger has a reviewer and a reason, and each approval starts from the amounts that the earlier ones left. That catches conflicting merges. It doesn't catch an edit to a case's latest amount, or the loss of a line that no later one depends on.
+Checked on every run: each decision in the ledger has a reviewer and a reason, and each approval starts from the amounts that the earlier ones left. That catches conflicting merges.

@@ -236,23 +236,24 @@ fn divide(
   )
 }
 
-// Each case goes in as JSON, so that one text can't run into the next.
+// Each case goes in as JSON, so that one text can't run into the next. They go in by their ids,
+// since a tool that rewrites a ledger's JSON may reorder them.
 pub fn digest(pieces: Map<Text, Change>) -> Text {
   // Every case goes into the id, however many there are. The limit is SHA-256's. The id keeps 128
   // bits, since whoever prepares two runs can make n bits agree in about 2^(n/2) tries.
-  spec all_cases = pieces.entry_list().flat_map(piece => case_text(piece.key, piece.value).bytes)
+  spec all_cases = pieces.keys().sorted().flat_map(id => case_text(id, pieces[id]).bytes)
   claim if all_cases.size < 1 << 60 {
     result.bytes == codec.hex_of(sha256.sha256_of(all_cases))[..32]
   }
 
   var hash = sha256.Sha256.new()
-  for id, change in pieces {
-    spec done = pieces.entry_list()[..pieces.size - _rest.size()]
-      .flat_map(piece => case_text(piece.key, piece.value).bytes)
+  ids = pieces.keys().sorted()
+  for at, id in ids {
+    spec done = ids[..at].flat_map(earlier => case_text(earlier, pieces[earlier]).bytes)
 
     invariant if done.size < 1 << 60 { hash.has_input(done) }
 
-    text = case_text(id, change)
+    text = case_text(id, pieces[id])
     hash.add(text)
   }
 

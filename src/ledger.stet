@@ -1,5 +1,6 @@
 // The record of reviewers' decisions, saved as a line of JSON for each. The approved results aren't
 // saved apart from it, so every approved amount comes from a decision that has a reason.
+import codec
 import json { Json }
 import time
 import unicode
@@ -32,6 +33,12 @@ pub data Approval {
   // The map's tolerances for the figures that had none on record. Older ledgers don't have this.
   tolerances: Tolerances = Map(),
   changes: Map<Text, Change>,
+}
+
+// The early ids, of 16 digits, were made in another way, and are taken on trust.
+fn Approval.matches_id(self) -> Bool {
+  is_early = @group.size == 16 and codec.from_hex(@group) is not none
+  is_early or @group == groups.digest(@changes)
 }
 
 // Whether it names this expected change as fulfilled or withdrawn.
@@ -85,13 +92,15 @@ pub fn Ledger.apply(edit self, decision: Decision) fails Problem {
     baseline.is_after_approving(old @approved.cases, @approved.cases, approval.changes)
   }
 
-  // An approval is refused if it's out of date. If it fulfils nothing, that's the only reason.
+  // An approval is refused if it's out of date or doesn't match its id. If it fulfils nothing,
+  // those are the only reasons.
   claim if decision.action is :accepted(approval) {
     is_current = every id, change in approval.changes {
       baseline.starts_from(old @approved.cases, id, change)
     }
 
-    if approval.fulfils.is_empty() { succeeds == is_current } else { fails or is_current }
+    is_sound = is_current and approval.matches_id()
+    if approval.fulfils.is_empty() { succeeds == is_sound } else { fails or is_sound }
   }
 
   // An expected change stays open, as it was, unless this decision fulfils or withdraws it.
@@ -142,6 +151,12 @@ pub fn Ledger.apply(edit self, decision: Decision) fails Problem {
 }
 
 fn Ledger.accept(edit self, approval: Approval) {
+  if not approval.matches_id() {
+    fail Problem {
+      message: "the approval's cases, inputs or amounts aren't those of group {approval.group}",
+    }
+  }
+
   // This catches a line that was deleted, or two that a merge of branches has put together.
   for id, change in approval.changes {
     if not @approved.is_start_of(id, change) {

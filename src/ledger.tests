@@ -7,7 +7,7 @@ fn decided(action: Action) -> Decision { Decision { on: today, by: "Ann", reason
 
 fn approval_of(rows: Str, ledger: Ledger) -> Approval {
   changes = comparison.compare(ledger.approved.cases, sample_run(rows), sample_map()).changes
-  Approval { group: "0123", title: "all", changes }
+  Approval { group: groups.digest(changes), title: "all", changes }
 }
 
 fn with_approval(saved: [u8], rows: Str) -> List<u8> {
@@ -67,6 +67,42 @@ test "an early ledger, whose changes of inputs have no amounts, is still read" {
   action = `{"accepted":{"group":"e4e75e8dddd756fc","title":"","changes":` + changes + "}}"
   line = `{"on":"2027-01-08","by":"Ann","reason":"x","action":` + action + "}"
   expect parse(concat([first, line])).approved.cases == sample_run("A,61,100,15,5,80")
+}
+
+test "an edit to any of an approval's cases, inputs or amounts is refused" {
+  first = with_approval([], "A,60,100,15,5,80")
+  second = with_approval(first, "A,61,100,16,5,80\nB,,,,,")[first.size..].utf8_lossy()
+  (from, to) = each(
+    (`"B":`, `"C":`),
+    (`"B":`, `"C":{"inputs":{},"moves":{}},"B":`),
+    (`,"B":{"inputs":{},"moves":{}}`, ""),
+    (`"age":"60"`, `"age":"59"`),
+    (`"age":"61"`, `"age":"62"`),
+    (`"age":"61"`, `"term":"61"`),
+    (`"was":15.00`, `"was":15.01`),
+    (`"now":16.00`, `"now":16.01`),
+    (`,"now":16.00`, ""),
+    (`"moves":{}`, `"moves":{"fee":{"now":0.00}}`),
+    (`"approved_amounts":{"pay":100.00,"tax":15.00,"fee":5.00,"net":80.00},`, ""),
+  )
+  expect refusal(concat([first, second.replace(from, to)]))
+    .starts_with("line 2: the approval's cases, inputs or amounts aren't those of group ")
+}
+
+test "only an id of 16 digits is taken on trust" {
+  approval = approval_of("A,60,100,15,5,80", Ledger())
+  size = each(0..=33)
+  group = copy each("{approval.group}0", "z".repeat(33))[..size]
+  saved = appended([], decided(:accepted(Approval { ..approval, group })))
+  expect (refusal(saved) == "accepted") == (size is 16 | 32 and not group.has('z'))
+}
+
+test "an approval is still read if its JSON is written in another order" {
+  rows = "10,,1,2,,\n9,,,,,"
+  ten = `"10":{"moves":{"tax":{"now":2},"pay":{"now":1.0,"was":null}},"inputs":{}}`
+  changes = `{"9":{"inputs":{},"moves":{}}, ` + ten + "}"
+  (start, _) = with_approval([], rows).cut_bytes(`"changes":`)
+  expect parse(concat([start, `"changes":`, changes, "}}}"])).approved.cases == sample_run(rows)
 }
 
 test "a merge of two approvals keeps the tolerance that was recorded first" {
