@@ -656,3 +656,31 @@ test "every command refuses an approval whose amount was edited" with scenarios 
     expect read_file("approvals.jsonl") == edited
   })
 }
+
+test "new cases and changed inputs are warned of a change that's still open" with scenarios {
+  with_doubled_tax(() => {
+    expect run_command("check grown.csv") == failed("""
+      Group e8f3d9eb0b772d4eb8a0e2651707f46c: begins at tax (1 case)
+        Cases: A
+        Inputs: age is 60 (true of no other case)
+        tax  1 case  moved +15.00
+
+      Group 11b41a101d1a8831a5b50291baec327e: inputs changed (age), then begins at tax (1 case)
+        Cases: B
+        Inputs: age is 62 (true of no other case)
+        tax  1 case  moved +15.00
+        Careful: these amounts may include another group's change to tax
+
+      Group 0ad851c05e868c51a7f5a38d078a72b0: new cases (1 case)
+        Cases: C
+        Inputs: age is 63 (true of no other case)
+        tax  1 case  new, 30.00
+        fee  1 case  new, 5.00
+        Careful: these amounts may include another group's change to tax
+
+      FAILED: 3 cases checked, 3 unexplained groups.
+      """)
+
+    for id in group_ids("grown.csv")[1..] { _ = succeed("accept grown.csv {id} --reason x") }
+  })
+}
