@@ -2,6 +2,7 @@
 // numbered cases and figures, and calls none of the program's code.
 import decimal
 import random { Rng }
+import ./report
 
 const figure_count = 5
 const case_count = 4
@@ -62,6 +63,16 @@ fn Plan.pieces(self, case: Int, approved: Row?, now: Row) -> List<Piece> {
   pieces
 }
 
+// Whether the group with this title should be warned of another's change to the figure.
+fn is_suspect(figure: Int, title: Str, pieces: [Piece]) -> Bool {
+  if not pieces.any(piece => piece.title == title and piece.figures.has(figure)) { return false }
+
+  sources = pieces.filter(piece => piece.title.contains("f{figure}"))
+  if title != "new cases" and not title.contains("f{figure}") { return not sources.is_empty() }
+
+  not title.starts_with("begins at") and sources.any(piece => piece.title.starts_with("begins at"))
+}
+
 fn random_plan(edit rng: Rng) -> Plan {
   var plan = Plan { feeds: [], tolerances: [] }
   for to in all_figures() {
@@ -117,6 +128,21 @@ fn in_order(pieces: [Piece]) -> List<Piece> {
   pieces.sorted_by(piece => (piece.title[..], piece.case))
 }
 
+// For each group in a report, the sorted figures that its warning names.
+fn read_warnings(lines: [Text]) -> List<List<Text>> {
+  var warnings = List<List<Text>>()
+  for line in lines {
+    if line.starts_with("Group ") { warnings.push([]) }
+    listed = line.strip_prefix("  Careful: these amounts may include another group's change to ")
+      else continue
+    edit latest = warnings[warnings.size - 1]
+    expect latest.is_empty()
+    latest = listed.split_text(" or ").map(name => copy name).sorted()
+  }
+
+  warnings
+}
+
 test "reviews and approvals agree with a plain model" (seed: u32) {
   var rng = random.new(seed), saved = List<u8>(), approved = Map<Int, Row>()
   var calculator =
@@ -139,6 +165,12 @@ test "reviews and approvals agree with a plain model" (seed: u32) {
     expect found.groups.size == Set.of(pieces.map(piece => piece.title)).size
     expect found.missing.sorted() == missing.sorted().map(case => "{case}")
     expect found.passes == (pieces.is_empty() and missing.is_empty())
+
+    suspects = found.groups.map(group => {
+      all_figures().filter(f => is_suspect(f, group.cause.title(), pieces)).map(f => "f{f}")
+    })
+
+    expect read_warnings(report.review_lines(found, run, map, [])) == suspects
 
     var ids_left = List<Text>()
     for group in found.groups {
