@@ -15,6 +15,7 @@
 - A difference begins at a figure that's beyond its tolerance, when no other such figure reaches it through figures that moved. A small difference passes a large one on, but is never an origin.
 - A case's origins share a group if their effects meet in an amount that needs review. Otherwise the case is in a group for each.
 - A second change to a figure whose feeder has moved can't be told from a knock-on effect. The report warns of it if that figure is the origin of another group.
+- A group of new cases or changed inputs also gets that warning for each figure in its table that's an origin of an open group with unchanged inputs, even if it's the group's own origin too. A group has one warning at most, which names each figure once, and it can still be accepted.
 - New cases make one group. A case whose inputs changed is grouped by those inputs and its origins, and is accepted whole. Its amounts that didn't move are kept for the new inputs, so `show` lists them, and the approval is refused if they've changed since.
 - Small differences aren't shown, and accepting a group doesn't approve them.
 - Each figure has its own tolerance. A run's fractions of a cent are rounded as it's read, with halves going away from zero.

@@ -96,7 +96,7 @@ Proved, for runs and ledgers of any size. Each item says where its proof stops. 
 
 Only tested:
 
-- Origins, and the groups that are left after an approval, are compared with a plain model on generated maps and runs.
+- Origins, the "Careful" warnings and the groups that are left after an approval are compared with a plain model on generated maps and runs.
 - A group's description is read back and applied to generated cases. It has to be true of each case in the group, and give the right count of others.
 - What `show` prints for a generated case is read back, and has to give its id and its old and new inputs and amounts.
 - Stale ids, the amounts that `show` lists and the list of missing cases are also tried on 20,000 cases, with the built program.

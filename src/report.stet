@@ -33,11 +33,12 @@ pub fn review_lines(review: Review, run: Cases, map: FigureMap, open: [Awaited])
 
   inputs = InputTable(run)
   all_origins = Set.of(review.groups.flat_map(group => group.cause.origins())).keys()
+  recalculated = calculation_origins(review.groups)
   for at, group in review.groups {
     invariant every done in review.groups[..at] { lines.has(group_heading(done)) }
 
     lines += summary_lines(group, inputs, map)
-    lines += overlap_warning(group, all_origins)
+    lines += overlap_warning(group, all_origins, recalculated)
     lines += expectation_hints(group, open)
     lines.push("")
   }
@@ -101,11 +102,26 @@ fn shared_inputs(group: Group, inputs: InputTable) -> Text {
   "{found.conditions.join("; ")} (true of {others})"
 }
 
-// Once a figure's feeder has moved, a second change to that figure looks like a knock-on effect.
-// The only sign of it is that the figure is an origin in other cases.
-fn overlap_warning(group: Group, all_origins: [Text]) -> List<Text> {
+// The figures where a difference begins in a case whose inputs haven't changed.
+fn calculation_origins(open: [Group]) -> Set<Text> {
+  var starts = Set<Text>()
+  for group in open {
+    if group.cause is :calculation(origins) { starts.extend(origins) }
+  }
+
+  starts
+}
+
+// A change to a figure can pass for the effect of a feeder that moved, or of new inputs. The only
+// sign of it is that the figure is an origin in other cases.
+fn overlap_warning(group: Group, all_origins: [Text], recalculated: Set<Text>) -> List<Text> {
   own = group.cause.origins()
-  suspects = all_origins.filter(figure => not own.has(figure) and group.alters(figure))
+  has_new_inputs = group.cause is not :calculation(_)
+  suspects = all_origins.filter(figure => {
+    is_knock_on = not own.has(figure) and group.alters(figure)
+    is_knock_on or (has_new_inputs and recalculated.has(figure) and group.lists(figure))
+  })
+
   if suspects.is_empty() { return [] }
 
   ["  Careful: these amounts may include another group's change to {suspects.join(" or ")}"]
