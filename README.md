@@ -81,9 +81,10 @@ Each command reads the whole ledger, so it slows as that grows. With 20,000 case
 
 ## What's proved and what's tested
 
-Proved, for runs and ledgers of any size. Each item says where its proof stops. That good files aren't refused is only tested, and so is handing the command line's arguments to any command but `check`.
+Proved, for runs and ledgers of any size. Each item says where its proof stops. That good files aren't refused is only tested, and so is handing a command's own arguments to any command but `check`.
 
-- **The verdict.** A check that isn't refused exits with 0 exactly when no approved case is missing, every case has its approved inputs, every amount is within its tolerance of the approved one, and no open expected change is past its date. It goes by the run, map and ledger just as they were loaded. Choosing those files from the options, reading CSV, rounding to cents and finding the local date are only tested.
+- **The verdict.** A check that isn't refused exits with 0 exactly when no approved case is missing, every case has its approved inputs, every amount is within its tolerance of the approved one, and no open expected change is past its date. It goes by the run, map and ledger just as they were loaded. Reading CSV, rounding to cents and finding the local date are only tested.
+- **The files.** When `--figures` or `--ledger` names a file, no command loads another map, or reads or writes another ledger. The default names are only tested.
 - **Tolerances.** `check`, `show` and `accept` never review a run by a tolerance wider than the recorded one, so no amount beyond that passes. `accept` records the map's for the figures that have none. Only `tolerate` changes a recorded one, and it records the map's for the figure that it's given.
 - **The report** names every missing case, has a heading for every group and overdue change, and ends with the right verdict. A missing case's id is given as it is if it has just ASCII letters, digits, `-` and `_`. Quoting other ids, what the headings say, the rest of the wording and the summaries of amounts are only tested.
 - **Groups.** Each amount that's beyond its tolerance is in exactly one group, as it was approved and as it is in the run, and no smaller difference is in any. A case that's new or has other inputs is in exactly one group too. That it's the group with the right origin is only tested.

@@ -63,8 +63,17 @@ table Outcome | exit_code: u8 {
 
 claim never uses files except [files.read, record]
 
-fn Options.figures_path(self) -> Path { @figures?.path() else "figures.csv" }
-fn Options.ledger_path(self) -> Path { @ledger?.path() else "approvals.jsonl" }
+fn Options.figures_path(self) -> Path {
+  claim if @figures is some(named) { result == named.path() }
+
+  @figures?.path() else "figures.csv"
+}
+
+fn Options.ledger_path(self) -> Path {
+  claim if @ledger is some(named) { result == named.path() }
+
+  @ledger?.path() else "approvals.jsonl"
+}
 
 fn in_file(path: Path, problem: Problem) -> Problem {
   Problem { message: "{path}: {problem.message}" }
@@ -298,6 +307,12 @@ fn perform(options: Options) -> Outcome {
       identical(given, options) and path == run.path() and outcome == result
     }
   }
+
+  // Every command uses the map and the ledger that its options name.
+  claim before load_map(path) { path == options.figures_path() }
+  claim before io.read(path) { path == options.ledger_path() }
+  claim before io.update(path) { path == options.ledger_path() }
+  claim never uses files except [load_map, load_run, io.read, io.update, today]
 
   // No other command sets a tolerance.
   claim before ledger.appended(_, decision) {

@@ -684,3 +684,52 @@ test "new cases and changed inputs are warned of a change that's still open" wit
     for id in group_ids("grown.csv")[1..] { _ = succeed("accept grown.csv {id} --reason x") }
   })
 }
+
+test "history reads the ledger that's named, even an early one" with scenarios {
+  with_tool(() => {
+    write_file("old.jsonl", older_ledger("602754906178844c"))
+    decision = """
+      2026-07-01 Accepted group 602754906178844c: new cases (2 cases)
+        Ann: Matches the workbook
+      """
+    expect succeed("history --ledger old.jsonl") == "{decision}\n"
+    expect succeed("history A --ledger old.jsonl") == """
+      {decision}
+        Inputs: age 60
+        tax  blank  ->  15.00
+        fee  blank  ->   5.00
+
+      """
+  })
+}
+
+test "expect goes by the map that's named" with scenarios {
+  with_tool(() => {
+    write_file("next.csv", "figure,fed_by,tolerance\ntax,,0.02\nfee,,\nlevy,,\n")
+    expect succeed("expect levy --figures next.csv --due 2099-07-01 --by Ann --reason 'A new levy'")
+      == "Expected change 1, to levy, due 2099-07-01\n"
+  })
+}
+
+test "no command uses the default map or ledger when others are named" with scenarios {
+  with_tool(() => {
+    group = group_ids()[0]
+    write_file("map.csv", map_text)
+    write_file("figures.csv", "damaged")
+    write_file("approvals.jsonl", "damaged")
+    for command in [
+      "show run.csv {group}",
+      "accept run.csv {group} --reason x",
+      "expect tax --due 1960-07-01 --reason x",
+      "withdraw 1 --reason x",
+      "tolerate tax --reason x",
+      "check run.csv",
+      "history",
+      "history A",
+    ] {
+      _ = succeed("{command} --figures map.csv --ledger decisions.jsonl")
+    }
+
+    expect read_file("approvals.jsonl") == "damaged"
+  })
+}
