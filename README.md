@@ -101,6 +101,6 @@ Only tested:
 - A group's description is read back and applied to generated cases. It has to be true of each case in the group, and give the right count of others.
 - What `show` prints for a generated case is read back, and has to give its id and its old and new inputs and amounts.
 - Stale ids, the amounts that `show` lists and the list of missing cases are also tried on 20,000 cases, with the built program.
-- `history`, two reviewers who accept at once, and a crash, power cut or disk failure during `accept`.
+- `history`, two reviewers who decide at once, and a crash, power cut or disk failure during `accept`.
 
 Checked on every run: each decision in the ledger has a reviewer and a reason, and each approval starts from the amounts that the earlier ones left. That catches conflicting merges.

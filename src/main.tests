@@ -196,6 +196,17 @@ test "two reviewers at once act as if they took turns" with scenarios {
   })
 }
 
+test "a tolerance that's narrowed during an accept comes before it or after it" with scenarios {
+  with_first_run_approved(() => {
+    write_run(second_run)
+    write_file("strict.csv", map_text.replace("0.02", ""))
+    check_concurrent(
+      "accept run.csv {group_ids()[0]} --reason x",
+      "tolerate tax --figures strict.csv --reason y --by bo",
+    )
+  })
+}
+
 test "whatever fails, a group is accepted whole or not at all" with scenarios {
   with_first_run_approved(() => {
     write_run(second_run)
