@@ -93,7 +93,7 @@ Proved, for runs and ledgers of any size. Each item says where its proof stops. 
 - **`accept`** saves just the changes of the group that has that id, in a review against the ledger as it stands. Applying them makes the group's inputs and amounts the run's, and moves no other amount. The other groups' old inputs and amounts are still the approved ones. That those groups keep their origins and ids is only tested.
 - **Approved results** change only by an approval, and no decision forgets a case. An approval of other inputs for a case is refused if any of its approved amounts has changed since the review, unless its line is from an early ledger and has no `approved_amounts`.
 - **An expected change** stays open, with its date, until a decision withdraws it, or names it as fulfilled and changes its figure. That `expect` and `withdraw` record what was asked for is only tested.
-- **The ledger.** Saving a decision keeps all that was there, and adds a line that reads back as that decision. It isn't confirmed until it's saved. Reading the ledger applies every line once, in order, or refuses the file. In a ledger that's read, each approval has the very cases, inputs and amounts that its id was made from, unless that id has 16 digits. That a refusal names the line is only tested.
+- **The ledger.** Saving a decision keeps all that was there, and adds a line that reads back as that decision. It isn't confirmed until it's saved. Reading the ledger applies every line once, in order, or refuses the file. In a ledger that's read, each approval has the very cases, inputs and amounts that its id was made from, unless that id is 16 characters long, as the early ones are. That a refusal names the line is only tested.
 
 Only tested:
 

@@ -241,7 +241,7 @@ fn divide(
   )
 }
 
-// Each case goes in as JSON, so that one text can't run into the next. They go in by their ids,
+// Each case goes in as JSON, so that one text can't run into the next. They're sorted by id,
 // since a tool that rewrites a ledger's JSON may reorder them.
 pub fn digest(pieces: Map<Text, Change>) -> Text {
   // Every case goes into the id, however many there are. The limit is SHA-256's. The id keeps 128

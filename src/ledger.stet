@@ -175,13 +175,19 @@ fn Ledger.accept(edit self, approval: Approval) {
     @expectations.close(number)
   }
 
-  // Two branches may each have recorded a figure's first tolerance. After a merge, the earlier
-  // stands.
-  for figure, tolerance in approval.tolerances {
-    if not @tolerances.has(figure) { @tolerances[figure] = tolerance }
+  add_first_tolerances(edit @tolerances, approval.tolerances)
+  @approved.approve(approval.changes)
+}
+
+// Two branches may each record a figure's first tolerance. After a merge, the earlier one stands.
+fn add_first_tolerances(edit recorded: Tolerances, offered: Tolerances) {
+  claim every figure: Text {
+    recorded.get(figure) == ((old recorded).get(figure) else offered.get(figure))
   }
 
-  @approved.approve(approval.changes)
+  for figure, tolerance in offered {
+    if not recorded.has(figure) { recorded[figure] = tolerance }
+  }
 }
 
 spec fn filled(lines: [[u8]]) -> [[u8]] { lines.filter(line => line.trim().size > 0) }

@@ -314,7 +314,7 @@ fn perform(options: Options) -> Outcome {
   claim before io.update(path) { path == options.ledger_path() }
   claim never uses files except [load_map, load_run, io.read, io.update, today]
 
-  // No other command sets a tolerance.
+  // Only `tolerate` saves a decision to set a tolerance.
   claim before ledger.appended(_, decision) {
     if decision.action is :tolerated(figure, _) {
       options.command is :tolerate(named, _) and named == figure
