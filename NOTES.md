@@ -9,7 +9,10 @@
 6. An expected change that's past its date fails every run until a reviewer deals with it.
 7. Every decision has a reason, and no decision is ever lost or rewritten.
 8. No run passes by a tolerance wider than the one on record, and only `tolerate` changes a recorded one.
-9. An approval with a 32-digit id counts only for the cases, inputs and amounts that the id was made from.
+9. A signature, or an approval with a 32-digit id, counts only for the cases, inputs and amounts that its id was made from.
+10. Accepting an origin approves an amount only when every origin of its part has been signed for exactly that part. A part is one case's inputs and amounts, old and new, in a "begins at" group with unchanged inputs.
+11. Accepting one origin leaves every other origin's cases and id as they were.
+12. `check --by-origin` leaves no unexplained case out, and passes only when plain `check` does.
 
 ## Other rules
 - A difference begins at a figure that's beyond its tolerance, when no other such figure reaches it through figures that moved. A small difference passes a large one on, but is never an origin.
@@ -17,6 +20,9 @@
 - A second change to a figure whose feeder has moved can't be told from a knock-on effect. The report warns of it if that figure is the origin of another group.
 - A group of new cases or changed inputs also gets that warning for each figure in its table that's an origin of an open group with unchanged inputs, even if it's the group's own origin too. A group has one warning at most, which names each figure once, and it can still be accepted.
 - New cases make one group. A case whose inputs changed is grouped by those inputs and its origins, and is accepted whole. Its amounts that didn't move are kept for the new inputs, so `show` lists them, and the approval is refused if they've changed since.
+- An origin's block is warned of each other figure in its table that's an origin of any group in plain `check`, even one that the block meets or that has been signed.
+- A signature ends for good once any of its part's figures, or other inputs, are approved for that case. Until then it counts in any run that gives that very part, even if another run's part has been signed since.
+- If a merge of ledgers puts a waiting signature after an approval that has overtaken its part, the ledger opens and that signature never counts. A line that approves a part is refused unless the signatures that it relied on still stand.
 - Small differences aren't shown, and accepting a group doesn't approve them.
 - Each figure has its own tolerance. A run's fractions of a cent are rounded as it's read, with halves going away from zero.
 - If a merge of ledgers has two approvals that each record a figure's first tolerance, the earlier line's stands.
@@ -27,4 +33,4 @@
 - A group's description gives each input that has one value throughout the group but not throughout the run, and up to three bounds or lists that set the group apart. Only a bound treats 1.1 and 1.10 as the same.
 - An input's value is in quotes if it could be taken for the report's own words, such as "blank" or "single or widowed". So is an id or an input's name that has a space or a comma. In any of them, a character that can't be seen is spelled out, as in `"60\u00a0"`.
 - An expected change approves nothing, and needs a figure that's in the map. It's overdue from the day after its date, in the machine's time zone.
-- Only a group that changes its figure in an already approved case can fulfil an expected change, and only as that group is accepted. A reviewer who forgets `--fulfils` has to withdraw it.
+- Only a decision that approves a change to its figure in an already approved case can fulfil an expected change, and only as that decision is made. For an origin, every amount of the parts that it approves counts, even one that its table leaves out. A reviewer who forgets `--fulfils` has to withdraw it.
