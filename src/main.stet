@@ -22,13 +22,17 @@ data Options {
 }
 
 type Command =
-  | check(run: cli.File)  // list what's unexplained, and exit with 1 if anything is
+  | check(run: cli.File, Check)  // list what's unexplained, and exit with 1 if anything is
   | show(run: cli.File, group: Text)  // list every case and amount in one group
   | accept(run: cli.File, group: Text, Accept)  // approve the cases and amounts in one group
   | expect_change(figure: Text, Expect)  // say that a figure should change by a date
   | withdraw(number: Int, Withdraw)  // stop expecting a change
   | tolerate(figure: Text, Tolerate)  // record the tolerance that the map gives a figure
   | history(case: Text?)  // list the decisions, or those about one case
+
+data Check {
+  by_origin: Bool,  // list a block for each origin, in place of the "begins at" groups
+}
 
 data Accept {
   reason: Words,       // why the new amounts are right
@@ -50,6 +54,7 @@ data Tolerate {
 
 Options is cli.Cli { by as "--by NAME", command as "COMMAND" }
 Command is cli.Cli { expect_change as "expect" }
+Check is cli.Cli
 Accept is cli.Cli
 Expect is cli.Cli { due as "--due DATE" }
 Withdraw is cli.Cli
@@ -177,7 +182,7 @@ fn print(lines: [Text]) {
   for line in lines { Console.print(printf.replace_control_chars(line)) }
 }
 
-fn check(options: Options, run_path: Path) -> Outcome {
+fn check(options: Options, run_path: Path, request: Check) -> Outcome {
   claim if succeeds {
     last review.of_run returned verdict and (result.exit_code == 0) == verdict.passes
   }
@@ -200,7 +205,7 @@ fn check(options: Options, run_path: Path) -> Outcome {
   (run, state) = (load_run(run_path, map), load_ledger(options.ledger_path()))
   map.check_within(state.tolerances)
   found = review.of_run(run, map, state, today())
-  print(report.review_lines(found, run, map, state.expectations.open))
+  print(report.review_lines(found, run, map, state, request.by_origin))
   if found.passes { :done } else { :run_failed }
 }
 
@@ -302,9 +307,12 @@ fn case_history(path: Path, id: Str) {
 }
 
 fn perform(options: Options) -> Outcome {
-  claim if succeeds and options.command is :check(run) {
-    any check(given, path) returned outcome {
-      identical(given, options) and path == run.path() and outcome == result
+  claim if succeeds and options.command is :check(run, request) {
+    any check(given, path, requested) returned outcome {
+      identical(given, options)
+        and path == run.path()
+        and requested == request
+        and outcome == result
     }
   }
 
@@ -322,7 +330,7 @@ fn perform(options: Options) -> Outcome {
   }
 
   match options.command {
-    :check(run) => return check(options, run.path())
+    :check(run, request) => return check(options, run.path(), request)
     :show(run, group) => show(options, run.path(), group)
     :accept(run, group, request) => accept(options, run.path(), group, request)
     :expect_change(figure, request) => expect_change(options, figure, request)

@@ -744,3 +744,79 @@ test "no command uses the default map or ledger when others are named" with scen
     expect read_file("approvals.jsonl") == "damaged"
   })
 }
+
+const mixed_header = "case,account,insured,tax,net,fee,balance\n"
+
+const mixed_before = """
+  A,accumulation,no,15,85,5,80
+  B,accumulation,yes,15,85,5,80
+  C,pension,yes,0,100,5,95
+  D,pension,no,0,100,5,95
+  E,accumulation,no,30,170,5,165
+  """
+
+const mixed_after = """
+  A,accumulation,no,18,82,5,77
+  B,accumulation,yes,18,82,6,76
+  C,pension,yes,0,100,6,94
+  D,pension,no,0,100,5,95
+  E,accumulation,no,36,164,5,159
+  """
+
+const tax_block = "tax:7aa53019bbc1df577cee0fce11b3c88a"
+const fee_block = "fee:5c97b14fc404ed9f0b8e95d629ca0a4c"
+
+// In after.csv the tax rises in A, B and E, and the fee in B and C. In other.csv, B's balance is a
+// cent higher than that, D is missing and F is new.
+fn with_mixed_changes(scene: fn()) {
+  with_tool(() => {
+    write_file("figures.csv", "figure,fed_by,tolerance\ntax,,\nnet,tax,\nfee,,\nbalance,net fee,\n")
+    write_file("run.csv", mixed_header + mixed_before)
+    write_file("after.csv", mixed_header + mixed_after)
+    other = mixed_after.replace("D,pension,no,0,100,5,95", "F,pension,no,0,50,5,45")
+    write_file("other.csv", mixed_header + other.replace(",76", ",76.01"))
+    _ = succeed("accept run.csv {group_ids()[0]} --reason 'Matches the workbook'")
+    scene()
+  })
+}
+
+test "a check by origin has a block for each origin" with scenarios {
+  with_mixed_changes(() => {
+    expect succeed("check run.csv --by-origin") == "PASSED: 5 cases checked, nothing to explain.\n"
+    expect run_command("check after.csv --by-origin") == failed("""
+      Origin {tax_block} (3 cases)
+        Cases: A, B, E
+        Inputs: account is accumulation (true of no other case)
+        tax      3 cases  moved +3.00 to +6.00
+        net      3 cases  moved -6.00 to -3.00
+        balance  2 cases  moved -6.00 to -3.00
+        balance   1 case  shared, moved -4.00
+        Meets fee in 1 case
+
+      Origin {fee_block} (2 cases)
+        Cases: B, C
+        Inputs: insured is yes (true of no other case)
+        fee      2 cases  moved +1.00
+        balance   1 case  moved -1.00
+        balance   1 case  shared, moved -4.00
+        Meets tax in 1 case
+
+      FAILED: 5 cases checked, 2 unexplained origins.
+      """)
+  })
+}
+
+test "a block gives its shared blanks, then the origins that it meets, then a warning"
+    with scenarios {
+  with_mixed_changes(() => {
+    rows = mixed_before.replace("yes,15,85,5,80", "yes,18,82,6,").replace(",165", ",166")
+    write_file("run.csv", mixed_header + rows)
+    expect run_command("check run.csv --by-origin").stdout.lines()[8..13] == [
+      "  fee      1 case  moved +1.00",
+      "  balance  1 case  shared, now blank",
+      "  Meets tax in 1 case",
+      "  Careful: these amounts may include another group's change to balance",
+      "",
+    ]
+  })
+}

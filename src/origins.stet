@@ -129,3 +129,14 @@ fn links_between(names: [Text], approved: Amounts, actual: Amounts, map: FigureM
 
   Links { roots: joined.labels(names.size), knock_ons }
 }
+
+// The figures that a difference at any of `starts` reaches, through figures that moved.
+pub fn reached(starts: [Text], approved: Amounts, actual: Amounts, map: FigureMap) -> Set<Text> {
+  var found = Set.of(starts)
+  for name, figure in map.figures {
+    is_fed = figure.fed_by.any(feeder => found.has(feeder))
+    if is_fed and approved.get(name) != actual.get(name) { found.add(name) }
+  }
+
+  found
+}

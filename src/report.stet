@@ -1,23 +1,35 @@
 // Words a review for the terminal, as a list of lines.
 import decimal
 import unicode
+import ./blocks { Block }
 import ./cases { Cases, Inputs }
 import ./changes { Change, Move }
 import ./expectations { Awaited, Expectation }
 import ./figures { FigureMap }
 import ./groups { Group }
-import ./ledger { Action, Decision }
+import ./ledger { Action, Decision, Ledger }
 import ./likeness { InputTable }
 import ./money { Dollars }
+import ./origins
 import ./quoting
 import ./review { Review }
 
 const max_cases_named = 8
 
-pub fn review_lines(review: Review, run: Cases, map: FigureMap, open: [Awaited]) -> List<Text> {
+// With `by_origin`, a block for each origin takes the place of the "begins at" groups.
+pub fn review_lines(
+  review: Review,
+  run: Cases,
+  map: FigureMap,
+  state: Ledger,
+  by_origin: Bool,
+) -> List<Text> {
   // Every missing case, group and overdue change is named, however many there are.
   claim every id in review.missing { result.has("  {quoting.name(id)}") }
-  claim every group in review.groups { result.has(group_heading(group)) }
+  claim every group in review.groups {
+    is_replaced(group, by_origin) or result.has(group_heading(group))
+  }
+
   claim every awaited in review.overdue { result.has(overdue_heading(awaited.expected)) }
 
   // The last line has the verdict.
@@ -33,13 +45,30 @@ pub fn review_lines(review: Review, run: Cases, map: FigureMap, open: [Awaited])
 
   inputs = InputTable(run)
   all_origins = Set.of(review.groups.flat_map(group => group.cause.origins())).keys()
+  open_origins: List<Text> = if by_origin { blocks.open_origins(review.groups) } else { [] }
+  for origin in open_origins {
+    block = blocks.of_origin(origin, review.groups)
+    lines += block_summary(
+      block,
+      effects_of(block, state.approved.cases, run, map),
+      inputs,
+      map,
+      all_origins,
+    )
+    lines.push("")
+  }
+
   recalculated = calculation_origins(review.groups)
   for at, group in review.groups {
-    invariant every done in review.groups[..at] { lines.has(group_heading(done)) }
+    invariant every done in review.groups[..at] {
+      is_replaced(done, by_origin) or lines.has(group_heading(done))
+    }
+
+    if is_replaced(group, by_origin) { continue }
 
     lines += summary_lines(group, inputs, map)
     lines += overlap_warning(group, all_origins, recalculated)
-    lines += expectation_hints(group, open)
+    lines += expectation_hints(group, state.expectations.open)
     lines.push("")
   }
 
@@ -49,17 +78,23 @@ pub fn review_lines(review: Review, run: Cases, map: FigureMap, open: [Awaited])
     lines.push("")
   }
 
-  lines.push(verdict(review, run.size))
+  group_count = review.groups.count(group => not is_replaced(group, by_origin))
+  lines.push(verdict(review, run.size, open_origins.size, group_count))
   lines
 }
 
-fn verdict(review: Review, case_count: Int) -> Text {
+fn is_replaced(group: Group, by_origin: Bool) -> Bool {
+  by_origin and group.cause is :calculation(_)
+}
+
+fn verdict(review: Review, case_count: Int, origin_count: Int, group_count: Int) -> Text {
   checked = "{case_count.with_noun("case")} checked"
   if review.passes { return "PASSED: {checked}, nothing to explain." }
 
   counts = [
     (review.missing.size, "missing case"),
-    (review.groups.size, "unexplained group"),
+    (origin_count, "unexplained origin"),
+    (group_count, "unexplained group"),
     (review.overdue.size, "overdue change"),
   ]
   failures = counts.filter(((count, _)) => count > 0).map(((count, noun)) => count.with_noun(noun))
@@ -73,22 +108,25 @@ fn group_heading(group: Group) -> Text {
 fn summary_lines(group: Group, inputs: InputTable, map: FigureMap) -> List<Text> {
   claim result.has(group_heading(group))
 
-  ids = group.changes.keys()
+  heading: List<Text> = [group_heading(group)]
+  heading
+    + member_lines(group.changes, inputs)
+    + indented_table(figure_rows(moves_in(group), map), [:left, :right])
+}
+
+// The keys of `members` are the cases' ids.
+fn member_lines<T>(members: Map<Text, T>, inputs: InputTable) -> List<Text> {
+  ids = members.keys()
   var named = quoting.names(ids.first_items(max_cases_named))
   if ids.size > max_cases_named {
     named += " and {(ids.size - max_cases_named).with_commas()} more"
   }
 
-  heading: List<Text> = [
-    group_heading(group),
-    "  Cases: {named}",
-    "  Inputs: {shared_inputs(group, inputs)}",
-  ]
-  heading + indented_table(figure_rows(group, map), [:left, :right])
+  ["  Cases: {named}", "  Inputs: {shared_inputs(members, inputs)}"]
 }
 
-fn shared_inputs(group: Group, inputs: InputTable) -> Text {
-  found = inputs.likeness(id => group.changes.has(id))
+fn shared_inputs<T>(members: Map<Text, T>, inputs: InputTable) -> Text {
+  found = inputs.likeness(id => members.has(id))
   if found.conditions.is_empty() {
     return if found.lookalikes == 0 { "any (this is every case)" } else { "no pattern was found" }
   }
@@ -102,11 +140,71 @@ fn shared_inputs(group: Group, inputs: InputTable) -> Text {
   "{found.conditions.join("; ")} (true of {others})"
 }
 
+fn block_heading(block: Block) -> Text {
+  "Origin {block.name()} ({block.parts.size.with_noun("case")})"
+}
+
+fn block_summary(
+  block: Block,
+  effects: Effects,
+  inputs: InputTable,
+  map: FigureMap,
+  all_origins: [Text],
+) -> List<Text> {
+  var shared_rows = figure_rows(effects.with_others, map)
+  for edit row in shared_rows { row[2] = "shared, {row[2]}" }
+
+  suspects = all_origins.filter(figure => {
+    figure != block.origin and (effects.alone.has(figure) or effects.with_others.has(figure))
+  })
+
+  heading: List<Text> = [block_heading(block)]
+  heading
+    + member_lines(block.parts, inputs)
+    + indented_table(figure_rows(effects.alone, map) + shared_rows, [:left, :right])
+    + meeting_lines(block)
+    + warning(suspects)
+}
+
+// The key is the figure's name.
+type MovesByFigure = Map<Text, List<Move>>
+
+// The moves that an origin reaches, by whether another origin reaches them too.
+type Effects { alone: MovesByFigure = Map(), with_others: MovesByFigure = Map() }
+
+fn effects_of(block: Block, approved: Cases, run: Cases, map: FigureMap) -> Effects {
+  var effects = Effects {}
+  for id, part in block.parts {
+    (was, now) = (approved[id].amounts, run[id].amounts)
+    own = origins.reached([block.origin], was, now, map)
+    others = origins.reached(part.origins.filter(origin => origin != block.origin), was, now, map)
+    for name, move in part.change.moves {
+      if not own.has(name) { continue }
+
+      edit by_figure = if others.has(name) { effects.with_others } else { effects.alone }
+      by_figure.get_or_insert(name, []).push(move)
+    }
+  }
+
+  effects
+}
+
+fn meeting_lines(block: Block) -> List<Text> {
+  var counts = Map<Text, Int>()
+  for _, part in block.parts {
+    for origin in part.origins {
+      if origin != block.origin { counts.increment(origin) }
+    }
+  }
+
+  counts.keys().sorted().map(origin => "  Meets {origin} in {counts[origin].with_noun("case")}")
+}
+
 // The figures where a difference begins in a case whose inputs haven't changed.
 fn calculation_origins(open: [Group]) -> Set<Text> {
   var starts = Set<Text>()
   for group in open {
-    if group.cause is :calculation(origins) { starts.extend(origins) }
+    if group.cause is :calculation(figures) { starts.extend(figures) }
   }
 
   starts
@@ -122,6 +220,10 @@ fn overlap_warning(group: Group, all_origins: [Text], recalculated: Set<Text>) -
     is_knock_on or (has_new_inputs and recalculated.has(figure) and group.lists(figure))
   })
 
+  warning(suspects)
+}
+
+fn warning(suspects: [Text]) -> List<Text> {
   if suspects.is_empty() { return [] }
 
   ["  Careful: these amounts may include another group's change to {suspects.join(" or ")}"]
@@ -143,12 +245,16 @@ fn expectation_title(expected: Expectation) -> Text {
   "change {expected.number}, to {expected.figure}, due {expected.due}"
 }
 
-fn figure_rows(group: Group, map: FigureMap) -> List<List<Text>> {
-  var by_figure = Map<Text, List<Move>>()
+fn moves_in(group: Group) -> MovesByFigure {
+  var by_figure: MovesByFigure = Map()
   for _, change in group.changes {
     for name, move in change.moves { by_figure.get_or_insert(name, []).push(move) }
   }
 
+  by_figure
+}
+
+fn figure_rows(by_figure: MovesByFigure, map: FigureMap) -> List<List<Text>> {
   map.in_feed_order(Set.of(by_figure.keys())).flat_map(name => rows_for(name, by_figure[name]))
 }
 

@@ -104,7 +104,7 @@ fn description(members: [List<Text>], others: [List<Text>]) -> Text {
   map = FigureMap { figures: Map() }
   [group] = groups.by_cause(comparison.compare(approved, run, map).changes, approved, run, map)
     else panic("new cases make one group")
-  shared_inputs(group, InputTable(run))
+  shared_inputs(group.changes, InputTable(run))
 }
 
 fn check_description(members: [List<Text>], others: [List<Text>]) {

@@ -160,7 +160,8 @@ test "reviews and approvals agree with a plain model" (seed: u32) {
     pieces = rows.keys().flat_map(case => plan.pieces(case, approved.get(case), rows[case]))
     missing = approved.keys().filter(case => not rows.has(case))
     run = real_cases(rows, map)
-    found = of_run(run, map, ledger.parse(saved), today)
+    state = ledger.parse(saved)
+    found = of_run(run, map, state, today)
     expect in_order(found.groups.flat_map(group => pieces_of(group))) == in_order(pieces)
     expect found.groups.size == Set.of(pieces.map(piece => piece.title)).size
     expect found.missing.sorted() == missing.sorted().map(case => "{case}")
@@ -170,7 +171,7 @@ test "reviews and approvals agree with a plain model" (seed: u32) {
       all_figures().filter(f => is_suspect(f, group.cause.title(), pieces)).map(f => "f{f}")
     })
 
-    expect read_warnings(report.review_lines(found, run, map, [])) == suspects
+    expect read_warnings(report.review_lines(found, run, map, state, by_origin: false)) == suspects
 
     var ids_left = List<Text>()
     for group in found.groups {
