@@ -1,6 +1,7 @@
 // Regroups the changes to the calculator by origin, so that each origin can have its own decision.
 import ./changes { Change }
 import ./groups { Group }
+import ./problem { Problem }
 
 // One case's piece of a "begins at" group. `origins` are that group's.
 pub data Part { origins: List<Text>, change: Change }
@@ -11,6 +12,9 @@ pub data Block { origin: Text, id: Text, parts: Map<Text, Part> }
 
 // Two origins can have the same parts, so the id alone doesn't name a block.
 pub fn Block.name(self) -> Text { "{@origin}:{@id}" }
+
+// A group's id has no colon.
+pub fn is_name(text: Str) -> Bool { text.has(':') }
 
 fn changes_in(parts: Map<Text, Part>) -> Map<Text, Change> {
   var changed = Map<Text, Change>()
@@ -42,4 +46,16 @@ pub fn of_origin(origin: Text, open: [Group]) -> Block {
   listed.sort_by(((id, _)) => id[..])
   parts = Map.of_pairs(listed)
   Block { origin, id: groups.digest(changes_in(parts)), parts }
+}
+
+pub fn named(name: Str, open: [Group]) -> Block fails Problem {
+  (origin, _) = name.cut_last(':')  // A figure's name may have a colon too.
+  block = of_origin(origin, open)
+  if block.parts.is_empty() or block.name() != name {
+    fail Problem {
+      message: "this run has no origin {name}. It may have changed or been accepted, so check again",
+    }
+  }
+
+  block
 }

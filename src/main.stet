@@ -5,6 +5,7 @@ import printf
 import system
 import time
 import zone
+import ./blocks
 import ./cases { Cases }
 import ./expectations { Expectation }
 import ./figures { FigureMap }
@@ -23,7 +24,7 @@ data Options {
 
 type Command =
   | check(run: cli.File, Check)  // list what's unexplained, and exit with 1 if anything is
-  | show(run: cli.File, group: Text)  // list every case and amount in one group
+  | show(run: cli.File, group: Text)  // list every case and amount in a group, or in ORIGIN:ID
   | accept(run: cli.File, group: Text, Accept)  // approve the cases and amounts in one group
   | expect_change(figure: Text, Expect)  // say that a figure should change by a date
   | withdraw(number: Int, Withdraw)  // stop expecting a change
@@ -209,24 +210,38 @@ fn check(options: Options, run_path: Path, request: Check) -> Outcome {
   if found.passes { :done } else { :run_failed }
 }
 
-fn show(options: Options, run_path: Path, group_id: Str) {
+fn show(options: Options, run_path: Path, name: Str) {
   claim before review.of_run(run, map, state) {
     are_loaded(run, map, options, run_path) and is_loaded(state, options)
   }
 
-  // It prints all of the group that has this id.
+  // It prints all of the group or the block that's named.
   claim before report.group_lines(group) {
-    last review.of_run returned found and identical(group, found.group(group_id))
+    last review.of_run returned found and identical(group, found.group(name))
+  }
+
+  claim before report.block_lines(block) {
+    last review.of_run returned found and identical(block, blocks.named(name, found.groups))
   }
 
   claim if succeeds {
-    last report.group_lines returned lines and last print(printed) returned _ and printed == lines
+    last print(printed) returned _
+      and if blocks.is_name(name) {
+        last report.block_lines returned lines and printed == lines
+      } else {
+        last report.group_lines returned lines and printed == lines
+      }
   }
 
   map = load_map(options.figures_path())
   (run, state) = (load_run(run_path, map), load_ledger(options.ledger_path()))
   map.check_within(state.tolerances)
-  print(report.group_lines(review.of_run(run, map, state, today()).group(group_id)))
+  found = review.of_run(run, map, state, today())
+  if blocks.is_name(name) {
+    print(report.block_lines(blocks.named(name, found.groups)))
+  } else {
+    print(report.group_lines(found.group(name)))
+  }
 }
 
 fn accept(options: Options, run_path: Path, group_id: Str, request: Accept) {

@@ -820,3 +820,53 @@ test "a block gives its shared blanks, then the origins that it meets, then a wa
     ]
   })
 }
+
+test "show lists each of an origin's parts in full" with scenarios {
+  with_mixed_changes(() => {
+    expect succeed("show after.csv {fee_block}") == """
+      Origin {fee_block} (2 cases)
+
+      Case B
+        Inputs: account accumulation; insured yes
+        tax      15.00  ->  18.00  +3.00
+        net      85.00  ->  82.00  -3.00
+        fee       5.00  ->   6.00  +1.00
+        balance  80.00  ->  76.00  -4.00
+
+      Case C
+        Inputs: account pension; insured yes
+        fee       5.00  ->   6.00  +1.00
+        balance  95.00  ->  94.00  -1.00
+
+      """
+  })
+}
+
+fn block_names(run: Str = "run.csv") -> List<Text> {
+  report = run_command("check {run} --by-origin").stdout
+  report.lines().filter_map(line => copy (try line.strip_prefix("Origin ")).cut(' ').0)
+}
+
+test "a stale id, or a figure that has no block, is refused" with scenarios {
+  with_mixed_changes(() => {
+    id = block_names("other.csv")[1].replace("fee:", "")
+    id_of_nothing = "e3b0c44298fc1c149afbf4c8996fb924"
+    for name in [fee_block, "tax:{id}", "balance:{id}", ":{id}", "fee:", "net:{id_of_nothing}"] {
+      refusal = refused(
+        "this run has no origin {name}. It may have changed or been accepted, so check again"
+      )
+      expect run_command("show other.csv {name}") == refusal
+    }
+  })
+}
+
+test "an origin's name may have a colon" with scenarios {
+  with_tool(() => {
+    write_file("figures.csv", "figure,fed_by,tolerance\nfee:admin,,\n")
+    write_file("run.csv", "case,fee:admin\nA,5")
+    _ = succeed("accept run.csv {group_ids()[0]} --reason x")
+    write_file("run.csv", "case,fee:admin\nA,6")
+    name = "fee:admin:{group_ids()[0]}"
+    expect succeed("show run.csv {name}").starts_with("Origin {name} (1 case)\n")
+  })
+}

@@ -294,6 +294,17 @@ pub fn group_lines(group: Group) -> List<Text> {
   lines
 }
 
+// Every case, input and amount that accepting the origin would sign.
+pub fn block_lines(block: Block) -> List<Text> {
+  claim result
+    == [block_heading(block)]
+      + block.parts.entry_list().flat_map(case => case_lines(case.key, case.value.change))
+
+  var lines: List<Text> = [block_heading(block)]
+  for id, part in block.parts { lines += case_lines(id, part.change) }
+  lines
+}
+
 fn case_lines(id: Str, change: Change) -> List<Text> {
   claim result.has("Case {quoting.name(id)}")
 
