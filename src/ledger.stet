@@ -5,12 +5,14 @@ import json { Json }
 import time
 import unicode
 import ./baseline { Baseline }
+import ./blocks { Block }
 import ./changes { Change }
 import ./expectations { Awaited, Expectation, Expectations }
 import ./figures { Tolerances }
 import ./groups
 import ./money { Tolerance }
 import ./problem { Problem }
+import ./signatures { Signatures }
 
 pub type Words = Text where not unicode.trim(it).is_empty(), "can't be blank"
 
@@ -22,6 +24,7 @@ pub type Action =
   | expected(Expectation)
   | withdrew(number: Int)
   | tolerated(figure: Text, tolerance: Tolerance)
+  | signed(Signing)
 
 // `group` and `title` are as the reviewer saw them. The keys of `changes` are the cases' ids.
 // `fulfils` has the numbers of the expected changes that the reviewer says this is.
@@ -41,10 +44,15 @@ fn Approval.matches_id(self) -> Bool {
   is_early or @group == groups.digest(@changes)
 }
 
+// One origin's decision. It records which parts it left waiting, so that a merge of ledgers can't
+// approve a part that no decision did. `fulfils` and `tolerances` are as in an Approval.
+pub data Signing { fulfils: List<Int>, tolerances: Tolerances, block: Block }
+
 // Whether it names this expected change as fulfilled or withdrawn.
 spec fn Action.closes(self, number: Int) -> Bool {
   match self {
     :accepted(approval) => approval.fulfils.has(number)
+    :signed(signing) => signing.fulfils.has(number)
     :expected(_) | :tolerated(_, _) => false
     :withdrew(withdrawn) => withdrawn == number
   }
@@ -62,6 +70,7 @@ pub type Ledger {
   pub readonly approved: Baseline,
   pub readonly expectations: Expectations,
   pub readonly tolerances: Tolerances,
+  pub readonly signatures: Signatures,
   decisions: ProofOnly<List<Decision>>,
 }
   // Unless it has an early id, an approval counts only for the changes that its id was made from.
@@ -76,6 +85,7 @@ pub fn Ledger.new() -> Ledger {
     approved: Baseline(),
     expectations: Expectations(),
     tolerances: Map(),
+    signatures: Signatures(),
     decisions: proof_only([]),
   }
 }
@@ -83,9 +93,9 @@ pub fn Ledger.new() -> Ledger {
 pub fn Ledger.apply(edit self, decision: Decision) fails Problem {
   claim if succeeds { identical(@decisions, old @decisions + [decision]) }
 
-  // No decision makes a missing case go away, and only an approval changes what's approved.
+  // No decision makes a missing case go away, and only `accept` changes what's approved.
   claim every id, _ in old @approved.cases { @approved.cases.has(id) }
-  claim decision.action is :accepted(_) or identical(@approved, old @approved)
+  claim decision.action is :accepted(_) | :signed(_) or identical(@approved, old @approved)
 
   // An approval changes just the cases and amounts that it lists.
   claim if succeeds and decision.action is :accepted(approval) {
@@ -133,6 +143,8 @@ pub fn Ledger.apply(edit self, decision: Decision) fails Problem {
       match decision.action {
         :accepted(approval) if not (old @tolerances).has(figure) =>
           @tolerances.get(figure) == approval.tolerances.get(figure)
+        :signed(signing) if not (old @tolerances).has(figure) =>
+          @tolerances.get(figure) == signing.tolerances.get(figure)
         :tolerated(named, tolerance) if named == figure => @tolerances.get(figure) == tolerance
         else => @tolerances.get(figure) == (old @tolerances).get(figure)
       }
@@ -141,6 +153,7 @@ pub fn Ledger.apply(edit self, decision: Decision) fails Problem {
 
   match decision.action {
     :accepted(approval) => @accept(approval)
+    :signed(signing) => @sign(signing)
     :expected(expected) =>
       @expectations.add(Awaited { expected, by: decision.by, reason: decision.reason })
     :withdrew(number) => @expectations.close(number)
@@ -157,26 +170,63 @@ fn Ledger.accept(edit self, approval: Approval) {
     }
   }
 
+  @approve(approval.changes, approval.fulfils, "which this group doesn't change")
+  add_first_tolerances(edit @tolerances, approval.tolerances)
+}
+
+fn Ledger.sign(edit self, signing: Signing) {
+  block = signing.block
+  if not block.matches_id() {
+    fail Problem {
+      message: "the signature's cases, inputs or amounts aren't those of origin {block.name()}",
+    }
+  }
+
+  check_other_origins(block, @signatures)
+  @approve(block.completed(), signing.fulfils, "and this decision would approve no change to it")
+  add_first_tolerances(edit @tolerances, signing.tolerances)
+
+  // After a merge, the approval that ends a signature may come before it.
+  for id, part in block.parts {
+    if part.waits() and @approved.is_start_of(id, part.change) {
+      @signatures.add(id, part.change, block.origin)
+    }
+  }
+}
+
+// This catches a signature that was deleted, or that another branch's approval has ended.
+fn check_other_origins(block: Block, standing: Signatures) {
+  for id, part in block.parts {
+    if part.waits() { continue }
+
+    signed = standing.on(id, part.change)
+    if part.origins.first_where(other => other != block.origin and not signed.has(other))
+        is some(origin) {
+      fail Problem { message: "the approval of case {id} needs an earlier signature for {origin}" }
+    }
+  }
+}
+
+// `if_unchanged` ends the refusal of an expected change whose figure isn't among those reviewed.
+fn Ledger.approve(edit self, reviewed: Map<Text, Change>, fulfils: [Int], if_unchanged: Str) {
   // This catches a line that was deleted, or two that a merge of branches has put together.
-  for id, change in approval.changes {
+  for id, change in reviewed {
     if not @approved.is_start_of(id, change) {
       fail Problem { message: "the approval of case {id} doesn't follow from the earlier ones" }
     }
   }
 
-  for number in approval.fulfils {
+  for number in fulfils {
     figure = @expectations.get(number).figure
-    if not approval.changes.any((_, change) => change.alters(figure)) {
-      fail Problem {
-        message: "expected change {number} is to {figure}, which this group doesn't change",
-      }
+    if not reviewed.any((_, change) => change.alters(figure)) {
+      fail Problem { message: "expected change {number} is to {figure}, {if_unchanged}" }
     }
 
     @expectations.close(number)
   }
 
-  add_first_tolerances(edit @tolerances, approval.tolerances)
-  @approved.approve(approval.changes)
+  @approved.approve(reviewed)
+  @signatures.end(reviewed)
 }
 
 // Two branches may each record a figure's first tolerance. After a merge, the earlier one stands.

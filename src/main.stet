@@ -9,7 +9,7 @@ import ./blocks
 import ./cases { Cases }
 import ./expectations { Expectation }
 import ./figures { FigureMap }
-import ./ledger { Action, Approval, Decision, Ledger, Words }
+import ./ledger { Action, Approval, Decision, Ledger, Signing, Words }
 import ./problem { Problem }
 import ./report
 import ./review
@@ -25,7 +25,7 @@ data Options {
 type Command =
   | check(run: cli.File, Check)  // list what's unexplained, and exit with 1 if anything is
   | show(run: cli.File, group: Text)  // list every case and amount in a group, or in ORIGIN:ID
-  | accept(run: cli.File, group: Text, Accept)  // approve the cases and amounts in one group
+  | accept(run: cli.File, group: Text, Accept)  // approve a group, or sign for ORIGIN:ID
   | expect_change(figure: Text, Expect)  // say that a figure should change by a date
   | withdraw(number: Int, Withdraw)  // stop expecting a change
   | tolerate(figure: Text, Tolerate)  // record the tolerance that the map gives a figure
@@ -37,7 +37,7 @@ data Check {
 
 data Accept {
   reason: Words,       // why the new amounts are right
-  fulfils: List<Int>,  // the number of an expected change that this group is
+  fulfils: List<Int>,  // the number of an expected change that this approves
 }
 
 data Expect {
@@ -221,7 +221,8 @@ fn show(options: Options, run_path: Path, name: Str) {
   }
 
   claim before report.block_lines(block) {
-    last review.of_run returned found and identical(block, blocks.named(name, found.groups))
+    last review.of_run(_, _, state) returned found
+      and identical(block, blocks.named(name, found.groups, state.signatures))
   }
 
   claim if succeeds {
@@ -238,7 +239,7 @@ fn show(options: Options, run_path: Path, name: Str) {
   map.check_within(state.tolerances)
   found = review.of_run(run, map, state, today())
   if blocks.is_name(name) {
-    print(report.block_lines(blocks.named(name, found.groups)))
+    print(report.block_lines(blocks.named(name, found.groups, state.signatures)))
   } else {
     print(report.group_lines(found.group(name)))
   }
@@ -273,6 +274,36 @@ fn accept(options: Options, run_path: Path, group_id: Str, request: Accept) {
     map.check_within(state.tolerances)
     approval = review.of_run(run, map, state, date).approval(group_id, request.fulfils)
     :accepted(Approval { ..approval, tolerances: map.tolerances_not_in(state.tolerances) })
+  })
+}
+
+fn accept_origin(options: Options, run_path: Path, name: Str, request: Accept) {
+  claim before review.of_run(run, map, state) {
+    are_loaded(run, map, options, run_path)
+      and last ledger.parse returned parsed
+      and identical(parsed, state)
+  }
+
+  // What's saved is just the block that's named, in a review against the ledger as it stands, with
+  // the map's tolerances for the figures that have none on record.
+  claim before ledger.appended(saved, decision) {
+    last ledger.parse(saved) returned _
+      and last review.of_run(_, map, state) returned found
+      and decision.action is :signed(signing)
+      and identical(signing.block, blocks.named(name, found.groups, state.signatures))
+      and signing.fulfils == request.fulfils
+      and identical(signing.tolerances, map.tolerances_not_in(state.tolerances))
+  }
+
+  map = load_map(options.figures_path())
+  (run, date) = (load_run(run_path, map), today())
+  record(options, request.reason, state => {
+    map.check_within(state.tolerances)
+    :signed(Signing {
+      fulfils: request.fulfils,
+      tolerances: map.tolerances_not_in(state.tolerances),
+      block: blocks.named(name, review.of_run(run, map, state, date).groups, state.signatures),
+    })
   })
 }
 
@@ -347,6 +378,8 @@ fn perform(options: Options) -> Outcome {
   match options.command {
     :check(run, request) => return check(options, run.path(), request)
     :show(run, group) => show(options, run.path(), group)
+    :accept(run, name, request) if blocks.is_name(name) =>
+      accept_origin(options, run.path(), name, request)
     :accept(run, group, request) => accept(options, run.path(), group, request)
     :expect_change(figure, request) => expect_change(options, figure, request)
     :withdraw(number, request) => record(options, request.reason, _ => :withdrew(number))

@@ -856,6 +856,7 @@ test "a stale id, or a figure that has no block, is refused" with scenarios {
         "this run has no origin {name}. It may have changed or been accepted, so check again"
       )
       expect run_command("show other.csv {name}") == refusal
+      expect run_command("accept other.csv {name} --reason x") == refusal
     }
   })
 }
@@ -868,5 +869,67 @@ test "an origin's name may have a colon" with scenarios {
     write_file("run.csv", "case,fee:admin\nA,6")
     name = "fee:admin:{group_ids()[0]}"
     expect succeed("show run.csv {name}").starts_with("Origin {name} (1 case)\n")
+    expect sign("run.csv", name) == "1 approved, 0 waiting"
+  })
+}
+
+// Accepts an origin, and returns how many of its parts were approved and left waiting.
+fn sign(run: Str, name: Str) -> Text {
+  confirmation = succeed("accept {run} {name} --reason x")
+  confirmation.trim().cut_text("), ").1 else panic("the counts come last")
+}
+
+test "a part is approved once each of its origins has been signed" with scenarios {
+  with_mixed_changes(() => {
+    expect succeed("accept after.csv {fee_block} --by Bo --reason 'The insured pay a dollar more'")
+      == "Accepted origin {fee_block} (2 cases), 1 approved, 1 waiting\n"
+    expect block_names("after.csv") == [tax_block]
+
+    // B's balance is a cent higher in this run, so it needs both signatures afresh.
+    other_fee = "fee:fd7491e87109665e43351f40a4fd873a"
+    expect block_names("other.csv") == ["tax:0997485e9cb2b1943d9a39f07a985060", other_fee]
+    expect sign("other.csv", other_fee) == "0 approved, 1 waiting"
+
+    expect sign("after.csv", tax_block) == "3 approved, 0 waiting"
+    expect succeed("check after.csv --by-origin")
+      == "PASSED: 5 cases checked, nothing to explain.\n"
+  })
+}
+
+// Only B changes, in both its tax and its fee.
+const mixed_b = mixed_before.replace("yes,15,85,5,80", "yes,18,82,6,76")
+const fee_of_b = "fee:02014655c2a7ab4f676af5e63946f0f1"
+const tax_of_b = "tax:02014655c2a7ab4f676af5e63946f0f1"
+
+fn approve_whole(rows: Str) {
+  write_file("run.csv", mixed_header + rows)
+  _ = succeed("accept run.csv {group_ids()[0]} --reason x")
+}
+
+test "a signature stays ended when its case goes back to how it was" with scenarios {
+  detour = each("yes,18,82,6,76", "yes,15,85,5,81", "maybe,15,85,5,80")
+  with_mixed_changes(() => {
+    write_file("b.csv", mixed_header + mixed_b)
+    _ = sign("b.csv", fee_of_b)
+    approve_whole(mixed_before.replace("yes,15,85,5,80", detour))
+    approve_whole(mixed_before)
+    expect sign("b.csv", tax_of_b) == "0 approved, 1 waiting"
+    expect block_names("b.csv") == [fee_of_b]
+  })
+}
+
+test "accepting an origin records tolerances, and is refused by a wider one" with scenarios {
+  with_doubled_tax(() => {
+    write_file("approvals.jsonl", older_ledger("e07bcd4415f10cfe81aa44838f566202"))
+    _ = sign("after.csv", block_names("after.csv")[0])
+    write_file("run.csv", "case,age,tax,fee\nA,60,30,6\n")
+    name = block_names()[0]
+    for command in [
+      "check run.csv --by-origin",
+      "show run.csv {name}",
+      "accept run.csv {name} --reason x",
+    ] {
+      expect run_command("{command} --figures wide.csv").stderr.contains("wider than the 0.02")
+    }
   })
 }

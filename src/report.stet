@@ -7,7 +7,7 @@ import ./changes { Change, Move }
 import ./expectations { Awaited, Expectation }
 import ./figures { FigureMap }
 import ./groups { Group }
-import ./ledger { Action, Decision, Ledger }
+import ./ledger { Action, Decision, Ledger, Signing }
 import ./likeness { InputTable }
 import ./money { Dollars }
 import ./origins
@@ -45,9 +45,14 @@ pub fn review_lines(
 
   inputs = InputTable(run)
   all_origins = Set.of(review.groups.flat_map(group => group.cause.origins())).keys()
-  open_origins: List<Text> = if by_origin { blocks.open_origins(review.groups) } else { [] }
+  open_origins: List<Text> = if by_origin {
+    blocks.open_origins(review.groups, state.signatures)
+  } else {
+    []
+  }
+
   for origin in open_origins {
-    block = blocks.of_origin(origin, review.groups)
+    block = blocks.of_origin(origin, review.groups, state.signatures)
     lines += block_summary(
       block,
       effects_of(block, state.approved.cases, run, map),
@@ -360,13 +365,22 @@ pub fn headline(action: Action) -> Text {
   match action {
     :accepted(approval) => {
       size = approval.changes.size.with_noun("case")
-      fulfilled = approval.fulfils.map(number => ", fulfilling expected change {number}").join("")
-      "Accepted group {approval.group}: {approval.title} ({size}){fulfilled}"
+      "Accepted group {approval.group}: {approval.title} ({size}){fulfilling(approval.fulfils)}"
+    }
+    :signed(Signing { block, fulfils, .. }) => {
+      waiting = block.parts.count((_, part) => part.waits())
+      approved = block.parts.size - waiting
+      "Accepted origin {block.name()} ({block.parts.size.with_noun("case")}), "
+        + "{approved.with_commas()} approved, {waiting.with_commas()} waiting{fulfilling(fulfils)}"
     }
     :expected(expected) => "Expected {expectation_title(expected)}"
     :withdrew(number) => "Withdrew expected change {number}"
     :tolerated(figure, tolerance) => "Set the tolerance of {figure} to {dollars(tolerance.units)}"
   }
+}
+
+fn fulfilling(numbers: [Int]) -> Text {
+  numbers.map(number => ", fulfilling expected change {number}").join("")
 }
 
 fn span(cents: [i128], show: fn(i128) -> Text) -> Text? {
