@@ -32,6 +32,11 @@ pub fn Block.completed(self) -> Map<Text, Change> {
   changed
 }
 
+// Whether accepting the block approves a change to this figure.
+pub fn Block.alters(self, figure: Str) -> Bool {
+  @parts.any((_, part) => not part.waits() and part.change.alters(figure))
+}
+
 fn changes_in(parts: Map<Text, Part>) -> Map<Text, Change> {
   var changed = Map<Text, Change>()
   for id, part in parts { changed[id] = part.change }

@@ -933,3 +933,126 @@ test "accepting an origin records tolerances, and is refused by a wider one" wit
     }
   })
 }
+
+test "a plain check says what's signed, and its groups can still be accepted" with scenarios {
+  with_mixed_changes(() => {
+    _ = succeed("expect tax --due 2099-07-01 --reason 'Tax rises to 18%'")
+    _ = sign("after.csv", fee_block)
+    expect run_command("check after.csv") == failed("""
+      Group 1b437cab9b3e083ef2f6f287f4e5980f: begins at tax (2 cases)
+        Cases: A, E
+        Inputs: account is accumulation; insured is no (true of no other case)
+        tax      2 cases  moved +3.00 to +6.00
+        net      2 cases  moved -6.00 to -3.00
+        balance  2 cases  moved -6.00 to -3.00
+        If this is "Tax rises to 18%", accept it with --fulfils 1
+
+      Group 02014655c2a7ab4f676af5e63946f0f1: begins at fee and tax (1 case)
+        Cases: B
+        Inputs: account is accumulation; insured is yes (true of no other case)
+        tax      1 case  moved +3.00
+        net      1 case  moved -3.00
+        fee      1 case  moved +1.00
+        balance  1 case  moved -4.00
+        Signed for fee in 1 case
+        If this is "Tax rises to 18%", accept it with --fulfils 1
+
+      FAILED: 5 cases checked, 2 unexplained groups.
+      """)
+
+    for id in group_ids("after.csv") { _ = succeed("accept after.csv {id} --reason x") }
+    _ = succeed("check after.csv --by-origin")
+  })
+}
+
+test "blocks come after the missing cases and before the other groups" with scenarios {
+  with_mixed_changes(() => {
+    _ = succeed("expect tax --due 2099-07-01 --reason 'Tax rises to 18%'")
+    _ = sign("after.csv", fee_block)
+    expect run_command("check other.csv --by-origin") == failed("""
+      Missing from this run (1 case)
+        D
+
+      Origin tax:0997485e9cb2b1943d9a39f07a985060 (3 cases)
+        Cases: A, B, E
+        Inputs: account is accumulation (true of no other case)
+        tax      3 cases  moved +3.00 to +6.00
+        net      3 cases  moved -6.00 to -3.00
+        balance  2 cases  moved -6.00 to -3.00
+        balance   1 case  shared, moved -3.99
+        Meets fee in 1 case
+        If this is "Tax rises to 18%", accept it with --fulfils 1
+
+      Origin fee:fd7491e87109665e43351f40a4fd873a (1 case)
+        Cases: B
+        Inputs: account is accumulation; insured is yes (true of no other case)
+        fee      1 case  moved +1.00
+        balance  1 case  shared, moved -3.99
+        Meets tax in 1 case
+
+      Group 83763333f332c1ddeec00c3e1d7038e4: new cases (1 case)
+        Cases: F
+        Inputs: account is pension; insured is no (true of no other case)
+        tax      1 case  new, 0.00
+        net      1 case  new, 50.00
+        fee      1 case  new, 5.00
+        balance  1 case  new, 45.00
+        Careful: these amounts may include another group's change to tax or fee
+
+      FAILED: 5 cases checked, 1 missing case, 2 unexplained origins, 1 unexplained group.
+      """)
+  })
+}
+
+test "only the parts that an origin approves can fulfil an expected change" with scenarios {
+  with_mixed_changes(() => {
+    _ = succeed("expect tax --due 1960-07-01 --reason Rise")
+    write_file("run.csv", mixed_header + mixed_b)
+    report = run_command("check run.csv --by-origin").stdout
+    expect not report.contains("--fulfils")
+    expect report.ends_with("FAILED: 5 cases checked, 2 unexplained origins, 1 overdue change.\n")
+    for request in ["run.csv {tax_of_b}", "run.csv {fee_of_b}", "after.csv {fee_block}"] {
+      expect run_command("accept {request} --fulfils 1 --reason x")
+        == refused("expected change 1 is to tax, and this decision would approve no change to it")
+    }
+
+    // The fee's table has no tax, but its decision is now the one that approves the tax.
+    _ = sign("run.csv", tax_of_b)
+    expect run_command("check run.csv --by-origin").stdout.contains("accept it with --fulfils 1")
+    expect succeed("accept run.csv {fee_of_b} --fulfils 1 --reason x")
+      == "Accepted origin {fee_of_b} (1 case), 1 approved, 0 waiting, fulfilling expected change 1\n"
+    _ = succeed("check run.csv")
+  })
+}
+
+test "history gives each origin's decision, and what it left a part waiting for" with scenarios {
+  with_tool(() => {
+    write_file("figures.csv", "figure,fed_by,tolerance\ntax,,\npay,,\nfee,,\nnet,tax pay fee,\n")
+    _ = succeed("accept run.csv {group_ids()[0]} --reason x")
+    write_run("A,60,110,16,6,88")
+    (id, date) = (group_ids()[0], time.date(Clock.now()))
+    var all_decisions = succeed("history"), about_a = succeed("history A")
+    for (origin, counts, ending) in [
+      ("fee", "0 approved, 1 waiting", "  Waiting for pay and tax\n"),
+      ("tax", "0 approved, 1 waiting", "  Waiting for pay\n"),
+      ("pay", "1 approved, 0 waiting", ""),
+    ] {
+      expect sign("run.csv", "{origin}:{id}") == counts
+      decision = "{date} Accepted origin {origin}:{id} (1 case), {counts}\n  ann: x"
+      all_decisions += "{decision}\n"
+      about_a += """
+        {decision}
+          Inputs: age 60
+          tax   15.00  ->   16.00   +1.00
+          pay  100.00  ->  110.00  +10.00
+          fee    5.00  ->    6.00   +1.00
+          net   80.00  ->   88.00   +8.00
+        {ending}
+        """
+    }
+
+    expect succeed("history") == all_decisions
+    expect succeed("history A") == about_a
+    expect not succeed("history B").contains("origin")
+  })
+}

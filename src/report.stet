@@ -13,6 +13,7 @@ import ./money { Dollars }
 import ./origins
 import ./quoting
 import ./review { Review }
+import ./signatures { Signatures }
 
 const max_cases_named = 8
 
@@ -60,6 +61,7 @@ pub fn review_lines(
       map,
       all_origins,
     )
+    lines += expectation_hints(state.expectations.open, figure => block.alters(figure))
     lines.push("")
   }
 
@@ -72,8 +74,9 @@ pub fn review_lines(
     if is_replaced(group, by_origin) { continue }
 
     lines += summary_lines(group, inputs, map)
+    lines += signature_lines(group, state.signatures)
     lines += overlap_warning(group, all_origins, recalculated)
-    lines += expectation_hints(group, state.expectations.open)
+    lines += expectation_hints(state.expectations.open, figure => group.alters(figure))
     lines.push("")
   }
 
@@ -202,7 +205,25 @@ fn meeting_lines(block: Block) -> List<Text> {
     }
   }
 
-  counts.keys().sorted().map(origin => "  Meets {origin} in {counts[origin].with_noun("case")}")
+  count_lines("Meets", counts)
+}
+
+fn signature_lines(group: Group, signatures: Signatures) -> List<Text> {
+  :calculation(starts) = group.cause else return []
+  var counts = Map<Text, Int>()
+  for id, part in group.changes {
+    // A signature may be for a figure that was an origin only in an earlier map.
+    for origin in signatures.on(id, part) {
+      if starts.has(origin) { counts.increment(origin) }
+    }
+  }
+
+  count_lines("Signed for", counts)
+}
+
+fn count_lines(words: Str, cases_by_origin: Map<Text, Int>) -> List<Text> {
+  names = cases_by_origin.keys().sorted()
+  names.map(name => "  {words} {name} in {cases_by_origin[name].with_noun("case")}")
 }
 
 // The figures where a difference begins in a case whose inputs haven't changed.
@@ -234,9 +255,9 @@ fn warning(suspects: [Text]) -> List<Text> {
   ["  Careful: these amounts may include another group's change to {suspects.join(" or ")}"]
 }
 
-fn expectation_hints(group: Group, open: [Awaited]) -> List<Text> {
+fn expectation_hints(open: [Awaited], is_altered: fn(Str) -> Bool) -> List<Text> {
   open
-    .filter(awaited => group.alters(awaited.expected.figure))
+    .filter(awaited => is_altered(awaited.expected.figure))
     .map(
       awaited => "  If this is \"{awaited.reason}\", accept it with --fulfils {awaited.expected.number}"
     )
@@ -350,11 +371,22 @@ pub fn decision_lines(decision: Decision) -> List<Text> {
   ["{decision.on} {headline(decision.action)}", "  {decision.by}: {decision.reason}"]
 }
 
-// The decision and what it approved for one case, or nothing if it wasn't about that case.
+// The decision and what it approved or signed for one case, or nothing if it wasn't about that
+// case.
 pub fn case_history_lines(decision: Decision, id: Str) -> List<Text> {
-  :accepted(approval) = decision.action else return []
-  change = approval.changes.get(id) else return []
-  decision_lines(decision) + change_lines(change)
+  match decision.action {
+    :accepted(approval) => {
+      change = approval.changes.get(id) else return []
+      decision_lines(decision) + change_lines(change)
+    }
+    :signed(signing) => {
+      part = signing.block.parts.get(id) else return []
+      var lines = decision_lines(decision) + change_lines(part.change)
+      if part.waits() { lines.push("  Waiting for {part.waiting_for.join(" and ")}") }
+      lines
+    }
+    :expected(_) | :withdrew(_) | :tolerated(_, _) => []
+  }
 }
 
 pub fn open_expectation_lines(open: [Awaited]) -> List<Text> {
