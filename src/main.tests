@@ -1025,6 +1025,21 @@ test "only the parts that an origin approves can fulfil an expected change" with
   })
 }
 
+test "the origin that approves an expected change fulfils it" with scenarios {
+  with_mixed_changes(() => {
+    _ = succeed("expect tax --due 2099-07-01 --reason 'Tax rises to 18%'")
+    hint = `  If this is "Tax rises to 18%", accept it with --fulfils 1`
+    report = run_command("check after.csv --by-origin").stdout
+    expect report.count(hint) == 1 and report.contains("  Meets fee in 1 case\n{hint}\n")
+
+    _ = sign("after.csv", fee_block)
+    expect run_command("accept other.csv {block_names("other.csv")[1]} --fulfils 1 --reason x")
+      == refused("expected change 1 is to tax, and this decision would approve no change to it")
+    expect succeed("accept after.csv {tax_block} --fulfils 1 --by Cy --reason '18% of gross'")
+      == "Accepted origin {tax_block} (3 cases), 3 approved, 0 waiting, fulfilling expected change 1\n"
+  })
+}
+
 test "history gives each origin's decision, and what it left a part waiting for" with scenarios {
   with_tool(() => {
     write_file("figures.csv", "figure,fed_by,tolerance\ntax,,\npay,,\nfee,,\nnet,tax pay fee,\n")
@@ -1054,5 +1069,137 @@ test "history gives each origin's decision, and what it left a part waiting for"
     expect succeed("history") == all_decisions
     expect succeed("history A") == about_a
     expect not succeed("history B").contains("origin")
+  })
+}
+
+fn saved_ledger() -> Text {
+  read_file("approvals.jsonl") else panic("a decision was saved")
+}
+
+// Returns the lines that `decide` adds to the ledger, and takes them out again.
+fn on_a_branch(decide: fn()) -> Text {
+  base = saved_ledger()
+  decide()
+  added: Text = saved_ledger()[base.size..]
+  write_file("approvals.jsonl", base)
+  added
+}
+
+test "a merge that leaves a part fully signed lists it under its first origin" with scenarios {
+  with_mixed_changes(() => {
+    fee = on_a_branch(() => { _ = sign("after.csv", fee_block) })
+    tax = on_a_branch(() => { _ = sign("after.csv", tax_block) })
+    base = saved_ledger()
+    for merged in [fee + tax, tax + fee] {
+      write_file("approvals.jsonl", base + merged)
+      expect run_command("check after.csv").stdout
+        .contains("  Signed for fee in 1 case\n  Signed for tax in 1 case\n")
+      expect block_names("after.csv") == [fee_of_b]
+      expect succeed("history").contains("{tax_block} (3 cases), 2 approved, 1 waiting")
+      expect run_command("accept after.csv {tax_of_b} --reason x").exit_code == 2
+      expect sign("after.csv", fee_of_b) == "1 approved, 0 waiting"
+      _ = succeed("check after.csv")
+    }
+  })
+}
+
+test "a signature that a merge puts after its part's approval never counts" with scenarios {
+  with_mixed_changes(() => {
+    write_file("b.csv", mixed_header + mixed_b)
+    fee = on_a_branch(() => { _ = sign("b.csv", fee_of_b) })
+    approve_whole(mixed_b)
+    write_file("approvals.jsonl", saved_ledger() + fee)
+    _ = succeed("check b.csv")
+    approve_whole(mixed_before)
+    expect block_names("b.csv") == [fee_of_b, tax_of_b]
+  })
+}
+
+test "a part's approval is refused without the signature that it relied on" with scenarios {
+  with_mixed_changes(() => {
+    write_file("b.csv", mixed_header + mixed_b)
+    both = on_a_branch(() => {
+      for name in [fee_of_b, tax_of_b] { _ = sign("b.csv", name) }
+    })
+
+    there_and_back = on_a_branch(() => {
+      approve_whole(mixed_b)
+      approve_whole(mixed_before)
+    })
+
+    [fee, tax] = both.lines() else panic("there are two decisions")
+    base = saved_ledger()
+    for (earlier, line) in [(copy base, 2), ("{base}{fee}\n{there_and_back}", 5)] {
+      write_file("approvals.jsonl", earlier + tax)
+      expect run_command("check b.csv") == refused(
+        "approvals.jsonl: line {line}: the approval of case B needs an earlier signature for fee"
+      )
+    }
+  })
+}
+
+test "a part needs the signatures of the origins that the latest map gives it" with scenarios {
+  with_mixed_changes(() => {
+    write_file("run.csv", mixed_header + mixed_b)
+    _ = sign("run.csv", tax_of_b)
+
+    write_file("figures.csv", "figure,fed_by,tolerance\ntax,fee,\nnet,tax,\nfee,,\nbalance,net,\n")
+    expect block_names() == [fee_of_b]
+    expect not run_command("check run.csv").stdout.contains("Signed")
+
+    write_file("figures.csv", "figure,fed_by,tolerance\ntax,,\nnet,tax,\nfee,tax,\nbalance,net,\n")
+    expect block_names() == [tax_of_b]
+    expect sign("run.csv", tax_of_b) == "1 approved, 0 waiting"
+    _ = succeed("check run.csv")
+  })
+}
+
+test "every command refuses a signature whose case, input or amount was edited" with scenarios {
+  with_mixed_changes(() => {
+    fee = on_a_branch(() => { _ = sign("after.csv", fee_block) })
+    base = saved_ledger()
+    for (from, to) in [
+      (`"B":`, `"D":`),
+      ("accumulation", "pension"),
+      ("80.00", "80.01"),
+      ("76.00", "76.01"),
+      ("94.00", "94.01"),
+      (fee_block[4..], fee_block[4..20]),
+    ] {
+      write_file("approvals.jsonl", base + fee.replace(from, to))
+      for command in [
+        "check after.csv",
+        "check after.csv --by-origin",
+        "show after.csv {tax_block}",
+        "accept after.csv {tax_block} --reason x",
+        "expect tax --due 2099-07-01 --reason x",
+        "withdraw 1 --reason x",
+        "tolerate tax --reason x",
+        "history",
+        "history A",
+      ] {
+        expect run_command(command) == refused(
+          "approvals.jsonl: line 2: the signature's cases, inputs or amounts aren't those of origin "
+            + fee_block.replace(from, to)
+        )
+      }
+    }
+  })
+}
+
+test "two reviewers who sign at once act as if they took turns" with scenarios {
+  with_mixed_changes(() => {
+    for other in [tax_block, fee_block, fee_of_b[4..]] {
+      check_concurrent(
+        "accept after.csv {fee_block} --reason x",
+        "accept after.csv {other} --reason y --by bo",
+      )
+    }
+  })
+}
+
+test "whatever fails, an origin is signed in all of its parts or in none" with scenarios {
+  with_mixed_changes(() => {
+    check_all_or_nothing("accept after.csv {fee_block} --reason x", reads: ["check after.csv"])
   })
 }
