@@ -2,6 +2,7 @@
 // numbered cases and figures, and calls none of the program's code.
 import decimal
 import random { Rng }
+import ./blocks
 import ./report
 
 const figure_count = 5
@@ -192,5 +193,177 @@ test "reviews and approvals agree with a plain model" (seed: u32) {
     after = ledger.parse(saved)
     expect after.approved.cases == real_cases(approved, map)
     expect of_run(run, map, after, today).groups.map(group => group.id) == ids_left
+  }
+}
+
+// `moves` has each figure of a "begins at" piece, with its old and new amounts.
+data PlainPart { case: Int, age: Int, moves: List<(Int, Int?, Int?)> }
+
+// Each signature is an origin and the part that was signed for it.
+data Model {
+  plan: Plan,
+  approved: Map<Int, Row>,
+  rows: Map<Int, Row>,
+  signatures: List<(Int, PlainPart)> = [],
+}
+
+fn Piece.origins(self) -> List<Int> { all_figures().filter(f => @title.contains("f{f}")) }
+
+fn Model.pieces(self) -> List<Piece> {
+  @rows.keys().flat_map(case => @plan.pieces(case, @approved.get(case), @rows[case]))
+}
+
+fn Model.part(self, piece: Piece) -> PlainPart {
+  (was, now) = (@approved[piece.case], @rows[piece.case])
+  moves = piece.figures.map(f => (f, was.cents[f], now.cents[f]))
+  PlainPart { case: piece.case, age: now.age, moves }
+}
+
+fn Model.unsigned(self, piece: Piece) -> List<Int> {
+  piece.origins().filter(origin => not @signatures.has((origin, @part(piece))))
+}
+
+// Each origin that has a block, with its pieces, in the report's order.
+fn Model.blocks(self) -> List<(Int, List<Piece>)> {
+  var found = all_figures().map(origin => (origin, List<Piece>()))
+  for piece in @pieces().filter(piece => piece.title.starts_with("begins at")) {
+    for origin in @unsigned(piece) { found[origin].1.push(piece) }
+    if @unsigned(piece).is_empty() { found[piece.origins()[0]].1.push(piece) }
+  }
+
+  found.filter(block => block.1.size > 0).sorted_by(block => -block.1.size)
+}
+
+fn Model.reaches(self, piece: Piece, from: Int, to: Int) -> Bool {
+  piece.figures.has(to) and @plan.reaches(@approved[piece.case], @rows[piece.case], from, to)
+}
+
+// What a block says. `amounts` has a sorted entry for each amount that its table counts.
+data Summary {
+  origin: Text,
+  cases: Text = "",
+  amounts: List<Text> = [],
+  meetings: List<Text> = [],
+  suspects: List<Text> = [],
+}
+
+fn Model.summary(self, origin: Int, listed: [Piece]) -> Summary {
+  var summary = Summary {
+    origin: "f{origin}",
+    cases: listed.map(piece => "{piece.case}").join(", "),
+  }
+
+  open_origins = @pieces().flat_map(piece => piece.origins())
+  for figure in all_figures() {
+    reached = listed.filter(piece => @reaches(piece, origin, figure))
+    for piece in reached {
+      is_shared = piece.origins().count(start => @reaches(piece, start, figure)) > 1
+      summary.amounts.push("f{figure} {is_shared}")
+    }
+
+    if figure == origin { continue }
+
+    met = listed.count(piece => piece.origins().has(figure))
+    if met > 0 {
+      summary.meetings.push("f{figure} in {met.with_noun("case")}")
+    }
+
+    if reached.size > 0 and open_origins.has(figure) { summary.suspects.push("f{figure}") }
+  }
+
+  summary.amounts.sort()
+  summary
+}
+
+fn read_summaries(lines: [Text]) -> List<Summary> {
+  var summaries = List<Summary>()
+  for line in lines {
+    if line.starts_with("Group ") or line.contains(" checked, ") { break }
+    if line.strip_prefix("Origin ") is some(name) {
+      summaries.push(Summary { origin: name.cut(':').0 })
+    }
+
+    edit latest = summaries[summaries.size - 1]
+    words: List<Text> = line.words().map(word => copy word)
+    if line.strip_prefix("  Cases: ") is some(ids) { latest.cases = ids }
+    if line.strip_prefix("  Meets ") is some(meeting) { latest.meetings.push(meeting) }
+    if line.starts_with("  Careful") {
+      latest.suspects = words.filter(word => word.starts_with("f")).sorted()
+    }
+
+    if line.starts_with("  f") {
+      count = words[1].to_int() else panic("a row counts its cases")
+      for _ in 0..count { latest.amounts.push("{words[0]} {words[3] == "shared,"}") }
+      latest.amounts.sort()
+    }
+  }
+
+  summaries
+}
+
+fn Model.approve(edit self, piece: Piece) {
+  now = @rows[piece.case]
+  edit known = @approved.get_or_insert(piece.case, now)
+  known.age = now.age
+  for figure in piece.figures { known.cents[figure] = now.cents[figure] }
+  @signatures.retain(((_, part)) => {
+    part.case != piece.case
+      or (part.age == now.age and part.moves.all(move => not piece.figures.has(move.0)))
+  })
+}
+
+fn applied(take state: Ledger, action: ledger.Action) -> Ledger {
+  state.apply(ledger.Decision { on: today, by: "Ann", reason: "x", action })
+  state
+}
+
+// Each case goes back and forth among a few rows, and the map between two, so that signatures meet
+// their parts again. Every figure feeds f0 in the first map, so that origins often meet.
+test "blocks and signatures agree with a plain model" (seed: u32) {
+  var rng = random.new(seed), state = Ledger()
+  var choices = List.filled(3, Row { age: 60, cents: List.filled(figure_count, some(0)) })
+  for edit row in choices { row.drift(edit rng) }
+  sparse = random_plan(edit rng)
+  meeting = Plan { ..sparse, feeds: sparse.feeds + all_figures()[1..].map(from => (from, 0)) }
+  var model = Model { plan: meeting, approved: Map(), rows: Map() }
+
+  for step in 0..16 {
+    model.plan = if rng.below(5) == 0 { sparse } else { meeting }
+    for case in 0..case_count {
+      if step == 0 or rng.below(3) == 0 { model.rows[case] = choices[rng.below(3)] }
+    }
+
+    map = model.plan.real_map()
+    run = real_cases(model.rows, map)
+    (found, expected) = (of_run(run, map, state, today), model.blocks())
+    lines = report.review_lines(found, run, map, state, by_origin: true)
+    expect read_summaries(lines)
+      == expected.map(((origin, listed)) => model.summary(origin, listed))
+
+    if expected.size > 0 and rng.below(4) > 0 {
+      var headings = lines.filter(line => line.starts_with("Origin "))
+      at = rng.below(expected.size)
+      heading = headings.remove(at)
+      block = blocks.named(heading.words().list()[1], found.groups, state.signatures)
+      state = applied(state, :signed(ledger.Signing { fulfils: [], tolerances: Map(), block }))
+
+      (origin, listed) = expected[at]
+      for piece in listed {
+        model.signatures.push((origin, model.part(piece)))
+        expect block.parts["{piece.case}"].waiting_for.join(" and ") == named(model.unsigned(piece))
+        if model.unsigned(piece).is_empty() { model.approve(piece) }
+      }
+
+      // Every other origin keeps its cases and its id.
+      after = report.review_lines(of_run(run, map, state, today), run, map, state, by_origin: true)
+      expect after.filter(line => line.starts_with("Origin ")) == headings
+    } else if rng.choice(found.groups) is some(group) {
+      state = applied(state, :accepted(found.approval(group.id, [])))
+      for piece in model.pieces().filter(piece => piece.title == group.cause.title()) {
+        model.approve(piece)
+      }
+    }
+
+    expect state.approved.cases == real_cases(model.approved, map)
   }
 }
