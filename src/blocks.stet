@@ -24,6 +24,14 @@ pub fn Block.matches_id(self) -> Bool { @id == groups.digest(changes_in(@parts))
 
 // The parts that accepting the block approves.
 pub fn Block.completed(self) -> Map<Text, Change> {
+  claim every id: Text {
+    if @parts.get(id) is some(part) and part.waiting_for.is_empty() {
+      identical(result.get(id), part.change)
+    } else {
+      not result.has(id)
+    }
+  }
+
   var changed = Map<Text, Change>()
   for id, part in @parts {
     if not part.waits() { changed[id] = part.change }
@@ -38,6 +46,8 @@ pub fn Block.alters(self, figure: Str) -> Bool {
 }
 
 fn changes_in(parts: Map<Text, Part>) -> Map<Text, Change> {
+  claim every id: Text { identical(result.get(id), parts.get(id)?.change) }
+
   var changed = Map<Text, Change>()
   for id, part in parts { changed[id] = part.change }
   changed

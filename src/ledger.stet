@@ -58,11 +58,34 @@ spec fn Action.closes(self, number: Int) -> Bool {
   }
 }
 
-// Whether it changes this figure in a case that was already approved.
-spec fn Approval.moves(self, figure: Text) -> Bool {
-  any _, change in @changes {
+// Whether they change this figure in a case that was already approved.
+spec fn moves(approved: Map<Text, Change>, figure: Text) -> Bool {
+  any _, change in approved {
     change.approved_inputs is not none and change.moves.has(figure)
   }
+}
+
+spec fn has_other_signatures(block: Block, standing: Signatures) -> Bool {
+  every id, part in block.parts {
+    part.waits() or every origin in part.origins {
+      origin == block.origin or standing.has(id, part.change, origin)
+    }
+  }
+}
+
+// The block is this origin's, and has this part waiting, with the amounts that are approved now.
+spec fn leaves_waiting(
+  block: Block,
+  id: Text,
+  change: Change,
+  origin: Text,
+  approved: Baseline,
+) -> Bool {
+  origin == block.origin
+    and block.parts.get(id) is some(part)
+    and part.waits()
+    and part.change == change
+    and baseline.starts_from(approved.cases, id, part.change)
 }
 
 // Where things stand after some decisions. Only proofs keep the list of them.
@@ -80,7 +103,17 @@ pub type Ledger {
     }
   }
 
+  claim every decision in @decisions {
+    if decision.action is :signed(signing) { signing.block.matches_id() }
+  }
+
 pub fn Ledger.new() -> Ledger {
+  claim every id: Text {
+    every part: Change {
+      every origin: Text { not result.signatures.has(id, part, origin) }
+    }
+  }
+
   Ledger {
     approved: Baseline(),
     expectations: Expectations(),
@@ -100,6 +133,33 @@ pub fn Ledger.apply(edit self, decision: Decision) fails Problem {
   // An approval changes just the cases and amounts that it lists.
   claim if succeeds and decision.action is :accepted(approval) {
     baseline.is_after_approving(old @approved.cases, @approved.cases, approval.changes)
+  }
+
+  // Accepting an origin approves just the parts that don't wait, and only if each of their other
+  // origins has been signed for that very part.
+  claim if succeeds and decision.action is :signed(Signing { block, .. }) {
+    baseline.is_after_approving(old @approved.cases, @approved.cases, block.completed())
+      and has_other_signatures(block, old @signatures)
+  }
+
+  // A signature comes only from its own origin's decision, and lasts until an approval ends it.
+  claim if succeeds {
+    every id: Text {
+      every part: Change {
+        every origin: Text {
+          @signatures.has(id, part, origin) == match decision.action {
+            :accepted(approval) => (old @signatures).keeps(id, part, origin, approval.changes)
+            :signed(Signing { block, .. }) => (old @signatures).keeps(
+              id,
+              part,
+              origin,
+              block.completed(),
+            ) or leaves_waiting(block, id, part, origin, @approved)
+            else => (old @signatures).has(id, part, origin)
+          }
+        }
+      }
+    }
   }
 
   // An approval is refused if it's out of date or doesn't match its id. If it fulfils nothing,
@@ -125,7 +185,13 @@ pub fn Ledger.apply(edit self, decision: Decision) fails Problem {
   // Only an approval that changes its figure can fulfil it.
   claim if decision.action is :accepted(approval) {
     every awaited in old @expectations.open {
-      approval.moves(awaited.expected.figure) or @expectations.open.has(awaited)
+      moves(approval.changes, awaited.expected.figure) or @expectations.open.has(awaited)
+    }
+  }
+
+  claim if decision.action is :signed(signing) {
+    every awaited in old @expectations.open {
+      moves(signing.block.completed(), awaited.expected.figure) or @expectations.open.has(awaited)
     }
   }
 
@@ -185,17 +251,42 @@ fn Ledger.sign(edit self, signing: Signing) {
   check_other_origins(block, @signatures)
   @approve(block.completed(), signing.fulfils, "and this decision would approve no change to it")
   add_first_tolerances(edit @tolerances, signing.tolerances)
+  add_signatures(edit @signatures, block, @approved)
+}
 
-  // After a merge, the approval that ends a signature may come before it.
+fn add_signatures(edit standing: Signatures, block: Block, approved: Baseline) {
+  claim every id: Text {
+    every part: Change {
+      every origin: Text {
+        standing.has(id, part, origin)
+          == ((old standing).has(id, part, origin)
+            or leaves_waiting(block, id, part, origin, approved))
+      }
+    }
+  }
+
   for id, part in block.parts {
-    if part.waits() and @approved.is_start_of(id, part.change) {
-      @signatures.add(id, part.change, block.origin)
+    invariant every case: Text {
+      every change: Change {
+        every origin: Text {
+          standing.has(case, change, origin)
+            == ((old standing).has(case, change, origin)
+              or (not _rest.has(case) and leaves_waiting(block, case, change, origin, approved)))
+        }
+      }
+    }
+
+    // After a merge, the approval that ends a signature may come before it.
+    if part.waits() and approved.is_start_of(id, part.change) {
+      standing.add(id, part.change, block.origin)
     }
   }
 }
 
 // This catches a signature that was deleted, or that another branch's approval has ended.
 fn check_other_origins(block: Block, standing: Signatures) {
+  claim succeeds == has_other_signatures(block, standing)
+
   for id, part in block.parts {
     if part.waits() { continue }
 
@@ -209,6 +300,10 @@ fn check_other_origins(block: Block, standing: Signatures) {
 
 // `if_unchanged` ends the refusal of an expected change whose figure isn't among those reviewed.
 fn Ledger.approve(edit self, reviewed: Map<Text, Change>, fulfils: [Int], if_unchanged: Str) {
+  claim if succeeds {
+    every awaited in @expectations.open { not fulfils.has(awaited.expected.number) }
+  }
+
   // This catches a line that was deleted, or two that a merge of branches has put together.
   for id, change in reviewed {
     if not @approved.is_start_of(id, change) {
