@@ -32,6 +32,13 @@ pub fn Cause.title(self) -> Text {
   }
 }
 
+// A piece of a "begins at" group has an origin, and holds the move of each of its origins.
+pub spec fn Cause.fits(self, piece: Change) -> Bool {
+  if self is :calculation(starts) {
+    starts.size > 0 and every start in starts { piece.moves.has(start) }
+  }
+}
+
 // `id` is a digest of the changes, so it names just these cases, inputs and amounts. The keys of
 // `changes` are the cases' ids, in order.
 pub type Group {
@@ -41,6 +48,7 @@ pub type Group {
 }
   // A group's id is made from all that accepting it would approve.
   claim @id == digest(@changes)
+  claim every _, piece in @changes { @cause.fits(piece) }
 
 pub fn Group.alters(self, figure: Str) -> Bool {
   @changes.any((_, change) => change.alters(figure))
@@ -124,6 +132,10 @@ spec fn piece_for(members: Members, cause: Cause, id: Text) -> Change? {
 }
 
 fn largest_first(members: Members) -> List<Group> {
+  proved require every cause, pieces in members {
+    every _, piece in pieces { cause.fits(piece) }
+  }
+
   claim every group in result { identical(members.get(group.cause), group.changes) }
   claim every cause, _ in members {
     any group in result { group.cause == cause }
@@ -141,7 +153,9 @@ fn largest_first(members: Members) -> List<Group> {
 // The case's pieces are apart, and together they make the whole change.
 spec fn is_shared_out(members: Members, id: Text, whole: Change) -> Bool {
   (every cause: Cause {
-    if piece_for(members, cause, id) is some(piece) { is_piece_of(piece, whole) }
+    if piece_for(members, cause, id) is some(piece) {
+      is_piece_of(piece, whole) and cause.fits(piece)
+    }
   })
     and (every one: Cause {
       every other: Cause {
@@ -219,7 +233,7 @@ fn divide(
   actual: Case,
   map: FigureMap,
 ) -> List<(Cause, Change)> {
-  claim every part in result { is_piece_of(part.1, change) }
+  claim every part in result { is_piece_of(part.1, change) and part.0.fits(part.1) }
   claim every figure, _ in change.moves {
     any part in result { part.1.moves.has(figure) }
   }

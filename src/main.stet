@@ -194,8 +194,11 @@ fn check(options: Options, run_path: Path, request: Check) -> Outcome {
   }
 
   // It's the one that's reported, too.
-  claim before report.review_lines(reported) {
-    last review.of_run returned verdict and identical(reported, verdict)
+  claim before report.review_lines(reported, _, _, state, by_origin) {
+    last review.of_run returned verdict
+      and identical(reported, verdict)
+      and is_loaded(state, options)
+      and by_origin == request.by_origin
   }
 
   claim if succeeds {

@@ -33,6 +33,13 @@ pub fn review_lines(
 
   claim every awaited in review.overdue { result.has(overdue_heading(awaited.expected)) }
 
+  // In place of the groups that are replaced, so is every origin's block.
+  claim if by_origin {
+    every origin in blocks.open_origins(review.groups, state.signatures) {
+      result.has(block_heading(blocks.of_origin(origin, review.groups, state.signatures)))
+    }
+  }
+
   // The last line has the verdict.
   claim result.last() is some(last)
     and last.starts_with(if review.passes { "PASSED" } else { "FAILED" })
@@ -52,21 +59,22 @@ pub fn review_lines(
     []
   }
 
-  for origin in open_origins {
+  for at, origin in open_origins {
+    invariant every done in open_origins[..at] {
+      lines.has(block_heading(blocks.of_origin(done, review.groups, state.signatures)))
+    }
+
     block = blocks.of_origin(origin, review.groups, state.signatures)
-    lines += block_summary(
-      block,
-      effects_of(block, state.approved.cases, run, map),
-      inputs,
-      map,
-      all_origins,
-    )
+    effects = effects_of(block, state.approved.cases, run, map)
+    lines += block_summary(block, effects, inputs, map, all_origins)
     lines += expectation_hints(state.expectations.open, figure => block.alters(figure))
     lines.push("")
   }
 
+  spec with_blocks = lines
   recalculated = calculation_origins(review.groups)
   for at, group in review.groups {
+    invariant every line in with_blocks { lines.has(line) }
     invariant every done in review.groups[..at] {
       is_replaced(done, by_origin) or lines.has(group_heading(done))
     }
@@ -81,6 +89,8 @@ pub fn review_lines(
   }
 
   for awaited in review.overdue {
+    invariant every line in with_blocks { lines.has(line) }
+
     lines.push(overdue_heading(awaited.expected))
     lines.push("  {awaited.by}: {awaited.reason}")
     lines.push("")
@@ -159,6 +169,8 @@ fn block_summary(
   map: FigureMap,
   all_origins: [Text],
 ) -> List<Text> {
+  claim result.has(block_heading(block))
+
   var shared_rows = figure_rows(effects.with_others, map)
   for edit row in shared_rows { row[2] = "shared, {row[2]}" }
 

@@ -1,6 +1,7 @@
 // All that a run leaves for reviewers to deal with.
 import time
 import ./baseline { amount, is_after_approving }
+import ./blocks { Block }
 import ./cases { Cases }
 import ./changes { Change, are_close }
 import ./comparison { is_as_approved }
@@ -9,6 +10,7 @@ import ./figures { FigureMap }
 import ./groups { Group }
 import ./ledger { Approval, Ledger }
 import ./problem { Problem }
+import ./signatures { Signatures }
 
 pub data Review { passes: Bool, missing: List<Text>, groups: List<Group>, overdue: List<Awaited> }
 
@@ -154,6 +156,40 @@ pub proof fn accepting_leaves_other_groups(
   claim every id, piece in other.changes {
     piece.approved_inputs == after.get(id)?.inputs
       and every figure, move in piece.moves { move.was == amount(after, id, figure) }
+  }
+}
+
+// Nobody's change is approved without its signature. If accepting an origin moves an approved
+// amount, that's in a group whose every other origin has been signed for that case, and it becomes
+// the run's.
+pub proof fn signing_approves_only_what_all_have_signed(
+  block: Block,
+  open: [Group],
+  signatures: Signatures,
+  run: Cases,
+  before: Cases,
+  after: Cases,
+  id: Text,
+  figure: Text,
+) {
+  require every group in open { is_faithful(group, before, run) }
+  require every case, part in block.parts {
+    any group in open {
+      blocks.is_part_of(part, block.origin, group, case, signatures)
+    }
+  }
+
+  require is_after_approving(before, after, block.completed())
+
+  claim if amount(after, id, figure) != amount(before, id, figure) {
+    amount(after, id, figure) == amount(run, id, figure) and any group in open {
+      group.holds(id, figure)
+        and group.cause is :calculation(origins)
+        and origins.has(block.origin)
+        and every origin in origins {
+          origin == block.origin or signatures.has(id, group.changes[id], origin)
+        }
+    }
   }
 }
 

@@ -2,7 +2,6 @@
 // numbered cases and figures, and calls none of the program's code.
 import decimal
 import random { Rng }
-import ./blocks
 import ./report
 
 const figure_count = 5
