@@ -74,7 +74,7 @@ spec fn has_other_signatures(block: Block, standing: Signatures) -> Bool {
 }
 
 // The block is this origin's, and has this part waiting, with the amounts that are approved now.
-spec fn leaves_waiting(
+pub spec fn leaves_waiting(
   block: Block,
   id: Text,
   change: Change,

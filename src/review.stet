@@ -193,6 +193,49 @@ pub proof fn signing_approves_only_what_all_have_signed(
   }
 }
 
+// Another origin's block loses no part and gains none, so long as the open parts keep their groups.
+pub proof fn signing_leaves_other_origins(
+  block: Block,
+  open: [Group],
+  run: Cases,
+  before: Ledger,
+  after: Ledger,
+  at: Size,
+  id: Text,
+  other: Text,
+) {
+  require groups.are_separate(open), at < open.size, open[at].changes.has(id), other != block.origin
+  require every group in open { is_faithful(group, before.approved.cases, run) }
+  require every case, part in block.parts {
+    any group in open {
+      blocks.is_part_of(part, block.origin, group, case, before.signatures)
+    }
+  }
+
+  require every origin: Text {
+    change = open[at].changes[id]
+    after.signatures.has(id, change, origin)
+      == (before.signatures.keeps(id, change, origin, block.completed())
+        or ledger.leaves_waiting(block, id, change, origin, after.approved))
+  }
+
+  claim blocks.is_listed(other, open[at], id, before.signatures)
+    == (blocks.is_listed(other, open[at], id, after.signatures)
+      and not identical(block.completed().get(id), open[at].changes[id]))
+
+  change = open[at].changes[id]
+  if block.parts.get(id) is some(part) {
+    if not blocks.is_part_of(part, block.origin, open[at], id, before.signatures) {
+      prove groups.are_apart(part.change, change) and part.change.moves.has(block.origin)
+      prove identical(part.change.inputs, change.inputs)
+      prove part.change != change and not signatures.is_ended_by(change, part.change)
+    } else if part.waits() {
+      prove part.waiting_for.has(part.waiting_for[0])
+      prove not after.signatures.has(id, change, part.waiting_for[0])
+    }
+  }
+}
+
 // Approving other inputs for a case vouches for all of its amounts, even those that didn't move. So
 // it follows only from the very amounts that it was reviewed against, whatever is approved `later`.
 pub proof fn new_inputs_get_only_reviewed_amounts(
