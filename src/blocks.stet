@@ -45,7 +45,7 @@ pub fn Block.alters(self, figure: Str) -> Bool {
   @parts.any((_, part) => not part.waits() and part.change.alters(figure))
 }
 
-fn changes_in(parts: Map<Text, Part>) -> Map<Text, Change> {
+pub fn changes_in(parts: Map<Text, Part>) -> Map<Text, Change> {
   claim every id: Text { identical(result.get(id), parts.get(id)?.change) }
 
   var changed = Map<Text, Change>()

@@ -104,7 +104,9 @@ pub type Ledger {
   }
 
   claim every decision in @decisions {
-    if decision.action is :signed(signing) { signing.block.matches_id() }
+    if decision.action is :signed(signing) {
+      signing.block.id == groups.digest(blocks.changes_in(signing.block.parts))
+    }
   }
 
 pub fn Ledger.new() -> Ledger {
@@ -135,11 +137,14 @@ pub fn Ledger.apply(edit self, decision: Decision) fails Problem {
     baseline.is_after_approving(old @approved.cases, @approved.cases, approval.changes)
   }
 
-  // Accepting an origin approves just the parts that don't wait, and only if each of their other
-  // origins has been signed for that very part.
+  // Accepting an origin approves just the parts that don't wait, and only if they're up to date and
+  // each of their other origins has been signed for that very part.
   claim if succeeds and decision.action is :signed(Signing { block, .. }) {
     baseline.is_after_approving(old @approved.cases, @approved.cases, block.completed())
       and has_other_signatures(block, old @signatures)
+      and every id, change in block.completed() {
+        baseline.starts_from(old @approved.cases, id, change)
+      }
   }
 
   // A signature comes only from its own origin's decision, and lasts until an approval ends it.

@@ -1103,6 +1103,16 @@ test "a merge that leaves a part fully signed lists it under its first origin" w
   })
 }
 
+test "a merge in which two origins' decisions approve the same part is refused" with scenarios {
+  with_mixed_changes(() => {
+    fee = on_a_branch(() => { _ = sign("after.csv", fee_block) })
+    write_file("approvals.jsonl", saved_ledger() + fee + fee)
+    expect run_command("check after.csv") == refused(
+      "approvals.jsonl: line 3: the approval of case C doesn't follow from the earlier ones"
+    )
+  })
+}
+
 test "a signature that a merge puts after its part's approval never counts" with scenarios {
   with_mixed_changes(() => {
     write_file("b.csv", mixed_header + mixed_b)
