@@ -111,15 +111,6 @@ fn count_cases(edit by_origin: Map<Text, Int>, group: Group, signatures: Signatu
 
   :calculation(origins) = group.cause else return
   for id, change in group.changes {
-    invariant every origin, _ in old by_origin { by_origin.has(origin) }
-    invariant every done: Text {
-      every origin: Text {
-        if not _rest.has(done) and is_listed(origin, group, done, signatures) {
-          by_origin.has(origin)
-        }
-      }
-    }
-
     for origin in listed_under(origins, signatures.on(id, change)) { by_origin.increment(origin) }
   }
 }
@@ -191,7 +182,6 @@ fn parts_in(group: Group, origin: Text, signatures: Signatures) -> List<(Text, P
 
   var listed = List<(Text, Part)>()
   for id, change in group.changes {
-    invariant every found in listed { is_part_of(found.1, origin, group, found.0, signatures) }
     invariant every done: Text {
       if not _rest.has(done) and is_listed(origin, group, done, signatures) {
         any found in listed { found.0 == done }

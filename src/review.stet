@@ -227,11 +227,8 @@ pub proof fn signing_leaves_other_origins(
   if block.parts.get(id) is some(part) {
     if not blocks.is_part_of(part, block.origin, open[at], id, before.signatures) {
       prove groups.are_apart(part.change, change) and part.change.moves.has(block.origin)
-      prove identical(part.change.inputs, change.inputs)
-      prove part.change != change and not signatures.is_ended_by(change, part.change)
     } else if part.waits() {
       prove part.waiting_for.has(part.waiting_for[0])
-      prove not after.signatures.has(id, change, part.waiting_for[0])
     }
   }
 }
