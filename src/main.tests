@@ -1103,7 +1103,7 @@ test "a merge that leaves a part fully signed lists it under its first origin" w
   })
 }
 
-test "a merge in which two origins' decisions approve the same part is refused" with scenarios {
+test "a merge in which an origin approves the same part twice is refused" with scenarios {
   with_mixed_changes(() => {
     fee = on_a_branch(() => { _ = sign("after.csv", fee_block) })
     write_file("approvals.jsonl", saved_ledger() + fee + fee)
