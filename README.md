@@ -46,9 +46,10 @@ Look at the first group and accept it. The next check shows only the second, whi
 
 | Command | What it does |
 |-|-|
-| `check RUN` | Lists missing cases, unexplained groups and overdue changes |
-| `show RUN GROUP` | Lists every case, input and amount in a group |
+| `check RUN [--by-origin]` | Lists missing cases, unexplained groups or origins, and overdue changes |
+| `show RUN GROUP`, `show RUN ORIGIN:ID` | Lists every case, input and amount in a group, or in an origin's block |
 | `accept RUN GROUP --reason TEXT [--fulfils N]` | Approves that group, and can close an expected change |
+| `accept RUN ORIGIN:ID --reason TEXT [--fulfils N]` | Signs a block's parts for that origin, and approves those that need no other signature |
 | `expect FIGURE --due DATE --reason TEXT` | Records that a figure should change by a date |
 | `withdraw N --reason TEXT` | Stops expecting a change |
 | `tolerate FIGURE --reason TEXT` | Records the map's tolerance for a figure, wider or narrower, and approves no amount |
@@ -57,6 +58,24 @@ Look at the first group and accept it. The next check shows only the second, whi
 The exit code is 1 if `check` finds anything, 2 if a file or a request is refused, and otherwise 0. If its output can't be written, a command may end with 101 or 141 even though its decision was saved, so look at `history`. A decision is recorded under `--by NAME`, or else `$USER`.
 
 A group's id is a digest of its cases, inputs and amounts. If any of those change after the review, `accept` refuses the old id.
+
+## One origin at a time
+
+Whoever accepts a group that "begins at fee and tax" vouches for both changes. `check RUN --by-origin` replaces the "begins at" groups with a block for each origin, so that each can have its own decision. New cases and changed inputs keep their groups.
+
+    Origin fee:5c97b14fc404ed9f0b8e95d629ca0a4c (2 cases)
+      Cases: B, C
+      Inputs: insured is yes (true of no other case)
+      fee      2 cases  moved +1.00
+      balance   1 case  moved -1.00
+      balance   1 case  shared, moved -4.00
+      Meets tax in 1 case
+
+A *part* is one case's inputs and amounts, old and new, in one "begins at" group. A block has its origin's parts that aren't yet signed for it, and the id that a group of them would have. Its table gives only the amounts that the origin reaches, through figures that moved, and says "shared" if another origin reaches them too. `show` lists the parts in full.
+
+`accept RUN fee:ID` signs each of those parts for fee. A part whose origins are now all signed is approved whole, as C is here. B waits for tax: none of its amounts is approved, it still fails the run, and it doesn't count for `--fulfils`. Plain `check` then says `Signed for fee in 1 case` under B's group, which can still be accepted whole, and `history B` says `Waiting for tax`. One reviewer may sign for several origins.
+
+A signature counts only in a run that gives exactly the same part. It ends for good once any of the part's figures, or other inputs, are approved for that case. If a merge of ledgers or a new map leaves an open part with every origin signed, it's listed under the first by name, and accepting that approves it.
 
 ## Tolerances
 
@@ -70,37 +89,40 @@ A figure with none on record goes by the map. That's every figure in an older le
 - **A run** is a CSV file with a column named `case` for the ids, and a column for each figure, in dollars. Every other column is an input.
 - **The ledger,** approvals.jsonl or `--ledger PATH`, gets a line for each decision. Keep it and the map in version control.
 
-Every command refuses a ledger in which an approval's cases, inputs or amounts aren't those of its group's id, and names the line. These are left to version control:
+Every command refuses a ledger in which an approval's or a signature's cases, inputs or amounts aren't those of its id, and names the line. These are left to version control:
 
 - Approvals with the early ids of 16 digits, which aren't checked against their ids.
-- All other fields, such as the reviewer, the reason, the date and the recorded tolerances.
+- All other fields, such as the reviewer, the reason, the date, the recorded tolerances, the origin that was signed, and the origins that a part has or waits for.
 - A removed line, unless a later one depends on it.
 - A forger who makes a new id, or cuts one down to 16 digits.
 
-Each command reads the whole ledger, so it slows as that grows. With 20,000 cases of 30 figures and three large approvals, a check took half a second and 200 MB.
+Each command reads the whole ledger, so it slows as that grows. With 20,000 cases of 30 figures and three large approvals, a check took half a second and 200 MB. An origin's decision saves its parts whole, so a part is saved once for each of its origins.
 
 ## What's proved and what's tested
 
 Proved, for runs and ledgers of any size. Each item says where its proof stops. That good files aren't refused is only tested, and so is handing a command's own arguments to any command but `check`.
 
-- **The verdict.** A check that isn't refused exits with 0 exactly when no approved case is missing, every case has its approved inputs, every amount is within its tolerance of the approved one, and no open expected change is past its date. It goes by the run, map and ledger just as they were loaded. Reading CSV, rounding to cents and finding the local date are only tested.
+- **The verdict.** A check that isn't refused, with or without `--by-origin`, exits with 0 exactly when no approved case is missing, every case has its approved inputs, every amount is within its tolerance of the approved one, and no open expected change is past its date. It goes by the run, map and ledger just as they were loaded. Reading CSV, rounding to cents and finding the local date are only tested.
 - **The files.** When `--figures` or `--ledger` names a file, no command loads another map, or reads or writes another ledger. The default names are only tested.
 - **Tolerances.** `check`, `show` and `accept` never review a run by a tolerance wider than the recorded one, so no amount beyond that passes. `accept` records the map's for the figures that have none. Only `tolerate` changes a recorded one, and it records the map's for the figure that it's given.
-- **The report** names every missing case, has a heading for every group and overdue change, and ends with the right verdict. A missing case's id is given as it is if it has just ASCII letters, digits, `-` and `_`. Quoting other ids, what the headings say, the rest of the wording and the summaries of amounts are only tested.
+- **The report** names every missing case, has a heading for every group and overdue change, and ends with the right verdict. With `--by-origin`, it has one for each origin's block in place of the "begins at" groups, and every part of those groups is in one of the blocks, whole. A missing case's id is given as it is if it has just ASCII letters, digits, `-` and `_`. Quoting other ids, what the headings say, the rest of the wording and the summaries of amounts are only tested.
 - **Groups.** Each amount that's beyond its tolerance is in exactly one group, as it was approved and as it is in the run, and no smaller difference is in any. A case that's new or has other inputs is in exactly one group too. That it's the group with the right origin is only tested.
 - **A group's id** is made from every case, input and amount in the group, old and new. It has 128 bits of SHA-256, and we assume that two different groups don't get the same ones.
-- **`show`** prints a section for every case in the group that has that id. That a section has all of its case's inputs and amounts is only tested.
-- **`accept`** saves just the changes of the group that has that id, in a review against the ledger as it stands. Applying them makes the group's inputs and amounts the run's, and moves no other amount. The other groups' old inputs and amounts are still the approved ones. That those groups keep their origins and ids is only tested.
-- **Approved results** change only by an approval, and no decision forgets a case. An approval of other inputs for a case is refused if any of its approved amounts has changed since the review, unless its line is from an early ledger and has no `approved_amounts`.
-- **An expected change** stays open, with its date, until a decision withdraws it, or names it as fulfilled and changes its figure. That `expect` and `withdraw` record what was asked for is only tested.
-- **The ledger.** Saving a decision keeps all that was there, and adds a line that reads back as that decision. It isn't confirmed until it's saved. Reading the ledger applies every line once, in order, or refuses the file. In a ledger that's read, each approval has the very cases, inputs and amounts that its id was made from, unless that id is 16 characters long, as the early ones are. That a refusal names the line is only tested.
+- **`show`** prints a section for every case in the group or block that's named. That a section has all of its case's inputs and amounts is only tested.
+- **Accepting a group** saves just the changes of the group that has that id, in a review against the ledger as it stands. Applying them makes the group's inputs and amounts the run's, and moves no other amount. The other groups' old inputs and amounts are still the approved ones. That those groups keep their origins and ids is only tested.
+- **Accepting an origin** saves just the block that's named, in a review against the ledger as it stands. It moves an approved amount only if every other origin of its group has been signed for exactly that part, and then to the run's amount. Each open part stays listed under just the other origins that it was. That the open parts keep their groups, and so the other blocks their ids, is only tested.
+- **A signature** comes only from its own origin's decision on that very part. It counts until one of the part's figures, or other inputs, are approved for that case, and after that only if it's signed again.
+- **Approved results** change only by accepting a group or an origin, and no decision forgets a case. An approval of other inputs for a case is refused if any of its approved amounts has changed since the review, unless its line is from an early ledger and has no `approved_amounts`.
+- **An expected change** stays open, with its date, until a decision withdraws it, or names it as fulfilled and approves a change to its figure. That `expect` and `withdraw` record what was asked for is only tested.
+- **The ledger.** Saving a decision keeps all that was there, and adds a line that reads back as that decision. It isn't confirmed until it's saved. Reading the ledger applies every line once, in order, or refuses the file. In a ledger that's read, each approval has the very cases, inputs and amounts that its id was made from, unless that id is 16 characters long, as the early ones are. So does each origin's decision, whatever its id's length. That a refusal names the line is only tested.
 
 Only tested:
 
 - Origins, the "Careful" warnings and the groups that are left after an approval are compared with a plain model on generated maps and runs.
+- So are the blocks' order, the amounts that their tables count as their own or as shared, the origins that they meet and their warnings. Hints, "Signed for" and merges of signatures are tried on examples.
 - A group's description is read back and applied to generated cases. It has to be true of each case in the group, and give the right count of others.
 - What `show` prints for a generated case is read back, and has to give its id and its old and new inputs and amounts.
-- Stale ids, the amounts that `show` lists and the list of missing cases are also tried on 20,000 cases, with the built program.
+- Stale ids, the amounts that `show` lists, the list of missing cases and signing four origins in turn are also tried on 20,000 cases, with the built program.
 - `history`, two reviewers who decide at once, and a crash, power cut or disk failure during `accept`.
 
-Checked on every run: each decision in the ledger has a reviewer and a reason, and each approval starts from the amounts that the earlier ones left. That catches conflicting merges.
+Checked on every run: each decision in the ledger has a reviewer and a reason, each approval starts from the amounts that the earlier ones left, and the signatures that it relied on still stand. That catches conflicting merges.
