@@ -28,12 +28,12 @@ pub fn review_lines(
   // Every missing case, group and overdue change is named, however many there are.
   claim every id in review.missing { result.has("  {quoting.name(id)}") }
   claim every group in review.groups {
-    is_replaced(group, by_origin) or result.has(group_heading(group))
+    (by_origin and group.cause is :calculation(_)) or result.has(group_heading(group))
   }
 
   claim every awaited in review.overdue { result.has(overdue_heading(awaited.expected)) }
 
-  // In place of the groups that are replaced, so is every origin's block.
+  // So is every origin's block, when those replace the "begins at" groups.
   claim if by_origin {
     every origin in blocks.open_origins(review.groups, state.signatures) {
       result.has(block_heading(blocks.of_origin(origin, review.groups, state.signatures)))
