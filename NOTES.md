@@ -1,18 +1,23 @@
 # Notes
 
+## Open questions
+- Should `check --where` exit with 0 while a case that wasn't chosen is unexplained? It does, since the ticket's "PASSED: 2 of 5 cases checked" is a verdict on the chosen cases. So only a check without `--where` says that a run is right.
+- Should `--where` hide a missing case or an overdue change? The ticket narrows the review to the chosen cases and names neither, so rules 2 and 6 stand: each is listed, and fails the check, whatever the conditions.
+
 ## Rules that must always hold
-1. A run passes only if every case in it has been approved with those very inputs, and every amount is within its tolerance of the approved one.
+1. A run passes only if every case in it has been approved with those very inputs, and every amount is within its tolerance of the approved one. A check with `--where` asks that of the chosen cases, and its verdict always says how many those are.
 2. A missing case is always a failure, and nothing that a reviewer does makes it go away. No case is ever retired.
 3. An approval covers only the exact cases and amounts that were reviewed.
 4. Small differences are measured in whole cents against the approved amount, so they can't add up unnoticed.
-5. Every difference is in exactly one group, and accepting one group leaves the others as they were.
+5. Every difference (with `--where`, every one of a chosen case) is in exactly one group, and accepting one group leaves the others as they were.
 6. An expected change that's past its date fails every run until a reviewer deals with it.
 7. Every decision has a reason, and no decision is ever lost or rewritten.
 8. No run passes by a tolerance wider than the one on record, and only `tolerate` changes a recorded one.
 9. A signature, or an approval with a 32-digit id, counts only for the cases, inputs and amounts that its id was made from.
 10. Accepting an origin approves an amount only when every origin of its part has been signed for exactly that part. A part is one case's inputs and amounts, old and new, in a "begins at" group with unchanged inputs.
 11. Accepting one origin leaves every other origin's cases and id as they were.
-12. `check --by-origin` leaves no unexplained case out, and passes only when plain `check` does.
+12. `check --by-origin` leaves no unexplained case out, and passes only when plain `check` does, given the same conditions.
+13. Accepting with `--where` approves or signs nothing for a case that wasn't chosen.
 
 ## Other rules
 - A difference begins at a figure that's beyond its tolerance, when no other such figure reaches it through figures that moved. A small difference passes a large one on, but is never an origin.
@@ -32,5 +37,7 @@
 - A run is refused if it has no cases, repeats an id, lacks a figure's column or has an amount that isn't a number. A map is refused if it has a cycle or an unlisted feeder.
 - A group's description gives each input that has one value throughout the group but not throughout the run, and up to three bounds or lists that set the group apart. Only a bound treats 1.1 and 1.10 as the same.
 - An input's value is in quotes if it could be taken for the report's own words, such as "blank" or "single or widowed". So is an id or an input's name that has a space or a comma. In any of them, a character that can't be seen is spelled out, as in `"60\u00a0"`.
+- A `--where` bound, and an input that's compared with one, is an exact decimal such as `-5`, `64.5` or `6.5e1`. `1,000`, `$5` and a date aren't numbers. The `case` column and the figures aren't inputs, so a condition can't name them.
+- With `--where`, "Careful" names a figure in the narrowed table that's an origin anywhere in the run. "Meets", "Signed for", the hints and `--fulfils` go by the chosen cases, so accepting some of a group can fulfil an expected change.
 - An expected change approves nothing, and needs a figure that's in the map. It's overdue from the day after its date, in the machine's time zone.
 - Only a decision that approves a change to its figure in an already approved case can fulfil an expected change, and only as that decision is made. For an origin, every amount of the parts that it approves counts, even one that its table leaves out. A reviewer who forgets `--fulfils` has to withdraw it.
