@@ -13,6 +13,7 @@ import ./ledger { Action, Approval, Decision, Ledger, Signing, Words }
 import ./problem { Problem }
 import ./report
 import ./review
+import ./selection
 
 // Compares a calculator's results with the approved ones, and sorts the differences into groups.
 data Options {
@@ -32,7 +33,8 @@ type Command =
   | history(case: Text?)  // list the decisions, or those about one case
 
 data Check {
-  by_origin: Bool,  // list a block for each origin, in place of the "begins at" groups
+  by_origin: Bool,         // list a block for each origin, in place of the "begins at" groups
+  conditions: List<Text>,  // review only the cases with such an input, as in plan=gold or 'age>=65'
 }
 
 data Accept {
@@ -55,7 +57,7 @@ data Tolerate {
 
 Options is cli.Cli { by as "--by NAME", command as "COMMAND" }
 Command is cli.Cli { expect_change as "expect" }
-Check is cli.Cli
+Check is cli.Cli { conditions as "--where CONDITION" }
 Accept is cli.Cli
 Expect is cli.Cli { due as "--due DATE" }
 Withdraw is cli.Cli
@@ -193,6 +195,11 @@ fn check(options: Options, run_path: Path, request: Check) -> Outcome {
     are_loaded(run, map, options, run_path) and is_loaded(state, options) and today returned date
   }
 
+  // It's narrowed by the conditions that were given, and by no others.
+  claim before review.of_run(run, _, _, _, conditions) {
+    identical(conditions, selection.for_run(request.conditions, run))
+  }
+
   // It's the one that's reported, too.
   claim before report.review_lines(reported, _, _, state, by_origin) {
     last review.of_run returned verdict
@@ -208,7 +215,7 @@ fn check(options: Options, run_path: Path, request: Check) -> Outcome {
   map = load_map(options.figures_path())
   (run, state) = (load_run(run_path, map), load_ledger(options.ledger_path()))
   map.check_within(state.tolerances)
-  found = review.of_run(run, map, state, today())
+  found = review.of_run(run, map, state, today(), selection.for_run(request.conditions, run))
   print(report.review_lines(found, run, map, state, request.by_origin))
   if found.passes { :done } else { :run_failed }
 }

@@ -1213,3 +1213,144 @@ test "whatever fails, an origin is signed in all of its parts or in none" with s
     check_all_or_nothing("accept after.csv {fee_block} --reason x", reads: ["check after.csv"])
   })
 }
+
+const rise_header = "case,account,age,salary,employer,tax,fee,balance\n"
+
+const before_rise = """
+  A,accumulation,40,1000,115,17.25,5,92.75
+  B,accumulation,64,2000,230,34.50,5,190.50
+  C,accumulation,65,1000,115,17.25,5,92.75
+  D,pension,100,,,0,5,495
+  E,inactive,66,,,0,5,95
+  """
+
+const after_rise = """
+  A,accumulation,40,1000,120,18,5,97
+  B,accumulation,64,2000,240,36,6,198
+  C,accumulation,65,1000,120,36,5,79
+  D,pension,100,,,0,6,494
+  E,inactive,66,,,2,5,93
+  """
+
+// The employer's contribution rises, the fee rises in B and D, and the tax is wrong from age 65.
+fn with_guarantee_rise(scene: fn()) {
+  with_tool(() => {
+    write_file(
+      "figures.csv",
+      "figure,fed_by,tolerance\nemployer,,\ntax,employer,\nfee,,\nbalance,employer tax fee,\n",
+    )
+    write_file("before.csv", rise_header + before_rise)
+    write_file("after.csv", rise_header + after_rise)
+    _ = succeed("accept before.csv e71b61d1b4cf773de4437570d1bb618f --reason Workbook")
+    scene()
+  })
+}
+
+test "a narrowed check gives both counts, even if they're equal" with scenarios {
+  with_guarantee_rise(() => {
+    expect succeed("check before.csv --where salary=")
+      == "PASSED: 2 of 5 cases checked, nothing to explain.\n"
+    expect succeed("check before.csv --where 'age>=0' --by-origin")
+      == "PASSED: 5 of 5 cases checked, nothing to explain.\n"
+  })
+}
+
+test "a narrowed group is described and warned by the whole run" with scenarios {
+  with_guarantee_rise(() => {
+    expect run_command("check after.csv --where 'salary <= 1500' --where 'age<=64.5'") == failed("""
+      Group f2cb3869909a6e1a5552671a0c9f4bce: begins at employer (1 case)
+        Cases: A
+        Inputs: account is accumulation; age is 40; salary is 1000 (true of no other case)
+        employer  1 case  moved +5.00
+        tax       1 case  moved +0.75
+        balance   1 case  moved +4.25
+        Careful: these amounts may include another group's change to tax
+
+      FAILED: 1 of 5 cases checked, 1 unexplained group.
+      """)
+  })
+}
+
+test "narrowed blocks have the ids and the order of the chosen cases" with scenarios {
+  with_guarantee_rise(() => {
+    expect run_command("check after.csv --by-origin --where 'age>=65'") == failed("""
+      Origin employer:81ea5694d99167bc542331e89571543d (1 case)
+        Cases: C
+        Inputs: account is accumulation; age is 65; salary is 1000 (true of no other case)
+        employer  1 case  moved +5.00
+        tax       1 case  moved +18.75
+        balance   1 case  moved -13.75
+        Careful: these amounts may include another group's change to tax
+
+      Origin fee:0cf0969410f30092464962e06dc66ec3 (1 case)
+        Cases: D
+        Inputs: account is pension; age is 100; salary is blank (true of no other case)
+        fee      1 case  moved +1.00
+        balance  1 case  moved -1.00
+
+      Origin tax:a6b2146b2f53a7863dd432bcb44c7b90 (1 case)
+        Cases: E
+        Inputs: account is inactive; age is 66; salary is blank (true of no other case)
+        tax      1 case  moved +2.00
+        balance  1 case  moved -2.00
+
+      FAILED: 3 of 5 cases checked, 3 unexplained origins.
+      """)
+  })
+}
+
+test "a case is chosen by its inputs in the run, and not by the approved ones" with scenarios {
+  with_guarantee_rise(() => {
+    write_file("run.csv", rise_header + before_rise.replace(",64,", ",65,") + "\nF,,70,,,0,5,1")
+    expect succeed("check run.csv --where 'age<=64'")
+      == "PASSED: 1 of 6 cases checked, nothing to explain.\n"
+    report = run_command("check run.csv --where 'age>=65'").stdout
+    expect report.contains("inputs changed (age) (1 case)\n  Cases: B\n")
+    expect report.contains("new cases (1 case)\n  Cases: F\n")
+    expect report.ends_with("FAILED: 5 of 6 cases checked, 2 unexplained groups.\n")
+  })
+}
+
+test "no condition hides a missing case or an overdue change" with scenarios {
+  with_guarantee_rise(() => {
+    _ = succeed("expect employer --due 1960-07-01 --reason Rise")
+    expect run_command("check before.csv --where account=pension") == failed("""
+      Overdue: expected change 1, to employer, due 1960-07-01
+        ann: Rise
+
+      FAILED: 1 of 5 cases checked, 1 overdue change.
+      """)
+
+    _ = succeed("withdraw 1 --reason x")
+    write_file("run.csv", rise_header + before_rise.lines()[1..].join("\n"))
+    for options in ["'age<=64'", "'age<=64' --by-origin", "account=pension"] {
+      expect run_command("check run.csv --where {options}") == failed("""
+        Missing from this run (1 case)
+          A
+
+        FAILED: 1 of 4 cases checked, 1 missing case.
+        """)
+    }
+  })
+}
+
+test "a condition that can't be used is refused, and quoted" with scenarios {
+  with_guarantee_rise(() => {
+    saved = saved_ledger()
+    for command in ["check after.csv", "check before.csv --by-origin"] {
+      for (condition, message) in [
+        ("age>65", `the condition "age>65" isn't INPUT=TEXT, INPUT>=NUMBER or INPUT<=NUMBER`),
+        ("age <= old", `the condition "age <= old" has a bound that isn't a number`),
+        (
+          "tax>=1",
+          `the condition "tax>=1" names an input that no case in this run has a value for`,
+        ),
+        ("age>=65", `no case in this run meets "age<=64" and "age>=65"`),
+      ] {
+        expect run_command("{command} --where 'age<=64' --where '{condition}'") == refused(message)
+      }
+    }
+
+    expect saved_ledger() == saved
+  })
+}

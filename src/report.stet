@@ -4,9 +4,10 @@ import unicode
 import ./blocks { Block }
 import ./cases { Cases, Inputs }
 import ./changes { Change, Move }
+import ./comparison
 import ./expectations { Awaited, Expectation }
 import ./figures { FigureMap }
-import ./groups { Group }
+import ./groups { Cause, Group }
 import ./ledger { Action, Decision, Ledger, Signing }
 import ./likeness { InputTable }
 import ./money { Dollars }
@@ -52,7 +53,8 @@ pub fn review_lines(
   }
 
   inputs = InputTable(run)
-  all_origins = Set.of(review.groups.flat_map(group => group.cause.origins())).keys()
+  causes = causes_in_run(review, run, map, state.approved.cases)
+  all_origins = Set.of(causes.flat_map(cause => cause.origins())).keys()
   open_origins: List<Text> = if by_origin {
     blocks.open_origins(review.groups, state.signatures)
   } else {
@@ -72,7 +74,7 @@ pub fn review_lines(
   }
 
   spec with_blocks = lines
-  recalculated = calculation_origins(review.groups)
+  recalculated = calculation_origins(causes)
   for at, group in review.groups {
     invariant every line in with_blocks { lines.has(line) }
     invariant every done in review.groups[..at] {
@@ -106,7 +108,8 @@ fn is_replaced(group: Group, by_origin: Bool) -> Bool {
 }
 
 fn verdict(review: Review, case_count: Int, origin_count: Int, group_count: Int) -> Text {
-  checked = "{case_count.with_noun("case")} checked"
+  share = review.chosen_count.map(count => "{count.with_commas()} of ") else ""
+  checked = "{share}{case_count.with_noun("case")} checked"
   if review.passes { return "PASSED: {checked}, nothing to explain." }
 
   counts = [
@@ -238,11 +241,20 @@ fn count_lines(words: Str, cases_by_origin: Map<Text, Int>) -> List<Text> {
   names.map(name => "  {words} {name} in {cases_by_origin[name].with_noun("case")}")
 }
 
+// The warnings go by the whole run, since the sign of a hidden change may be in a case that wasn't
+// chosen.
+fn causes_in_run(review: Review, run: Cases, map: FigureMap, approved: Cases) -> List<Cause> {
+  if review.chosen_count is none { return review.groups.map(group => group.cause) }
+
+  changed = comparison.compare(approved, run, map).changes
+  groups.by_cause(changed, approved, run, map).map(group => group.cause)
+}
+
 // The figures where a difference begins in a case whose inputs haven't changed.
-fn calculation_origins(open: [Group]) -> Set<Text> {
+fn calculation_origins(causes: [Cause]) -> Set<Text> {
   var starts = Set<Text>()
-  for group in open {
-    if group.cause is :calculation(figures) { starts.extend(figures) }
+  for cause in causes {
+    if cause is :calculation(figures) { starts.extend(figures) }
   }
 
   starts

@@ -10,9 +10,21 @@ import ./figures { FigureMap }
 import ./groups { Group }
 import ./ledger { Approval, Ledger }
 import ./problem { Problem }
+import ./selection { Condition, is_chosen }
 import ./signatures { Signatures }
 
-pub data Review { passes: Bool, missing: List<Text>, groups: List<Group>, overdue: List<Awaited> }
+pub data Review {
+  passes: Bool,
+  missing: List<Text>,
+  groups: List<Group>,
+  overdue: List<Awaited>,
+  chosen_count: Int?,  // This is none if there were no conditions.
+}
+
+// The run has that case, and its inputs there meet every condition.
+pub spec fn chooses(conditions: [Condition], run: Cases, id: Text) -> Bool {
+  run.get(id) is some(actual) and is_chosen(actual.inputs, conditions)
+}
 
 spec fn needs_review(approved: Cases, run: Cases, map: FigureMap, id: Text, figure: Text) -> Bool {
   run.has(id)
@@ -31,18 +43,27 @@ spec fn is_faithful(group: Group, approved: Cases, run: Cases) -> Bool {
   }
 }
 
-pub fn of_run(run: Cases, map: FigureMap, ledger: Ledger, today: time.Date) -> Review {
+// The conditions narrow the groups, but never hide a missing case or an overdue change.
+pub fn of_run(
+  run: Cases,
+  map: FigureMap,
+  ledger: Ledger,
+  today: time.Date,
+  conditions: [Condition] = [],
+) -> Review {
   proved require map.is_within(ledger.tolerances)
 
   claim result.passes
-    == (is_as_approved(ledger.approved.cases, run, map)
+    == (is_as_approved(ledger.approved.cases, run, map, conditions)
       and every awaited in ledger.expectations.open { today <= awaited.expected.due })
 
-  // Whatever the map says, no amount passes that's beyond the tolerance on record.
+  // Whatever the map says, no chosen case's amount passes that's beyond the tolerance on record.
   claim if result.passes {
     every id, _ in run {
       every figure, recorded in ledger.tolerances {
-        are_close(amount(ledger.approved.cases, id, figure), amount(run, id, figure), recorded)
+        if chooses(conditions, run, id) {
+          are_close(amount(ledger.approved.cases, id, figure), amount(run, id, figure), recorded)
+        }
       }
     }
   }
@@ -58,18 +79,21 @@ pub fn of_run(run: Cases, map: FigureMap, ledger: Ledger, today: time.Date) -> R
       == (ledger.expectations.open.has(awaited) and today > awaited.expected.due)
   }
 
-  // The groups hold just the amounts that need review, and every case that's new or has other
-  // inputs.
+  // Of the chosen cases, the groups hold just the amounts that need review, and every case that's
+  // new or has other inputs.
   claim every id: Text {
     every figure: Text {
       (any group in result.groups { group.holds(id, figure) })
-        == needs_review(ledger.approved.cases, run, map, id, figure)
+        == (chooses(conditions, run, id)
+          and needs_review(ledger.approved.cases, run, map, id, figure))
     }
   }
 
   claim every id, actual in run {
-    ledger.approved.cases.get(id)?.inputs == actual.inputs
-      or any group in result.groups { group.changes.has(id) }
+    if chooses(conditions, run, id) {
+      ledger.approved.cases.get(id)?.inputs == actual.inputs
+        or any group in result.groups { group.changes.has(id) }
+    }
   }
 
   claim groups.are_separate(result.groups)
@@ -79,13 +103,13 @@ pub fn of_run(run: Cases, map: FigureMap, ledger: Ledger, today: time.Date) -> R
   claim result.passes or result.missing.size + result.groups.size + result.overdue.size > 0
 
   approved = ledger.approved.cases
-  compared = comparison.compare(approved, run, map)
+  compared = comparison.compare(approved, run, map, conditions)
   overdue = ledger.expectations.overdue(today)
   grouped = groups.by_cause(compared.changes, approved, run, map)
   prove every group in grouped {
     is_faithful(group, approved, run) and has_no_small_difference(group, map)
   } by {
-    pieces_are_faithful(group, compared.changes, approved, run, map)
+    pieces_are_faithful(group, compared.changes, approved, run, map, conditions)
   }
 
   // The verdict doesn't go by the groups, so that a slip in grouping can't make a run pass.
@@ -94,6 +118,11 @@ pub fn of_run(run: Cases, map: FigureMap, ledger: Ledger, today: time.Date) -> R
     missing: compared.missing,
     groups: grouped,
     overdue,
+    chosen_count: if conditions.is_empty() {
+      none
+    } else {
+      selection.count_chosen(run, conditions)
+    },
   }
 }
 
@@ -109,8 +138,9 @@ proof fn pieces_are_faithful(
   approved: Cases,
   run: Cases,
   map: FigureMap,
+  conditions: [Condition],
 ) {
-  require comparison.are_differences(changed, approved, run, map)
+  require comparison.are_differences(changed, approved, run, map, conditions)
   require every id, piece in group.changes {
     changed.get(id) is some(whole) and groups.is_piece_of(piece, whole)
   }

@@ -22,6 +22,10 @@ pub fn is_chosen(inputs: Inputs, conditions: [Condition]) -> Bool {
   conditions.all(condition => condition.is_met_by(inputs))
 }
 
+pub fn count_chosen(run: Cases, conditions: [Condition]) -> Int {
+  run.count((_, case) => is_chosen(case.inputs, conditions))
+}
+
 // A mistyped condition is refused, since a review of no cases would pass.
 pub fn for_run(texts: [Text], run: Cases) -> List<Condition> fails Problem {
   conditions = texts.map(text => parse(text))
@@ -31,7 +35,7 @@ pub fn for_run(texts: [Text], run: Cases) -> List<Condition> fails Problem {
     }
   }
 
-  if not texts.is_empty() and not run.any((_, case) => is_chosen(case.inputs, conditions)) {
+  if not texts.is_empty() and count_chosen(run, conditions) == 0 {
     fail Problem {
       message: "no case in this run meets {texts.map(text => quoted(text)).join(" and ")}",
     }
