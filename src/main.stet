@@ -25,21 +25,27 @@ data Options {
 
 type Command =
   | check(run: cli.File, Check)  // list what's unexplained, and exit with 1 if anything is
-  | show(run: cli.File, group: Text)  // list every case and amount in a group, or in ORIGIN:ID
+  // list every case and amount in a group, or in ORIGIN:ID
+  | show(run: cli.File, group: Text, Show)
   | accept(run: cli.File, group: Text, Accept)  // approve a group, or sign for ORIGIN:ID
-  | expect_change(figure: Text, Expect)  // say that a figure should change by a date
-  | withdraw(number: Int, Withdraw)  // stop expecting a change
-  | tolerate(figure: Text, Tolerate)  // record the tolerance that the map gives a figure
-  | history(case: Text?)  // list the decisions, or those about one case
+  | expect_change(figure: Text, Expect)         // say that a figure should change by a date
+  | withdraw(number: Int, Withdraw)             // stop expecting a change
+  | tolerate(figure: Text, Tolerate)            // record the tolerance that the map gives a figure
+  | history(case: Text?)                        // list the decisions, or those about one case
 
 data Check {
   by_origin: Bool,         // list a block for each origin, in place of the "begins at" groups
   conditions: List<Text>,  // review only the cases with such an input, as in plan=gold or 'age>=65'
 }
 
+data Show {
+  conditions: List<Text>,  // as they were given to check
+}
+
 data Accept {
-  reason: Words,       // why the new amounts are right
-  fulfils: List<Int>,  // the number of an expected change that this approves
+  reason: Words,           // why the new amounts are right
+  fulfils: List<Int>,      // the number of an expected change that this approves
+  conditions: List<Text>,  // as they were given to check
 }
 
 data Expect {
@@ -58,7 +64,8 @@ data Tolerate {
 Options is cli.Cli { by as "--by NAME", command as "COMMAND" }
 Command is cli.Cli { expect_change as "expect" }
 Check is cli.Cli { conditions as "--where CONDITION" }
-Accept is cli.Cli
+Show is cli.Cli { conditions as "--where CONDITION" }
+Accept is cli.Cli { conditions as "--where CONDITION" }
 Expect is cli.Cli { due as "--due DATE" }
 Withdraw is cli.Cli
 Tolerate is cli.Cli
@@ -220,9 +227,11 @@ fn check(options: Options, run_path: Path, request: Check) -> Outcome {
   if found.passes { :done } else { :run_failed }
 }
 
-fn show(options: Options, run_path: Path, name: Str) {
-  claim before review.of_run(run, map, state) {
-    are_loaded(run, map, options, run_path) and is_loaded(state, options)
+fn show(options: Options, run_path: Path, name: Str, request: Show) {
+  claim before review.of_run(run, map, state, _, conditions) {
+    are_loaded(run, map, options, run_path)
+      and is_loaded(state, options)
+      and identical(conditions, selection.for_run(request.conditions, run))
   }
 
   // It prints all of the group or the block that's named.
@@ -247,7 +256,7 @@ fn show(options: Options, run_path: Path, name: Str) {
   map = load_map(options.figures_path())
   (run, state) = (load_run(run_path, map), load_ledger(options.ledger_path()))
   map.check_within(state.tolerances)
-  found = review.of_run(run, map, state, today())
+  found = review.of_run(run, map, state, today(), selection.for_run(request.conditions, run))
   if blocks.is_name(name) {
     print(report.block_lines(blocks.named(name, found.groups, state.signatures)))
   } else {
@@ -256,10 +265,11 @@ fn show(options: Options, run_path: Path, name: Str) {
 }
 
 fn accept(options: Options, run_path: Path, group_id: Str, request: Accept) {
-  claim before review.of_run(run, map, state) {
+  claim before review.of_run(run, map, state, _, conditions) {
     are_loaded(run, map, options, run_path)
       and last ledger.parse returned parsed
       and identical(parsed, state)
+      and identical(conditions, selection.for_run(request.conditions, run))
   }
 
   // What's saved is just the group that has this id, in a review against the ledger as it stands.
@@ -280,18 +290,20 @@ fn accept(options: Options, run_path: Path, group_id: Str, request: Accept) {
 
   map = load_map(options.figures_path())
   (run, date) = (load_run(run_path, map), today())
+  conditions = selection.for_run(request.conditions, run)
   record(options, request.reason, state => {
     map.check_within(state.tolerances)
-    approval = review.of_run(run, map, state, date).approval(group_id, request.fulfils)
+    approval = review.of_run(run, map, state, date, conditions).approval(group_id, request.fulfils)
     :accepted(Approval { ..approval, tolerances: map.tolerances_not_in(state.tolerances) })
   })
 }
 
 fn accept_origin(options: Options, run_path: Path, name: Str, request: Accept) {
-  claim before review.of_run(run, map, state) {
+  claim before review.of_run(run, map, state, _, conditions) {
     are_loaded(run, map, options, run_path)
       and last ledger.parse returned parsed
       and identical(parsed, state)
+      and identical(conditions, selection.for_run(request.conditions, run))
   }
 
   // What's saved is just the block that's named, in a review against the ledger as it stands, with
@@ -307,12 +319,14 @@ fn accept_origin(options: Options, run_path: Path, name: Str, request: Accept) {
 
   map = load_map(options.figures_path())
   (run, date) = (load_run(run_path, map), today())
+  conditions = selection.for_run(request.conditions, run)
   record(options, request.reason, state => {
     map.check_within(state.tolerances)
+    found = review.of_run(run, map, state, date, conditions)
     :signed(Signing {
       fulfils: request.fulfils,
       tolerances: map.tolerances_not_in(state.tolerances),
-      block: blocks.named(name, review.of_run(run, map, state, date).groups, state.signatures),
+      block: blocks.named(name, found.groups, state.signatures),
     })
   })
 }
@@ -387,7 +401,7 @@ fn perform(options: Options) -> Outcome {
 
   match options.command {
     :check(run, request) => return check(options, run.path(), request)
-    :show(run, group) => show(options, run.path(), group)
+    :show(run, group, request) => show(options, run.path(), group, request)
     :accept(run, name, request) if blocks.is_name(name) =>
       accept_origin(options, run.path(), name, request)
     :accept(run, group, request) => accept(options, run.path(), group, request)

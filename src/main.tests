@@ -1232,6 +1232,9 @@ const after_rise = """
   E,inactive,66,,,2,5,93
   """
 
+const whole_rise = "employer:5864ee2fd736699927ad06af8c34e723"
+const young_rise = "employer:90f45822342afbbff1a7e92e8050c4f3"
+
 // The employer's contribution rises, the fee rises in B and D, and the tax is wrong from age 65.
 fn with_guarantee_rise(scene: fn()) {
   with_tool(() => {
@@ -1337,7 +1340,13 @@ test "no condition hides a missing case or an overdue change" with scenarios {
 test "a condition that can't be used is refused, and quoted" with scenarios {
   with_guarantee_rise(() => {
     saved = saved_ledger()
-    for command in ["check after.csv", "check before.csv --by-origin"] {
+    for command in [
+      "check after.csv",
+      "check before.csv --by-origin",
+      "show after.csv {young_rise}",
+      "accept after.csv {young_rise} --reason x",
+      "accept after.csv {group_ids("after.csv")[0]} --reason x",
+    ] {
       for (condition, message) in [
         ("age>65", `the condition "age>65" isn't INPUT=TEXT, INPUT>=NUMBER or INPUT<=NUMBER`),
         ("age <= old", `the condition "age <= old" has a bound that isn't a number`),
@@ -1352,5 +1361,114 @@ test "a condition that can't be used is refused, and quoted" with scenarios {
     }
 
     expect saved_ledger() == saved
+  })
+}
+
+test "show lists a narrowed block" with scenarios {
+  with_guarantee_rise(() => {
+    expect succeed("show after.csv {young_rise} --where 'age<=64'") == """
+      Origin {young_rise} (2 cases)
+
+      Case A
+        Inputs: account accumulation; age 40; salary 1000
+        employer  115.00  ->  120.00  +5.00
+        tax        17.25  ->   18.00  +0.75
+        balance    92.75  ->   97.00  +4.25
+
+      Case B
+        Inputs: account accumulation; age 64; salary 2000
+        employer  230.00  ->  240.00  +10.00
+        tax        34.50  ->   36.00   +1.50
+        fee         5.00  ->    6.00   +1.00
+        balance   190.50  ->  198.00   +7.50
+
+      """
+  })
+}
+
+test "an id isn't found under conditions that give it other cases" with scenarios {
+  with_guarantee_rise(() => {
+    (saved, whole_group) = (saved_ledger(), group_ids("after.csv")[0])
+    expect block_names("after.csv").has(whole_rise)
+    for (kind, name, options) in [
+      ("origin", whole_rise, "--where 'age<=64'"),
+      ("origin", young_rise, ""),
+      ("origin", young_rise, "--where 'age<=65'"),
+      ("group", whole_group[..], "--where 'age<=64'"),
+    ] {
+      refusal = refused(
+        "this run has no {kind} {name}. It may have changed or been accepted, so check again"
+      )
+      expect run_command("show after.csv {name} {options}") == refusal
+      expect run_command("accept after.csv {name} {options} --reason x") == refusal
+    }
+
+    expect saved_ledger() == saved
+  })
+}
+
+test "accepting a narrowed block leaves the rest of it open" with scenarios {
+  with_guarantee_rise(() => {
+    expect succeed(
+      "accept after.csv {young_rise} --where 'age<=64' --by Bo --reason '12% of salary'"
+    ) == "Accepted origin {young_rise} (2 cases), 1 approved, 1 waiting\n"
+    expect run_command("check after.csv --by-origin") == failed("""
+      Origin fee:f0eef4f58ddedac0b02f623b327fce3b (2 cases)
+        Cases: B, D
+        Inputs: no pattern was found
+        fee      2 cases  moved +1.00
+        balance   1 case  moved -1.00
+        balance   1 case  shared, moved +7.50
+        Meets employer in 1 case
+
+      Origin employer:81ea5694d99167bc542331e89571543d (1 case)
+        Cases: C
+        Inputs: account is accumulation; age is 65; salary is 1000 (true of no other case)
+        employer  1 case  moved +5.00
+        tax       1 case  moved +18.75
+        balance   1 case  moved -13.75
+        Careful: these amounts may include another group's change to tax
+
+      Origin tax:a6b2146b2f53a7863dd432bcb44c7b90 (1 case)
+        Cases: E
+        Inputs: account is inactive; age is 66; salary is blank (true of no other case)
+        tax      1 case  moved +2.00
+        balance  1 case  moved -2.00
+
+      FAILED: 5 cases checked, 3 unexplained origins.
+      """)
+
+    // B's signature counts without the conditions that it was given under.
+    expect sign("after.csv", "fee:f0eef4f58ddedac0b02f623b327fce3b") == "2 approved, 0 waiting"
+    _ = succeed("check after.csv --where 'age<=64'")
+  })
+}
+
+test "a narrowed group is shown, accepted and recorded like any other" with scenarios {
+  with_guarantee_rise(() => {
+    _ = succeed("expect employer --due 1960-07-01 --reason Rise")
+    (id, options) = ("f2cb3869909a6e1a5552671a0c9f4bce", "--where 'age<=64' --where salary=1000")
+    title = "{id}: begins at employer (1 case)"
+    expect succeed("show after.csv {id} {options}").starts_with("Group {title}\n\nCase A\n")
+    confirmation = succeed("accept after.csv {id} {options} --fulfils 1 --reason x")
+    expect confirmation == "Accepted group {title}, fulfilling expected change 1\n"
+    expect succeed("history A").contains(confirmation)
+    expect succeed("check after.csv {options}")
+      == "PASSED: 1 of 5 cases checked, nothing to explain.\n"
+
+    report = run_command("check after.csv").stdout
+    expect report.contains("begins at employer (1 case)\n  Cases: C\n")
+    expect report.ends_with("FAILED: 5 cases checked, 4 unexplained groups.\n")
+  })
+}
+
+test "two reviewers who narrow one block at once act as if they took turns" with scenarios {
+  with_guarantee_rise(() => {
+    for other in ["employer:81ea5694d99167bc542331e89571543d --where 'age>=65'", whole_rise] {
+      check_concurrent(
+        "accept after.csv {young_rise} --where 'age<=64' --reason x",
+        "accept after.csv {other} --reason y --by bo",
+      )
+    }
   })
 }
