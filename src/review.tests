@@ -282,6 +282,8 @@ fn read_summaries(lines: [Text]) -> List<Summary> {
       summaries.push(Summary { origin: name.cut(':').0 })
     }
 
+    if summaries.is_empty() { continue }  // Missing cases come before the blocks.
+
     edit latest = summaries[summaries.size - 1]
     words: List<Text> = line.words().map(word => copy word)
     if line.strip_prefix("  Cases: ") is some(ids) { latest.cases = ids }
@@ -359,6 +361,79 @@ test "blocks and signatures agree with a plain model" (seed: u32) {
     } else if rng.choice(found.groups) is some(group) {
       state = applied(state, :accepted(found.approval(group.id, [])))
       for piece in model.pieces().filter(piece => piece.title == group.cause.title()) {
+        model.approve(piece)
+      }
+    }
+
+    expect state.approved.cases == real_cases(model.approved, map)
+  }
+}
+
+fn headings_in(lines: [Text]) -> List<Text> {
+  lines.filter(line => line.starts_with("Group ") or line.starts_with("Origin "))
+}
+
+// Every step has new bounds on the age, so that signatures are met again under other conditions.
+test "narrowed reviews and decisions agree with a plain model" (seed: u32) {
+  var rng = random.new(seed), state = Ledger()
+  var calculator = List.filled_by(case_count, case => Row {
+    age: 98 + case,
+    cents: List.filled(figure_count, some(0)),
+  })
+
+  var model = Model { plan: random_plan(edit rng), approved: Map(), rows: Map() }
+  map = model.plan.real_map()
+
+  for _ in 0..12 {
+    model.rows = Map()
+    for case in 0..case_count {
+      if rng.below(4) == 0 { calculator[case].drift(edit rng) }
+      if case == 1 or rng.below(12) > 0 { model.rows[case] = calculator[case] }
+    }
+
+    (low, high) = (calculator[1].age - rng.below(2), calculator[1].age + rng.below(3))
+    var narrow = copy model
+    narrow.rows.retain((_, row) => low <= row.age <= high)
+    (run, pieces, expected) = (real_cases(model.rows, map), narrow.pieces(), narrow.blocks())
+    found = of_run(run, map, state, today, selection.for_run(["age>={low}", "age<={high}"], run))
+    missing = model.approved.keys().filter(case => not model.rows.has(case))
+    expect in_order(found.groups.flat_map(group => pieces_of(group))) == in_order(pieces)
+    expect found.missing.sorted() == missing.sorted().map(case => "{case}")
+    expect found.passes == (pieces.is_empty() and missing.is_empty())
+
+    // The warnings go by the whole run.
+    lines = report.review_lines(found, run, map, state, by_origin: false)
+    block_lines = report.review_lines(found, run, map, state, by_origin: true)
+    expect read_warnings(lines) == found.groups.map(group => {
+      all_figures()
+        .filter(f => group.lists("f{f}") and is_suspect(f, group.cause.title(), model.pieces()))
+        .map(f => "f{f}")
+    })
+
+    expect read_summaries(block_lines)
+      == expected.map(((origin, listed)) => model.summary(origin, listed))
+    expect lines[lines.size - 1].contains(": {narrow.rows.size} of {model.rows.size} case")
+
+    // The ids and the order are those of a run that has just the chosen cases.
+    few = real_cases(narrow.rows, map)
+    alone = of_run(few, map, state, today)
+    for (by_origin, reported) in [(false, lines), (true, block_lines)] {
+      expect headings_in(reported)
+        == headings_in(report.review_lines(alone, few, map, state, by_origin))
+    }
+
+    if expected.size > 0 and rng.below(3) > 0 {
+      at = rng.below(expected.size)
+      name = headings_in(block_lines)[at].words().list()[1]
+      block = blocks.named(name, found.groups, state.signatures)
+      state = applied(state, :signed(ledger.Signing { fulfils: [], tolerances: Map(), block }))
+      for piece in expected[at].1 {
+        model.signatures.push((expected[at].0, model.part(piece)))
+        if model.unsigned(piece).is_empty() { model.approve(piece) }
+      }
+    } else if rng.choice(found.groups) is some(group) {
+      state = applied(state, :accepted(found.approval(group.id, [])))
+      for piece in pieces.filter(piece => piece.title == group.cause.title()) {
         model.approve(piece)
       }
     }
