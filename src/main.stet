@@ -12,7 +12,7 @@ import ./figures { FigureMap }
 import ./ledger { Action, Approval, Decision, Ledger, Signing, Words }
 import ./problem { Problem }
 import ./report
-import ./review
+import ./review { chooses }
 import ./selection
 
 // Compares a calculator's results with the approved ones, and sorts the differences into groups.
@@ -281,6 +281,13 @@ fn accept(options: Options, run_path: Path, group_id: Str, request: Accept) {
       and approval.fulfils == request.fulfils
   }
 
+  // It approves nothing for a case that wasn't chosen.
+  claim before ledger.appended(_, decision) {
+    last review.of_run(run, _, _, _, conditions) returned _
+      and decision.action is :accepted(approval)
+      and every id, _ in approval.changes { chooses(conditions, run, id) }
+  }
+
   // With it go the map's tolerances for the figures that have none on record.
   claim before ledger.appended(_, decision) {
     last review.of_run(_, map, state) returned _
@@ -315,6 +322,13 @@ fn accept_origin(options: Options, run_path: Path, name: Str, request: Accept) {
       and identical(signing.block, blocks.named(name, found.groups, state.signatures))
       and signing.fulfils == request.fulfils
       and identical(signing.tolerances, map.tolerances_not_in(state.tolerances))
+  }
+
+  // It approves or signs nothing for a case that wasn't chosen.
+  claim before ledger.appended(_, decision) {
+    last review.of_run(run, _, _, _, conditions) returned _
+      and decision.action is :signed(signing)
+      and every id, _ in signing.block.parts { chooses(conditions, run, id) }
   }
 
   map = load_map(options.figures_path())

@@ -96,6 +96,11 @@ pub fn of_run(
     }
   }
 
+  // A case that wasn't chosen is in no group, so it can't be approved or signed.
+  claim every group in result.groups {
+    every id, _ in group.changes { chooses(conditions, run, id) }
+  }
+
   claim groups.are_separate(result.groups)
   claim every group in result.groups { is_faithful(group, ledger.approved.cases, run) }
 

@@ -9,6 +9,11 @@ pub type Wanted = equals(Text) | at_least(Unbounded) | at_most(Unbounded)
 pub data Condition { input: Text, wanted: Wanted }
 
 fn Condition.is_met_by(self, inputs: Inputs) -> Bool {
+  // A blank, or anything else that isn't a number, meets no bound.
+  claim if result and @wanted is :at_least(_) | :at_most(_) {
+    inputs.get(@input) is some(given) and Unbounded.read(given) is not none
+  }
+
   value: Str = inputs.get(@input) else ""
   match @wanted {
     :equals(text) => value == text
@@ -19,6 +24,8 @@ fn Condition.is_met_by(self, inputs: Inputs) -> Bool {
 
 // With no conditions, every case is chosen.
 pub fn is_chosen(inputs: Inputs, conditions: [Condition]) -> Bool {
+  claim result == every condition in conditions { condition.is_met_by(inputs) }
+
   conditions.all(condition => condition.is_met_by(inputs))
 }
 
@@ -28,6 +35,17 @@ pub fn count_chosen(run: Cases, conditions: [Condition]) -> Int {
 
 // A mistyped condition is refused, since a review of no cases would pass.
 pub fn for_run(texts: [Text], run: Cases) -> List<Condition> fails Problem {
+  // No condition is dropped, and some case meets them all.
+  claim if succeeds {
+    result.size == texts.size and every at, text in texts {
+      parse(text) returns condition and identical(condition, result[at])
+    }
+  }
+
+  claim if succeeds and texts.size > 0 {
+    any _, case in run { is_chosen(case.inputs, result) }
+  }
+
   conditions = texts.map(text => parse(text))
   for at, condition in conditions {
     if not run.any((_, case) => case.inputs.has(condition.input)) {
