@@ -55,6 +55,8 @@ Look at the first group and accept it. The next check shows only the second, whi
 | `tolerate FIGURE --reason TEXT` | Records the map's tolerance for a figure, wider or narrower, and approves no amount |
 | `history [CASE]` | Lists the decisions and the open expected changes, or one case's approvals |
 
+`check`, `show` and `accept` also take `--where CONDITION`, to review only some of the cases.
+
 The exit code is 1 if `check` finds anything, 2 if a file or a request is refused, and otherwise 0. If its output can't be written, a command may end with 101 or 141 even though its decision was saved, so look at `history`. A decision is recorded under `--by NAME`, or else `$USER`.
 
 A group's id is a digest of its cases, inputs and amounts. If any of those change after the review, `accept` refuses the old id.
@@ -76,6 +78,22 @@ A *part* is one case's inputs and amounts, old and new, in one "begins at" group
 `accept RUN fee:ID` signs each of those parts for fee. A part whose origins are now all signed is approved whole, as C is here. B waits for tax: none of its amounts is approved, it still fails the run, and it doesn't count for `--fulfils`. Plain `check` then says `Signed for fee in 1 case` under B's group, which can still be accepted whole, and `history B` says `Waiting for tax`. One reviewer may sign for several origins.
 
 A signature counts only in a run that gives exactly the same part. It ends for good once any of the part's figures, or other inputs, are approved for that case. If a merge of ledgers or a new map leaves an open part with every origin signed, it's listed under the first by name, and accepting that approves it.
+
+## Only some of the cases
+
+`--where CONDITION` narrows a review to the cases whose inputs in the run meet it. Repeat it to ask for several at once, and put `>=` and `<=` in quotes, so that the shell leaves them alone.
+
+    signoff check after.csv --where account=accumulation --where 'age<=64'
+
+- `account=pension` compares text, and `salary=` means blank.
+- `age>=65` and `age<=64` compare numbers. An input that's blank or isn't a number meets neither.
+- The input's name ends at the first `=`, `>=` or `<=`. Spaces around the name and the value don't count.
+
+Groups and blocks then hold only the chosen cases, and have the ids and the order that those alone would give. Give `show` and `accept` the same conditions. What's left of the larger group stays open, and the ledger doesn't record the conditions. "Inputs" and "Careful" still go by the whole run.
+
+The last line gives both counts, as in `PASSED: 2 of 5 cases checked, nothing to explain.` That says nothing of the other three, so only a check without `--where` passes a whole run. A missing case or an overdue change is listed, and fails the check, whatever the conditions.
+
+A condition is refused if it has none of these forms, has a bound that isn't a number, or names an input that no case in the run has a value for. So are conditions that choose no case.
 
 ## Tolerances
 
@@ -100,7 +118,7 @@ Each command reads the whole ledger, so it slows as that grows. With 20,000 case
 
 ## What's proved and what's tested
 
-Proved, for runs and ledgers of any size. Each item says where its proof stops. That good files aren't refused is only tested, and so is handing a command's own arguments to any command but `check`.
+Proved, for runs and ledgers of any size. Each item says where its proof stops. That good files aren't refused is only tested, and so is handing a command's own arguments to any command but `check`. With `--where`, what's said of the run's cases and amounts is said of the chosen ones. Missing cases and overdue changes always count.
 
 - **The verdict.** A check that isn't refused, with or without `--by-origin`, exits with 0 exactly when no approved case is missing, every case has its approved inputs, every amount is within its tolerance of the approved one, and no open expected change is past its date. It goes by the run, map and ledger just as they were loaded. Reading CSV, rounding to cents and finding the local date are only tested.
 - **The files.** When `--figures` or `--ledger` names a file, no command loads another map, or reads or writes another ledger. The default names are only tested.
@@ -111,6 +129,7 @@ Proved, for runs and ledgers of any size. Each item says where its proof stops. 
 - **`show`** prints a section for every case in the group or block that's named. That a section has all of its case's inputs and amounts is only tested.
 - **Accepting a group** saves just the changes of the group that has that id, in a review against the ledger as it stands. Applying them makes the group's inputs and amounts the run's, and moves no other amount. The other groups' old inputs and amounts are still the approved ones. That those groups keep their origins and ids is only tested.
 - **Accepting an origin** saves just the block that's named, in a review against the ledger as it stands. It moves an approved amount only if every other origin of its group has been signed for exactly that part, and then to the run's amount. Each open part stays listed under just the other origins that it was. That the open parts keep their groups, and so the other blocks their ids, is only tested.
+- **`--where`.** `check`, `show` and `accept` go by every condition that's given, and by no other. Accepting approves or signs nothing for a case that wasn't chosen, and each unexplained difference of a chosen case is in a group. An input that's blank or isn't a number meets no bound, and conditions that choose no case are refused. Reading a condition, the rest of comparing an input with it, the other refusals and the two counts are only tested.
 - **A signature** comes only from its own origin's decision on that very part. It counts until one of the part's figures, or other inputs, are approved for that case, and after that only if it's signed again.
 - **Approved results** change only by accepting a group or an origin, and no decision forgets a case. An approval of other inputs for a case is refused if any of its approved amounts has changed since the review, unless its line is from an early ledger and has no `approved_amounts`.
 - **An expected change** stays open, with its date, until a decision withdraws it, or names it as fulfilled and approves a change to its figure. That `expect` and `withdraw` record what was asked for is only tested.
@@ -120,9 +139,10 @@ Only tested:
 
 - Origins, the "Careful" warnings and the groups that are left after an approval are compared with a plain model on generated maps and runs.
 - So are the blocks' order, the amounts that their tables count as their own or as shared, the origins that they meet and their warnings. Hints, "Signed for" and merges of signatures are tried on examples.
+- Narrowed reviews, their warnings and their decisions are compared with that model too, and their ids and order with those of a run of just the chosen cases.
 - A group's description is read back and applied to generated cases. It has to be true of each case in the group, and give the right count of others.
 - What `show` prints for a generated case is read back, and has to give its id and its old and new inputs and amounts.
-- Stale ids, the amounts that `show` lists, the list of missing cases and signing four origins in turn are also tried on 20,000 cases, with the built program.
+- Stale ids, the amounts that `show` lists, the list of missing cases, signing four origins in turn and accepting with `--where` are also tried on 20,000 cases, with the built program.
 - `history`, two reviewers who decide at once, and a crash, power cut or disk failure during `accept`.
 
 Checked on every run: each decision in the ledger has a reviewer and a reason, each approval starts from the amounts that the earlier ones left, and the signatures that it relied on still stand. That catches conflicting merges.
