@@ -118,24 +118,32 @@ Each command reads the whole ledger, so it slows as that grows. With 20,000 case
 
 ## What's proved and what's tested
 
-Proved, for runs and ledgers of any size. Each item says where its proof stops. That good files aren't refused is only tested, and so is handing a command's own arguments to any command but `check`. With `--where`, what's said of the run's cases and amounts is said of the chosen ones. Missing cases and overdue changes always count.
+The rules below are proved for runs and ledgers of any size. They all rely on these jobs, which are only tested:
 
-- **The verdict.** A check that isn't refused, with or without `--by-origin`, exits with 0 exactly when no approved case is missing, every case has its approved inputs, every amount is within its tolerance of the approved one, and no open expected change is past its date. It goes by the run, map and ledger just as they were loaded. Reading CSV, rounding to cents and finding the local date are only tested.
-- **The files.** When `--figures` or `--ledger` names a file, no command loads another map, or reads or writes another ledger. The default names are only tested.
-- **Tolerances.** `check`, `show` and `accept` never review a run by a tolerance wider than the recorded one, so no amount beyond that passes. `accept` records the map's for the figures that have none. Only `tolerate` changes a recorded one, and it records the map's for the figure that it's given.
-- **The report** names every missing case, has a heading for every group and overdue change, and ends with the right verdict. With `--by-origin`, it has one for each origin's block in place of the "begins at" groups, and every part of those groups is in one of the blocks, whole. A missing case's id is given as it is if it has just ASCII letters, digits, `-` and `_`. Quoting other ids, what the headings say, the rest of the wording and the summaries of amounts are only tested.
-- **Groups.** Each amount that's beyond its tolerance is in exactly one group, as it was approved and as it is in the run, and no smaller difference is in any. A case that's new or has other inputs is in exactly one group too. That it's the group with the right origin is only tested.
+- **Reading the input.** That's reading the command line and CSV files, rounding to cents, finding the local date, and not refusing a good file.
+- **Passing on what you typed.** It's proved that `check` gets your arguments. It's only tested that the other commands do, as when `accept` gets your id and your `--where` conditions.
+- **Finding origins.** This decides which group a difference is in, and so which signatures it needs.
+- **Choosing cases.** That's reading a `--where` condition, and comparing an input with it.
+
+With `--where`, the rules speak only of the chosen cases, but missing cases and overdue changes always count.
+
+- **The verdict.** A check that isn't refused exits with 0 exactly when no approved case is missing, every case has its approved inputs, every amount is within its tolerance of the approved one, and no open expected change is past its date. `--by-origin` makes no difference to that.
+- **The files.** When `--figures` or `--ledger` names a file, no command uses another map or ledger. The default names are only tested.
+- **Tolerances.** `check`, `show` and `accept` never go by a tolerance that's wider than the recorded one. If a figure has none on record, `accept` records the map's. Only `tolerate` changes a recorded one, and it sets it to the map's.
+- **The report** names every missing case, has a heading for every group and overdue change, and rightly ends with PASSED or FAILED. With `--by-origin`, each block has a heading in place of the "begins at" groups, and every part of those groups is in a block, whole. The wording, the counts, the summaries of amounts and the quoting of unusual ids are only tested.
+- **Groups.** Each amount that's beyond its tolerance is in exactly one group, with its approved value and its new one. No smaller difference is in any. A case that's new or has other inputs is in exactly one group too.
 - **A group's id** is made from every case, input and amount in the group, old and new. It has 128 bits of SHA-256, and we assume that two different groups don't get the same ones.
 - **`show`** prints a section for every case in the group or block that's named. That a section has all of its case's inputs and amounts is only tested.
-- **Accepting a group** saves just the changes of the group that has that id, in a review against the ledger as it stands. Applying them makes the group's inputs and amounts the run's, and moves no other amount. The other groups' old inputs and amounts are still the approved ones. That those groups keep their origins and ids is only tested.
-- **Accepting an origin** saves just the block that's named, in a review against the ledger as it stands. It moves an approved amount only if every other origin of its group has been signed for exactly that part, and then to the run's amount. Each open part stays listed under just the other origins that it was. That the open parts keep their groups, and so the other blocks their ids, is only tested.
-- **`--where`.** `check`, `show` and `accept` go by every condition that's given, and by no other. Accepting approves or signs nothing for a case that wasn't chosen, and each unexplained difference of a chosen case is in a group. An input that's blank or isn't a number meets no bound, and conditions that choose no case are refused. Reading a condition, the rest of comparing an input with it, the other refusals and the two counts are only tested.
-- **A signature** comes only from its own origin's decision on that very part. It counts until one of the part's figures, or other inputs, are approved for that case, and after that only if it's signed again.
-- **Approved results** change only by accepting a group or an origin, and no decision forgets a case. An approval of other inputs for a case is refused if any of its approved amounts has changed since the review, unless its line is from an early ledger and has no `approved_amounts`.
-- **An expected change** stays open, with its date, until a decision withdraws it, or names it as fulfilled and approves a change to its figure. That `expect` and `withdraw` record what was asked for is only tested.
-- **The ledger.** Saving a decision keeps all that was there, and adds a line that reads back as that decision. It isn't confirmed until it's saved. Reading the ledger applies every line once, in order, or refuses the file. In a ledger that's read, each approval has the very cases, inputs and amounts that its id was made from, unless that id is 16 characters long, as the early ones are. So does each origin's decision, whatever its id's length. That a refusal names the line is only tested.
+- **Accepting a group** approves the run's inputs and amounts for just that group, and moves no other approved amount. The group is looked up against the latest ledger. That the other groups keep their origins and ids is only tested.
+- **Accepting an origin** signs just the block that's named, also against the latest ledger. It approves a part's amounts, as the run gives them, only if all of the part's other origins have signed that very part. The map that `accept` is given decides what those origins are. The other origins' blocks gain no part and lose none, so long as the open parts keep their groups. That they keep them is only tested.
+- **`--where`.** No condition is dropped or added. Accepting approves or signs nothing for a case that wasn't chosen, and each unexplained difference of a chosen case is in a group. An input that's blank or isn't a number meets no bound. Conditions that choose no case are refused, and the other refusals are only tested.
+- **A signature** comes only from its own origin's decision on that very part. It ends when one of the part's figures, or other inputs, are approved for that case. After that the part has to be signed again.
+- **Approved results** change only by accepting a group or an origin, and no decision forgets a case. An approval of other inputs for a case is refused if any of the case's approved amounts has changed since the review. That doesn't cover an early ledger's lines, which have no `approved_amounts`.
+- **An expected change** stays open, with its date, until a decision withdraws or fulfils it. To fulfil it, a decision has to name it and approve a change to its figure, but one case is enough. That `expect` and `withdraw` record what was asked for is only tested.
+- **Saving a decision** keeps all that the ledger had, and adds a line that reads back as that decision. It isn't confirmed until it's saved.
+- **Reading the ledger** applies every line once, in order, or refuses the file. It's refused if a decision's cases, inputs or amounts aren't those that its id was made from, except in a group's approval with an early, 16-digit id. "Files" above lists the edits that aren't caught. That a refusal names the line is only tested.
 
-Only tested:
+Also only tested:
 
 - Origins, the "Careful" warnings and the groups that are left after an approval are compared with a plain model on generated maps and runs.
 - So are the blocks' order, the amounts that their tables count as their own or as shared, the origins that they meet and their warnings. Hints, "Signed for" and merges of signatures are tried on examples.
@@ -145,4 +153,4 @@ Only tested:
 - Stale ids, the amounts that `show` lists, the list of missing cases, signing four origins in turn and accepting with `--where` are also tried on 20,000 cases, with the built program.
 - `history`, two reviewers who decide at once, and a crash, power cut or disk failure during `accept`.
 
-Checked on every run: each decision in the ledger has a reviewer and a reason, each approval starts from the amounts that the earlier ones left, and the signatures that it relied on still stand. That catches conflicting merges.
+Checked whenever the ledger is read: each decision has a reviewer and a reason, each approval starts from the amounts that the earlier ones left, and the signatures that it relied on still stand. That catches a merge of two branches that changed the same approved amount. It doesn't catch two that ran `tolerate` on the same figure, where the later line wins without a warning.
