@@ -1472,3 +1472,54 @@ test "two reviewers who narrow one block at once act as if they took turns" with
     }
   })
 }
+
+test "a tolerated cent doesn't let one origin approve another's change" with scenarios {
+  with_tool(() => {
+    write_file(
+      "figures.csv",
+      "figure,fed_by,tolerance\nemployer,,\ntax,employer,0.01\nrebate,tax,\ntotal,employer rebate,\n",
+    )
+
+    header = "case,age,employer,tax,rebate,total\n"
+    write_file("before.csv", header + "A,40,100,15,10,110\nB,50,100,15,10,110\n")
+    write_file("rerun.csv", header + "A,40,120,15.01,910,1030\nB,50,120,18,12,132\n")
+    _ = succeed("accept before.csv 82b917c470ff01cecf15a97c1ccd89d9 --reason Workbook")
+
+    employer = "employer:0d1e45798d605744882c29ad6ba62a52"
+    expect run_command("check rerun.csv --by-origin") == failed("""
+      Origin {employer} (2 cases)
+        Cases: A, B
+        Inputs: any (this is every case)
+        employer  2 cases  moved +20.00
+        tax        1 case  moved +3.00
+        rebate     1 case  moved +2.00
+        total      1 case  moved +22.00
+        total      1 case  shared, moved +920.00
+        Meets rebate in 1 case
+        Careful: these amounts may include another group's change to rebate
+
+      Origin rebate:8d5f75f66e6d6f3483e9a9e55286919c (1 case)
+        Cases: A
+        Inputs: age is 40 (true of no other case)
+        rebate  1 case  moved +900.00
+        total   1 case  shared, moved +920.00
+        Meets employer in 1 case
+
+      FAILED: 2 cases checked, 2 unexplained origins.
+      """)
+
+    expect succeed("accept rerun.csv {employer} --by Bo --reason '12% of salary'")
+      == "Accepted origin {employer} (2 cases), 1 approved, 1 waiting\n"
+    expect run_command("check rerun.csv") == failed("""
+      Group 8d5f75f66e6d6f3483e9a9e55286919c: begins at employer and rebate (1 case)
+        Cases: A
+        Inputs: age is 40 (true of no other case)
+        employer  1 case  moved +20.00
+        rebate    1 case  moved +900.00
+        total     1 case  moved +920.00
+        Signed for employer in 1 case
+
+      FAILED: 2 cases checked, 1 unexplained group.
+      """)
+  })
+}
