@@ -9,6 +9,10 @@ import ./figures { FigureMap }
 // divided between them.
 pub data Trace { origins: List<Text> = [], moves: Moves = Map() }
 
+spec fn is_fed(name: Text, moves: Moves, map: FigureMap) -> Bool {
+  map.figures.get(name) is some(figure) and any feeder in figure.fed_by { moves.has(feeder) }
+}
+
 // Divides `moves` into traces that have no figure in common.
 pub fn traces(moves: Moves, approved: Amounts, actual: Amounts, map: FigureMap) -> List<Trace> {
   // Each move is in exactly one trace, unchanged.
@@ -29,6 +33,12 @@ pub fn traces(moves: Moves, approved: Amounts, actual: Amounts, map: FigureMap) 
   // Each trace begins somewhere, and only at its own figures.
   claim every found in result {
     not found.origins.is_empty() and every name in found.origins { found.moves.has(name) }
+  }
+
+  // No change hides behind amounts that a reviewer isn't shown. It's an origin, with a signature of
+  // its own, unless one of its feeders needs review too.
+  claim every found in result {
+    every name, _ in found.moves { found.origins.has(name) or is_fed(name, moves, map) }
   }
 
   names = map.in_feed_order(Set.of(moves.keys()))

@@ -26,9 +26,9 @@ fn Plan.differs(self, was: Row, now: Row, figure: Int) -> Bool {
   was.cents[figure] != now.cents[figure]
 }
 
-// Whether a path of figures that all moved leads from one to the other.
+// Whether a path of figures that are all beyond their tolerances leads from one to the other.
 fn Plan.reaches(self, was: Row, now: Row, from: Int, to: Int) -> Bool {
-  if was.cents[from] == now.cents[from] { return false }
+  if not @differs(was, now, from) { return false }
   from == to or @feeds.any(((feeder, fed)) => feeder == from and @reaches(was, now, fed, to))
 }
 
@@ -440,4 +440,37 @@ test "narrowed reviews and decisions agree with a plain model" (seed: u32) {
 
     expect state.approved.cases == real_cases(model.approved, map)
   }
+}
+
+// Both of a run's reports, and all that accepting each of its blocks would save.
+fn as_reviewed(run: Cases, map: FigureMap, state: Ledger) -> (List<Text>, List<Block>) {
+  found = of_run(run, map, state, today)
+  lines = report.review_lines(found, run, map, state, by_origin: false)
+    + report.review_lines(found, run, map, state, by_origin: true)
+  names = lines.filter_map(line => copy (try line.strip_prefix("Origin ")).cut(' ').0)
+  (lines, names.map(name => blocks.named(name, found.groups, state.signatures)))
+}
+
+test "a run is reviewed and signed as if its tolerated amounts hadn't moved" (seed: u32) {
+  var rng = random.new(seed), before = Map<Int, Row>()
+  for case in 0..case_count {
+    before[case] = Row { age: 60, cents: List.filled(figure_count, some(0)) }
+  }
+
+  plan = random_plan(edit rng)
+  map = plan.real_map()
+  first = of_run(real_cases(before, map), map, Ledger(), today)
+  state = applied(Ledger(), :accepted(first.approval(first.groups[0].id, [])))
+
+  var noisy = copy before, quiet = copy before
+  for case, was in before {
+    noisy[case].drift(edit rng)
+    quiet[case].age = noisy[case].age
+    for figure in all_figures().filter(f => plan.differs(was, noisy[case], f)) {
+      quiet[case].cents[figure] = noisy[case].cents[figure]
+    }
+  }
+
+  expect as_reviewed(real_cases(noisy, map), map, state)
+    == as_reviewed(real_cases(quiet, map), map, state)
 }
