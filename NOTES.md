@@ -18,11 +18,12 @@
 11. Accepting one origin leaves every other origin's cases and id as they were.
 12. `check --by-origin` leaves no unexplained case out, and passes only when plain `check` does, given the same conditions.
 13. Accepting with `--where` approves or signs nothing for a case that wasn't chosen.
+14. A tolerated difference never changes whose signatures an amount needs.
 
 ## Other rules
-- A difference begins at a figure that's beyond its tolerance, when no other such figure reaches it through figures that moved. A small difference passes a large one on, but is never an origin.
+- A difference begins at a figure that's beyond its tolerance, when none of its feeders is. A difference within its tolerance passes nothing on: origins, groups, blocks, tables and warnings are as if that amount hadn't moved.
 - A case's origins share a group if their effects meet in an amount that needs review. Otherwise the case is in a group for each.
-- A second change to a figure whose feeder has moved can't be told from a knock-on effect. The report warns of it if that figure is the origin of another group.
+- A second change to a figure whose feeder is beyond its tolerance can't be told from a knock-on effect. The report warns of it if that figure is the origin of another group.
 - A group of new cases or changed inputs also gets that warning for each figure in its table that's an origin of an open group with unchanged inputs, even if it's the group's own origin too. A group has one warning at most, which names each figure once, and it can still be accepted.
 - New cases make one group. A case whose inputs changed is grouped by those inputs and its origins, and is accepted whole. Its amounts that didn't move are kept for the new inputs, so `show` lists them, and the approval is refused if they've changed since.
 - An origin's block is warned of each other figure in its table that's an origin of any group in plain `check`, even one that the block meets or that has been signed.

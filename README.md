@@ -73,7 +73,7 @@ Whoever accepts a group that "begins at fee and tax" vouches for both changes. `
       balance   1 case  shared, moved -4.00
       Meets tax in 1 case
 
-A *part* is one case's inputs and amounts, old and new, in one "begins at" group. A block has its origin's parts that aren't yet signed for it, and the id that a group of them would have. Its table gives only the amounts that the origin reaches, through figures that moved, and says "shared" if another origin reaches them too. `show` lists the parts in full.
+A *part* is one case's inputs and amounts, old and new, in one "begins at" group. A block has its origin's parts that aren't yet signed for it, and the id that a group of them would have. Its table gives only the amounts that the origin reaches, through figures that are beyond their tolerances, and says "shared" if another origin reaches them too. `show` lists the parts in full.
 
 `accept RUN fee:ID` signs each of those parts for fee. A part whose origins are now all signed is approved whole, as C is here. B waits for tax: none of its amounts is approved, it still fails the run, and it doesn't count for `--fulfils`. Plain `check` then says `Signed for fee in 1 case` under B's group, which can still be accepted whole, and `history B` says `Waiting for tax`. One reviewer may sign for several origins.
 
@@ -96,6 +96,8 @@ The last line gives both counts, as in `PASSED: 2 of 5 cases checked, nothing to
 A condition is refused if it has none of these forms, has a bound that isn't a number, or names an input that no case in the run has a value for. So are conditions that choose no case.
 
 ## Tolerances
+
+A difference within its tolerance passes nothing on, so a run is reviewed just as if that amount hadn't moved.
 
 `accept` also records the map's tolerance, even zero, for each figure that has none on record. From then on `check`, `show` and `accept` refuse a map with a wider one, until a reviewer approves it with `tolerate`. A narrower one applies at once and leaves the record alone, as does dropping the figure from the map.
 
@@ -148,6 +150,7 @@ Also only tested:
 - Origins, the "Careful" warnings and the groups that are left after an approval are compared with a plain model on generated maps and runs.
 - So are the blocks' order, the amounts that their tables count as their own or as shared, the origins that they meet and their warnings. Hints, "Signed for" and merges of signatures are tried on examples.
 - Narrowed reviews, their warnings and their decisions are compared with that model too, and their ids and order with those of a run of just the chosen cases.
+- A generated run has to give the same reports, and need the same signatures, when its tolerated amounts are put back.
 - A group's description is read back and applied to generated cases. It has to be true of each case in the group, and give the right count of others.
 - What `show` prints for a generated case is read back, and has to give its id and its old and new inputs and amounts.
 - Stale ids, the amounts that `show` lists, the list of missing cases, signing four origins in turn and accepting with `--where` are also tried on 20,000 cases, with the built program.

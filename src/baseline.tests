@@ -4,7 +4,7 @@ import ./samples { sample_map, sample_run }
 
 fn Baseline.groups(self, rows: Str) -> List<Group> {
   run = sample_run(rows)
-  groups.by_cause(comparison.compare(@cases, run, sample_map()).changes, @cases, run, sample_map())
+  groups.by_cause(comparison.compare(@cases, run, sample_map()).changes, sample_map())
 }
 
 fn Baseline.accept_all(edit self, rows: Str) {

@@ -27,6 +27,10 @@ pub fn FigureMap.tolerance(self, name: Str) -> Tolerance {
   if @figures.get(name) is some(figure) { figure.tolerance } else { 0 }
 }
 
+pub fn FigureMap.feeders(self, name: Str) -> [Text] {
+  if @figures.get(name) is some(figure) { figure.fed_by } else { [] }
+}
+
 // The key is the figure's name.
 pub type Tolerances = Map<Text, Tolerance>
 

@@ -2,7 +2,6 @@
 import codec
 import json
 import sha256
-import ./cases { Case, Cases }
 import ./changes { Change, Moves }
 import ./figures { FigureMap }
 import ./money { Dollars }
@@ -94,13 +93,8 @@ pub spec fn are_separate(groups: [Group]) -> Bool {
 
 const id_digits = 32
 
-// `changed` comes from comparing `run` with `approved`. The largest group is first.
-pub fn by_cause(
-  changed: Map<Text, Change>,
-  approved: Cases,
-  run: Cases,
-  map: FigureMap,
-) -> List<Group> {
+// The largest group is first.
+pub fn by_cause(changed: Map<Text, Change>, map: FigureMap) -> List<Group> {
   // A group has nothing but pieces of those changes.
   claim every group in result {
     every id, piece in group.changes {
@@ -121,7 +115,15 @@ pub fn by_cause(
 
   claim are_separate(result)
 
-  largest_first(members_by_cause(changed, approved, run, map))
+  members = members_by_cause(changed, map)
+  groups = largest_first(members)
+  prove every group in groups {
+    every id, piece in group.changes {
+      changed.has(id) and identical(piece_for(members, group.cause, id), piece)
+    }
+  }
+
+  groups
 }
 
 // For each cause, the pieces that have it, by their cases' ids.
@@ -175,12 +177,7 @@ spec fn is_shared_out(members: Members, id: Text, whole: Change) -> Bool {
       or any cause: Cause { piece_for(members, cause, id) is not none })
 }
 
-fn members_by_cause(
-  changed: Map<Text, Change>,
-  approved: Cases,
-  run: Cases,
-  map: FigureMap,
-) -> Members {
+fn members_by_cause(changed: Map<Text, Change>, map: FigureMap) -> Members {
   claim every id, change in changed { is_shared_out(result, id, change) }
   claim every cause: Cause {
     every id: Text { changed.has(id) or piece_for(result, cause, id) is none }
@@ -201,7 +198,7 @@ fn members_by_cause(
 
     prove not ids[..at].has(id)
     change = changed[id]
-    add_case(edit members, id, divide(change, approved.get(id), run[id], map))
+    add_case(edit members, id, divide(change, map))
     prove is_shared_out(members, id, change)
   }
 
@@ -227,12 +224,7 @@ fn add_case(edit members: Members, id: Text, take pieces: List<(Cause, Change)>)
 
 // A case with other inputs stays in one piece. Accepting a part of it would approve old amounts for
 // inputs that they were never calculated from.
-fn divide(
-  change: Change,
-  approved: read Case?,
-  actual: Case,
-  map: FigureMap,
-) -> List<(Cause, Change)> {
+fn divide(change: Change, map: FigureMap) -> List<(Cause, Change)> {
   claim every part in result { is_piece_of(part.1, change) and part.0.fits(part.1) }
   claim every figure, _ in change.moves {
     any part in result { part.1.moves.has(figure) }
@@ -243,8 +235,9 @@ fn divide(
     every j, other in result { i == j or (one.0 != other.0 and are_apart(one.1, other.1)) }
   }
 
-  known = approved else return [(:new_cases, change)]
-  traces = origins.traces(change.moves, known.amounts, actual.amounts, map)
+  if change.approved_inputs is none { return [(:new_cases, change)] }
+
+  traces = origins.traces(change.moves, map)
   if not change.has_same_inputs() {
     starts = traces.flat_map(found => found.origins).sorted()
     return [(:other_inputs(change.changed_inputs(), starts), change)]

@@ -1,10 +1,11 @@
 import ./comparison
 import ./samples { sample_map, sample_run }
+import ./cases { Cases }
 
 const approved_rows = "A,60,100,15,5,80\nB,70,100,15,5,80\nC,80,100,15,5,80\n"
 
 fn groups_between(approved: Cases, run: Cases) -> List<Group> {
-  by_cause(comparison.compare(approved, run, sample_map()).changes, approved, run, sample_map())
+  by_cause(comparison.compare(approved, run, sample_map()).changes, sample_map())
 }
 
 fn grouped(rows: Str) -> List<Text> {

@@ -1,6 +1,6 @@
-// Finds where each of a case's differences begins.
+// Finds where each of a case's differences begins. It's given only those that need review, so one
+// that's within its tolerance can't pass anything on.
 import graph
-import ./cases { Amounts }
 import ./changes { Moves }
 import ./figures { FigureMap }
 
@@ -9,12 +9,8 @@ import ./figures { FigureMap }
 // divided between them.
 pub data Trace { origins: List<Text> = [], moves: Moves = Map() }
 
-spec fn is_fed(name: Text, moves: Moves, map: FigureMap) -> Bool {
-  map.figures.get(name) is some(figure) and any feeder in figure.fed_by { moves.has(feeder) }
-}
-
 // Divides `moves` into traces that have no figure in common.
-pub fn traces(moves: Moves, approved: Amounts, actual: Amounts, map: FigureMap) -> List<Trace> {
+pub fn traces(moves: Moves, map: FigureMap) -> List<Trace> {
   // Each move is in exactly one trace, unchanged.
   claim every name, _ in moves {
     any found in result { found.moves.has(name) }
@@ -38,11 +34,17 @@ pub fn traces(moves: Moves, approved: Amounts, actual: Amounts, map: FigureMap) 
   // No change hides behind amounts that a reviewer isn't shown. It's an origin, with a signature of
   // its own, unless one of its feeders needs review too.
   claim every found in result {
-    every name, _ in found.moves { found.origins.has(name) or is_fed(name, moves, map) }
+    every name, _ in found.moves {
+      found.origins.has(name) or any feeder in map.feeders(name) { moves.has(feeder) }
+    }
   }
 
   names = map.in_feed_order(Set.of(moves.keys()))
-  links = links_between(names, approved, actual, map)
+  links = links_between(names, map)
+  prove every name in links.knock_ons {
+    any feeder in map.feeders(name) { moves.has(feeder) }
+  }
+
   var by_root = Map<Int, Trace>()
   for position, name in names {
     invariant every at in 0..position {
@@ -55,7 +57,10 @@ pub fn traces(moves: Moves, approved: Amounts, actual: Amounts, map: FigureMap) 
       (any at in 0..position { links.roots[at] == root })
         and (every start in own.origins { own.moves.has(start) })
         and every figure, move in own.moves {
-          moves.get(figure) == move and names.find(figure) is some(at) and links.roots[at] == root
+          moves.get(figure) == move
+            and names.find(figure) is some(at)
+            and links.roots[at] == root
+            and (own.origins.has(figure) or links.knock_ons.has(figure))
         }
     }
 
@@ -71,7 +76,7 @@ pub fn traces(moves: Moves, approved: Amounts, actual: Amounts, map: FigureMap) 
 // a knock-on follows from another of them.
 type Links { roots: List<Size>, knock_ons: Set<Text> }
 
-fn links_between(names: [Text], approved: Amounts, actual: Amounts, map: FigureMap) -> Links {
+fn links_between(names: [Text], map: FigureMap) -> Links {
   proved require every at, name in names { names.find(name) == at }
   claim result.roots.size == names.size
 
@@ -82,70 +87,57 @@ fn links_between(names: [Text], approved: Amounts, actual: Amounts, map: FigureM
     }
   }
 
-  var joined = graph.UnionFind.new(), knock_ons = Set<Text>()
+  claim every name in result.knock_ons {
+    any feeder in map.feeders(name) { names.has(feeder) }
+  }
+
+  var joined = graph.UnionFind.new(), knock_ons = Set<Text>(), positions = Map<Text, Size>()
 
   // For each of `names`, the position of an origin that leads to it.
   spec var starts = range_list(0, names.size)
 
-  // For each figure, the positions in `names` of the nearest moves that it passes on.
-  var carried = Map<Text, Set<Size>>()
-  for name, figure in map.figures {
-    invariant every done, positions in carried {
-      not _rest.has(done) and every at in positions { at < names.size and carried.has(names[at]) }
+  for position, name in names {
+    invariant every done, at in positions { at < position and names[at] == done }
+    invariant every knock_on in knock_ons {
+      names[..position].has(knock_on) and any feeder in map.feeders(knock_on) { names.has(feeder) }
     }
 
-    invariant every knock_on in knock_ons { carried.has(knock_on) }
     invariant starts.size == names.size and every at, start in starts {
-      0 <= start < names.size
+      0 <= start <= at
         and joined.smallest_in_set(start) == joined.smallest_in_set(at)
         and not knock_ons.has(names[start])
-        and (start == at or carried.has(names[start]))
+        and (start == at or at < position)
     }
 
-    // A figure that didn't move passes nothing on.
-    if approved.get(name) == actual.get(name) { continue }
-
-    var arriving = Set<Size>()
-    for feeder in figure.fed_by {
-      invariant every at in arriving { at < names.size and carried.has(names[at]) }
-
-      if carried.get(feeder) is some(positions) { arriving.add_all(positions) }
-    }
-
-    if names.find(name) is some(position) {
-      for earlier in arriving {
-        invariant every at, start in starts {
-          joined.smallest_in_set(start) == joined.smallest_in_set(at)
-        }
-
-        invariant every at in arriving {
-          _rest.has(at) or joined.smallest_in_set(at) == joined.smallest_in_set(position)
-        }
-
-        _ = joined.union(earlier, position)
+    arriving = map.feeders(name).filter_map(feeder => positions.get(feeder))
+    for done, earlier in arriving {
+      invariant every at, start in starts {
+        joined.smallest_in_set(start) == joined.smallest_in_set(at)
       }
 
-      if not arriving.is_empty() {
-        knock_ons.add(name)
-        spec starts = starts.with_item_at(position, starts[arriving.keys()[0]])
+      invariant every at in arriving[..done] {
+        joined.smallest_in_set(at) == joined.smallest_in_set(position)
       }
 
-      carried[name] = Set.of([position])
-    } else {
-      // It moved within its tolerance, so it passes differences on, but none begin or meet here.
-      carried[name] = arriving
+      _ = joined.union(earlier, position)
     }
+
+    if not arriving.is_empty() {
+      knock_ons.add(name)
+      spec starts = starts.with_item_at(position, starts[arriving[0]])
+    }
+
+    positions[name] = position
   }
 
   Links { roots: joined.labels(names.size), knock_ons }
 }
 
-// The figures that a difference at any of `starts` reaches, through figures that moved.
-pub fn reached(starts: [Text], approved: Amounts, actual: Amounts, map: FigureMap) -> Set<Text> {
+// The figures that a difference at any of `starts` reaches, through `moves`.
+pub fn reached(starts: [Text], moves: Moves, map: FigureMap) -> Set<Text> {
   var found = Set.of(starts)
   for name, figure in map.figures {
-    is_fed = figure.fed_by.any(feeder => found.has(feeder))
-    if is_fed and approved.get(name) != actual.get(name) { found.add(name) }
+    if moves.has(name) and figure.fed_by.any(feeder => found.has(feeder)) { found.add(name) }
   }
 
   found

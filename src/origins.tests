@@ -5,7 +5,7 @@ import ./samples { sample_map, sample_run }
 fn traced(amounts: Str) -> List<Text> {
   (approved, actual) = (sample_run("A,60,100,15,5,80")["A"], sample_run("A,60,{amounts}")["A"])
   moves = changes.between(approved, actual, sample_map()).moves
-  traces(moves, approved.amounts, actual.amounts, sample_map())
+  traces(moves, sample_map())
     .map(found => "{found.origins.join(" ")}: {found.moves.keys().join(" ")}")
 }
 
@@ -26,8 +26,8 @@ test "a figure that didn't move explains nothing after it" {
   expect traced("200,15,5,81") == ["pay: pay", "net: net"]
 }
 
-test "a small difference passes a large one on, but isn't an origin" {
-  expect traced("100.10,15.01,5,81") == ["pay: pay net"]
+test "a small difference passes nothing on, and isn't an origin" {
+  expect traced("100.10,15.01,5,81") == ["pay: pay", "net: net"]
   expect traced("100,15.01,5,81") == ["net: net"]
 }
 

@@ -67,7 +67,7 @@ pub fn review_lines(
     }
 
     block = blocks.of_origin(origin, review.groups, state.signatures)
-    effects = effects_of(block, state.approved.cases, run, map)
+    effects = effects_of(block, map)
     lines += block_summary(block, effects, inputs, map, all_origins)
     lines += expectation_hints(state.expectations.open, figure => block.alters(figure))
     lines.push("")
@@ -195,13 +195,13 @@ type MovesByFigure = Map<Text, List<Move>>
 // The moves that an origin reaches, by whether another origin reaches them too.
 type Effects { alone: MovesByFigure = Map(), with_others: MovesByFigure = Map() }
 
-fn effects_of(block: Block, approved: Cases, run: Cases, map: FigureMap) -> Effects {
+fn effects_of(block: Block, map: FigureMap) -> Effects {
   var effects = Effects {}
-  for id, part in block.parts {
-    (was, now) = (approved[id].amounts, run[id].amounts)
-    own = origins.reached([block.origin], was, now, map)
-    others = origins.reached(part.origins.filter(origin => origin != block.origin), was, now, map)
-    for name, move in part.change.moves {
+  for _, part in block.parts {
+    moves = part.change.moves
+    own = origins.reached([block.origin], moves, map)
+    others = origins.reached(part.origins.filter(origin => origin != block.origin), moves, map)
+    for name, move in moves {
       if not own.has(name) { continue }
 
       edit by_figure = if others.has(name) { effects.with_others } else { effects.alone }
@@ -247,7 +247,7 @@ fn causes_in_run(review: Review, run: Cases, map: FigureMap, approved: Cases) ->
   if review.chosen_count is none { return review.groups.map(group => group.cause) }
 
   changed = comparison.compare(approved, run, map).changes
-  groups.by_cause(changed, approved, run, map).map(group => group.cause)
+  groups.by_cause(changed, map).map(group => group.cause)
 }
 
 // The figures where a difference begins in a case whose inputs haven't changed.

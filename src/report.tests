@@ -102,7 +102,7 @@ fn as_run(rows: [List<Text>], first_id: Int) -> Cases {
 fn description(members: [List<Text>], others: [List<Text>]) -> Text {
   (run, approved) = (as_run(members + others, 0), as_run(others, members.size))
   map = FigureMap { figures: Map() }
-  [group] = groups.by_cause(comparison.compare(approved, run, map).changes, approved, run, map)
+  [group] = groups.by_cause(comparison.compare(approved, run, map).changes, map)
     else panic("new cases make one group")
   shared_inputs(group.changes, InputTable(run))
 }

@@ -110,7 +110,7 @@ pub fn of_run(
   approved = ledger.approved.cases
   compared = comparison.compare(approved, run, map, conditions)
   overdue = ledger.expectations.overdue(today)
-  grouped = groups.by_cause(compared.changes, approved, run, map)
+  grouped = groups.by_cause(compared.changes, map)
   prove every group in grouped {
     is_faithful(group, approved, run) and has_no_small_difference(group, map)
   } by {
