@@ -1523,3 +1523,21 @@ test "a tolerated cent doesn't let one origin approve another's change" with sce
       """)
   })
 }
+
+test "a narrowed check fails while another case is unexplained" with scenarios {
+  with_tool(() => {
+    write_file("figures.csv", "figure,fed_by,tolerance\ntax,,0.01\nfee,,\n")
+    young = "case,age,tax,fee\nA,40,15,5\nB,64,15,5\n"
+    write_file("before.csv", young + "C,65,15,5\nD,70,15,5\n")
+    write_file("one.csv", young + "C,65,999,6\nD,70,15.01,5\n")
+    write_file("three.csv", young + "C,,999,5\nD,70,15,6\nE,80,15,5\n")
+    _ = succeed("accept before.csv 5a2c6d3c5464720932f14e8fd7733c96 --reason Workbook")
+
+    for options in ["--where 'age<=64'", "--by-origin --where 'age<=64'"] {
+      expect run_command("check one.csv {options}")
+        == failed("FAILED: 2 of 4 cases checked, 1 other case unexplained.")
+      expect run_command("check three.csv {options}")
+        == failed("FAILED: 2 of 5 cases checked, 3 other cases unexplained.")
+    }
+  })
+}
