@@ -53,17 +53,16 @@ pub fn of_run(
 ) -> Review {
   proved require map.is_within(ledger.tolerances)
 
+  // The verdict is on the whole run, whatever the conditions are.
   claim result.passes
-    == (is_as_approved(ledger.approved.cases, run, map, conditions)
+    == (is_as_approved(ledger.approved.cases, run, map, [])
       and every awaited in ledger.expectations.open { today <= awaited.expected.due })
 
-  // Whatever the map says, no chosen case's amount passes that's beyond the tolerance on record.
+  // Whatever the map says, no amount passes that's beyond the tolerance on record.
   claim if result.passes {
     every id, _ in run {
       every figure, recorded in ledger.tolerances {
-        if chooses(conditions, run, id) {
-          are_close(amount(ledger.approved.cases, id, figure), amount(run, id, figure), recorded)
-        }
+        are_close(amount(ledger.approved.cases, id, figure), amount(run, id, figure), recorded)
       }
     }
   }

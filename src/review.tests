@@ -399,7 +399,7 @@ test "narrowed reviews and decisions agree with a plain model" (seed: u32) {
     missing = model.approved.keys().filter(case => not model.rows.has(case))
     expect in_order(found.groups.flat_map(group => pieces_of(group))) == in_order(pieces)
     expect found.missing.sorted() == missing.sorted().map(case => "{case}")
-    expect found.passes == (pieces.is_empty() and missing.is_empty())
+    expect found.passes == (model.pieces().is_empty() and missing.is_empty())
 
     // The warnings go by the whole run.
     lines = report.review_lines(found, run, map, state, by_origin: false)
@@ -413,6 +413,17 @@ test "narrowed reviews and decisions agree with a plain model" (seed: u32) {
     expect read_summaries(block_lines)
       == expected.map(((origin, listed)) => model.summary(origin, listed))
     expect lines[lines.size - 1].contains(": {narrow.rows.size} of {model.rows.size} case")
+
+    // The other cases are counted only if there's nothing to list.
+    others = Set.of(model.pieces().map(piece => piece.case)).size
+    for reported in [lines, block_lines] {
+      if pieces.is_empty() and missing.is_empty() and others > 0 {
+        expect reported.size == 1
+        expect reported[0].ends_with(" checked, {others.with_noun("other case")} unexplained.")
+      } else {
+        expect not reported[reported.size - 1].contains("other")
+      }
+    }
 
     // The ids and the order are those of a run that has just the chosen cases.
     few = real_cases(narrow.rows, map)
