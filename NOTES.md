@@ -1,16 +1,15 @@
 # Notes
 
 ## Open questions
-- Should `check --where` exit with 0 while a case that wasn't chosen is unexplained? It does, since the ticket's "PASSED: 2 of 5 cases checked" is a verdict on the chosen cases. So only a check without `--where` says that a run is right.
-- Should `--where` hide a missing case or an overdue change? The ticket narrows the review to the chosen cases and names neither, so rules 2 and 6 stand: each is listed, and fails the check, whatever the conditions.
+There are none.
 
 ## Rules that must always hold
-1. A run passes only if every case in it has been approved with those very inputs, and every amount is within its tolerance of the approved one. A check with `--where` asks that of the chosen cases, and its verdict always says how many those are.
-2. A missing case is always a failure, and nothing that a reviewer does makes it go away. No case is ever retired.
+1. A run passes only if every case in it has been approved with those very inputs, and every amount is within its tolerance of the approved one. `check` exits with 0 only if the whole run is approved, whatever its options.
+2. A missing case is always a failure, and nothing that a reviewer does makes it go away, not even `--where`. No case is ever retired.
 3. An approval covers only the exact cases and amounts that were reviewed.
 4. Small differences are measured in whole cents against the approved amount, so they can't add up unnoticed.
 5. Every difference (with `--where`, every one of a chosen case) is in exactly one group, and accepting one group leaves the others as they were.
-6. An expected change that's past its date fails every run until a reviewer deals with it.
+6. An expected change that's past its date fails every run, whatever the conditions, until a reviewer deals with it.
 7. Every decision has a reason, and no decision is ever lost or rewritten.
 8. No run passes by a tolerance wider than the one on record, and only `tolerate` changes a recorded one.
 9. A signature, or an approval with a 32-digit id, counts only for the cases, inputs and amounts that its id was made from.

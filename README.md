@@ -91,7 +91,7 @@ A signature counts only in a run that gives exactly the same part. It ends for g
 
 Groups and blocks then hold only the chosen cases, and have the ids and the order that those alone would give. Give `show` and `accept` the same conditions. What's left of the larger group stays open, and the ledger doesn't record the conditions. "Inputs" and "Careful" still go by the whole run.
 
-The last line gives both counts, as in `PASSED: 2 of 5 cases checked, nothing to explain.` That says nothing of the other three, so only a check without `--where` passes a whole run. A missing case or an overdue change is listed, and fails the check, whatever the conditions.
+The last line gives both counts, but the verdict is on the whole run. If there's nothing to list, and plain `check` would put another case in a group, it prints only a line such as `FAILED: 2 of 5 cases checked, 3 other cases unexplained.` A missing case or an overdue change is listed, and fails the check, whatever the conditions.
 
 A condition is refused if it has none of these forms, has a bound that isn't a number, or names an input that no case in the run has a value for. So are conditions that choose no case.
 
@@ -127,9 +127,9 @@ The rules below are proved for runs and ledgers of any size. They all rely on th
 - **Finding origins.** This decides which group a difference is in, and so which signatures it needs.
 - **Choosing cases.** That's reading a `--where` condition, and comparing an input with it.
 
-With `--where`, the rules speak only of the chosen cases, but missing cases and overdue changes always count.
+With `--where`, the rules about groups and blocks speak only of the chosen cases.
 
-- **The verdict.** A check that isn't refused exits with 0 exactly when no approved case is missing, every case has its approved inputs, every amount is within its tolerance of the approved one, and no open expected change is past its date. `--by-origin` makes no difference to that.
+- **The verdict.** A check that isn't refused exits with 0 exactly when no approved case is missing, every case has its approved inputs, every amount is within its tolerance of the approved one, and no open expected change is past its date. Neither `--by-origin` nor `--where` makes any difference to that.
 - **The files.** When `--figures` or `--ledger` names a file, no command uses another map or ledger. The default names are only tested.
 - **Tolerances.** `check`, `show` and `accept` never go by a tolerance that's wider than the recorded one. If a figure has none on record, `accept` records the map's. Only `tolerate` changes a recorded one, and it sets it to the map's.
 - **The report** names every missing case, has a heading for every group and overdue change, and rightly ends with PASSED or FAILED. With `--by-origin`, each block has a heading in place of the "begins at" groups, and every part of those groups is in a block, whole. The wording, the counts, the summaries of amounts and the quoting of unusual ids are only tested.
@@ -149,7 +149,7 @@ Also only tested:
 
 - Origins, the "Careful" warnings and the groups that are left after an approval are compared with a plain model on generated maps and runs.
 - So are the blocks' order, the amounts that their tables count as their own or as shared, the origins that they meet and their warnings. Hints, "Signed for" and merges of signatures are tried on examples.
-- Narrowed reviews, their warnings and their decisions are compared with that model too, and their ids and order with those of a run of just the chosen cases.
+- Narrowed reviews, their warnings, their counts of other cases and their decisions are compared with that model too, and their ids and order with those of a run of just the chosen cases.
 - A generated run has to give the same reports, and need the same signatures, when its tolerated amounts are put back.
 - A group's description is read back and applied to generated cases. It has to be true of each case in the group, and give the right count of others.
 - What `show` prints for a generated case is read back, and has to give its id and its old and new inputs and amounts.

@@ -1305,8 +1305,8 @@ test "narrowed blocks have the ids and the order of the chosen cases" with scena
 test "a case is chosen by its inputs in the run, and not by the approved ones" with scenarios {
   with_guarantee_rise(() => {
     write_file("run.csv", rise_header + before_rise.replace(",64,", ",65,") + "\nF,,70,,,0,5,1")
-    expect succeed("check run.csv --where 'age<=64'")
-      == "PASSED: 1 of 6 cases checked, nothing to explain.\n"
+    expect run_command("check run.csv --where 'age<=64'")
+      == failed("FAILED: 1 of 6 cases checked, 2 other cases unexplained.")
     report = run_command("check run.csv --where 'age>=65'").stdout
     expect report.contains("inputs changed (age) (1 case)\n  Cases: B\n")
     expect report.contains("new cases (1 case)\n  Cases: F\n")
@@ -1440,7 +1440,8 @@ test "accepting a narrowed block leaves the rest of it open" with scenarios {
 
     // B's signature counts without the conditions that it was given under.
     expect sign("after.csv", "fee:f0eef4f58ddedac0b02f623b327fce3b") == "2 approved, 0 waiting"
-    _ = succeed("check after.csv --where 'age<=64'")
+    expect run_command("check after.csv --where 'age<=64'")
+      == failed("FAILED: 2 of 5 cases checked, 2 other cases unexplained.")
   })
 }
 
@@ -1453,8 +1454,8 @@ test "a narrowed group is shown, accepted and recorded like any other" with scen
     confirmation = succeed("accept after.csv {id} {options} --fulfils 1 --reason x")
     expect confirmation == "Accepted group {title}, fulfilling expected change 1\n"
     expect succeed("history A").contains(confirmation)
-    expect succeed("check after.csv {options}")
-      == "PASSED: 1 of 5 cases checked, nothing to explain.\n"
+    expect run_command("check after.csv {options}")
+      == failed("FAILED: 1 of 5 cases checked, 4 other cases unexplained.")
 
     report = run_command("check after.csv").stdout
     expect report.contains("begins at employer (1 case)\n  Cases: C\n")

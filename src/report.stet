@@ -111,6 +111,9 @@ fn verdict(review: Review, case_count: Int, origin_count: Int, group_count: Int)
   share = review.chosen_count.map(count => "{count.with_commas()} of ") else ""
   checked = "{share}{case_count.with_noun("case")} checked"
   if review.passes { return "PASSED: {checked}, nothing to explain." }
+  if review.other_count > 0 {
+    return "FAILED: {checked}, {review.other_count.with_noun("other case")} unexplained."
+  }
 
   counts = [
     (review.missing.size, "missing case"),

@@ -19,6 +19,10 @@ pub data Review {
   groups: List<Group>,
   overdue: List<Awaited>,
   chosen_count: Int?,  // This is none if there were no conditions.
+
+  // How many cases that weren't chosen are unexplained. They're counted only if there's nothing to
+  // list.
+  other_count: Size,
 }
 
 // The run has that case, and its inputs there meet every condition.
@@ -43,7 +47,8 @@ spec fn is_faithful(group: Group, approved: Cases, run: Cases) -> Bool {
   }
 }
 
-// The conditions narrow the groups, but never hide a missing case or an overdue change.
+// The conditions narrow the groups, but not the verdict. They never hide a missing case or an
+// overdue change.
 pub fn of_run(
   run: Cases,
   map: FigureMap,
@@ -103,8 +108,9 @@ pub fn of_run(
   claim groups.are_separate(result.groups)
   claim every group in result.groups { is_faithful(group, ledger.approved.cases, run) }
 
-  // A run never fails with nothing for a reviewer to look at.
-  claim result.passes or result.missing.size + result.groups.size + result.overdue.size > 0
+  // A run never fails without saying why.
+  claim result.passes
+    or result.missing.size + result.groups.size + result.overdue.size + result.other_count > 0
 
   approved = ledger.approved.cases
   compared = comparison.compare(approved, run, map, conditions)
@@ -117,8 +123,15 @@ pub fn of_run(
   }
 
   // The verdict doesn't go by the groups, so that a slip in grouping can't make a run pass.
+  has_nothing_to_list = compared.is_clean() and overdue.is_empty()
+  other_count: Size = if has_nothing_to_list and not conditions.is_empty() {
+    comparison.compare(approved, run, map).changes.size
+  } else {
+    0
+  }
+
   Review {
-    passes: compared.is_clean() and overdue.is_empty(),
+    passes: has_nothing_to_list and other_count == 0,
     missing: compared.missing,
     groups: grouped,
     overdue,
@@ -127,6 +140,7 @@ pub fn of_run(
     } else {
       selection.count_chosen(run, conditions)
     },
+    other_count,
   }
 }
 

@@ -44,10 +44,12 @@ block=$(open_name --where 'age<=64' --by-origin)
 "$PROGRAM" show run.csv "$block" --where 'age<=64' | sed -n 's/^Case //p' > shown
 awk -F, 'NR > 1 && $2 <= 64 && $3 != "p0" { print $1 }' run.csv | sort | cmp - shown
 "$PROGRAM" accept run.csv "$block" --where 'age<=64' --reason Rise --by Ann
-"$PROGRAM" check run.csv --where 'age<=64' > report
-tr -d , < report | grep -F "PASSED: $((cases * 47 / 100)) of $cases cases checked"
+open_name --where 'age<=64'
+young=$((cases * 47 / 100))
+[ "$(tr -d , < report)" = "FAILED: $young of $cases cases checked $((cases - young)) other cases unexplained." ]
 
 # Just the older members are left, and their approved amounts are as they were.
 [ "$(open_name)" = "$old_group" ]
 calculate 1 0
 "$PROGRAM" check run.csv
+"$PROGRAM" check run.csv --where 'age<=64'
