@@ -1542,3 +1542,54 @@ test "a narrowed check fails while another case is unexplained" with scenarios {
     }
   })
 }
+
+const salary_edit = "4ac25123776e9d114524ab97a1fb5e92"
+
+// A rise is overdue. In edited.csv, A's salary has doubled, and the calculator is as it was.
+fn with_edited_salary(scene: fn()) {
+  with_tool(() => {
+    write_file("figures.csv", "figure,fed_by,tolerance\nemployer,,\n")
+    write_file("before.csv", "case,salary,employer\nA,1000,115\nB,3000,345\n")
+    write_file("edited.csv", "case,salary,employer\nA,2000,230\nB,3000,345\n")
+    _ = succeed("accept before.csv 3acafba51cb6320449ccc8c99062040a --reason Workbook")
+    _ = succeed("expect employer --due 1960-07-01 --reason 'Guarantee rises to 12%'")
+    scene()
+  })
+}
+
+test "an edited salary doesn't fulfil an expected change" with scenarios {
+  with_edited_salary(() => {
+    saved = saved_ledger()
+    expect run_command("accept edited.csv {salary_edit} --fulfils 1 --reason 'A earns more'")
+      == refused(
+        "expected change 1 is to employer, and only a case with unchanged inputs can fulfil it"
+      )
+    expect saved_ledger() == saved
+    expect run_command("check edited.csv") == failed("""
+      Group {salary_edit}: inputs changed (salary), then begins at employer (1 case)
+        Cases: A
+        Inputs: salary is 2000 (true of no other case)
+        employer  1 case  moved +115.00
+
+      Overdue: expected change 1, to employer, due 1960-07-01
+        ann: Guarantee rises to 12%
+
+      FAILED: 2 cases checked, 1 unexplained group, 1 overdue change.
+      """)
+  })
+}
+
+test "an older ledger in which an edited salary fulfilled a change still opens" with scenarios {
+  with_edited_salary(() => {
+    line = `{"on":"2026-07-01","by":"Bo","reason":"A earns more","action":{"accepted":{"group":"`
+      + salary_edit
+      + `","title":"inputs changed (salary), then begins at employer","fulfils":[1],`
+      + `"tolerances":{},"changes":{"A":{"approved_inputs":{"salary":"1000"},`
+      + `"approved_amounts":{"employer":115.00},"inputs":{"salary":"2000"},`
+      + `"moves":{"employer":{"was":115.00,"now":230.00}}}}}}}`
+    write_file("approvals.jsonl", "{saved_ledger()}{line}\n")
+    expect succeed("check edited.csv") == "PASSED: 2 cases checked, nothing to explain.\n"
+    _ = succeed("expect employer --due 9999-12-31 --reason x")
+    expect succeed("history").count("Still open") == 1
+  })
+}
