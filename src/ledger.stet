@@ -65,6 +65,27 @@ spec fn moves(approved: Map<Text, Change>, figure: Text) -> Bool {
   }
 }
 
+// Whether they change this figure in a case whose inputs are the approved ones.
+spec fn recalculates(approved: Map<Text, Change>, figure: Text) -> Bool {
+  any _, change in approved {
+    change.approved_inputs == change.inputs and change.moves.has(figure)
+  }
+}
+
+// The calculator has made each of the open changes that the action says it fulfils.
+pub spec fn Action.fulfils_only_what_was_made(self, open: [Awaited]) -> Bool {
+  every awaited in open {
+    Expectation { number, figure, .. } = awaited.expected
+    match self {
+      :accepted(approval) =>
+        not approval.fulfils.has(number) or recalculates(approval.changes, figure)
+      :signed(signing) =>
+        not signing.fulfils.has(number) or recalculates(signing.block.completed(), figure)
+      :expected(_) | :withdrew(_) | :tolerated(_, _) => true
+    }
+  }
+}
+
 spec fn has_other_signatures(block: Block, standing: Signatures) -> Bool {
   every id, part in block.parts {
     part.waits() or every origin in part.origins {

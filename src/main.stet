@@ -166,6 +166,12 @@ fn record(options: Options, reason: Words, decide: pure fn(Ledger) -> Action fai
       and any Ledger.apply(_, applied) returned _ { identical(applied, decision) }
   }
 
+  // It fulfils no expected change through a case that's new, or whose inputs changed.
+  claim before ledger.appended(saved, decision) {
+    last ledger.parse(saved) returned state
+      and decision.action.fulfils_only_what_was_made(state.expectations.open)
+  }
+
   (path, on, by) = (options.ledger_path(), today(), options.reviewer())
   var confirmation = ""
   io.update(path, contents => {

@@ -1593,3 +1593,29 @@ test "an older ledger in which an edited salary fulfilled a change still opens" 
     expect succeed("history").count("Still open") == 1
   })
 }
+
+test "--fulfils is offered and allowed just where the calculator changed a figure" with scenarios {
+  (id, age, tax, fee) =
+    (each("A", "D"), each("60", "61", ""), each("15", "15.01", "16", ""), each(5, 6))
+  with_first_run_approved(() => {
+    _ = succeed("expect tax --due 1960-07-01 --reason Rise")
+    write_run("{id},{age},100,{tax},{fee},80")
+    is_recalculated = id == "A" and age == "60" and tax is "16" | ""
+    for options in ["", "--by-origin"] {
+      expect run_command("check run.csv {options}").stdout.count("--fulfils 1")
+        == Int(is_recalculated)
+    }
+
+    var fulfilled = 0
+    for name in group_ids() + block_names() {
+      added = on_a_branch(() => {
+        result = run_command("accept run.csv {name} --fulfils 1 --reason x")
+        expect result.exit_code == 0 or result.stderr.starts_with("signoff: expected change 1 ")
+      })
+
+      fulfilled += added.count("\n")
+    }
+
+    expect fulfilled == if is_recalculated { 2 } else { 0 }  // Its group can, and so can its block.
+  })
+}
