@@ -18,6 +18,7 @@ There are none.
 12. `check --by-origin` leaves no unexplained case out, and passes only when plain `check` does, given the same conditions.
 13. Accepting with `--where` approves or signs nothing for a case that wasn't chosen.
 14. A tolerated difference never changes whose signatures an amount needs.
+15. No new decision fulfils an expected change through a case whose inputs changed.
 
 ## Other rules
 - A difference begins at a figure that's beyond its tolerance, when none of its feeders is. A difference within its tolerance passes nothing on: origins, groups, blocks, tables and warnings are as if that amount hadn't moved.
@@ -40,4 +41,5 @@ There are none.
 - A `--where` bound, and an input that's compared with one, is an exact decimal such as `-5`, `64.5` or `6.5e1`. `1,000`, `$5` and a date aren't numbers. The `case` column and the figures aren't inputs, so a condition can't name them.
 - With `--where`, "Careful" names a figure in the narrowed table that's an origin anywhere in the run. "Meets", "Signed for", the hints and `--fulfils` go by the chosen cases, so accepting some of a group can fulfil an expected change.
 - An expected change approves nothing, and needs a figure that's in the map. It's overdue from the day after its date, in the machine's time zone.
-- Only a decision that approves a change to its figure in an already approved case can fulfil an expected change, and only as that decision is made. For an origin, every amount of the parts that it approves counts, even one that its table leaves out. A reviewer who forgets `--fulfils` has to withdraw it.
+- Only a decision that approves a change to its figure in an approved case with unchanged inputs can fulfil an expected change, and only as that decision is made. For an origin, every amount of the parts that it approves counts, even one that its table leaves out. A reviewer who forgets `--fulfils` has to withdraw it.
+- A ledger in which a group of changed inputs fulfilled an expected change still opens, with that change closed.

@@ -61,6 +61,8 @@ The exit code is 1 if `check` finds anything, 2 if a file or a request is refuse
 
 A group's id is a digest of its cases, inputs and amounts. If any of those change after the review, `accept` refuses the old id.
 
+Only a case with unchanged inputs can fulfil an expected change, so `--fulfils` is refused for new cases and changed inputs. If only such cases show the change, accept them without it, and then `withdraw` the change.
+
 ## One origin at a time
 
 Whoever accepts a group that "begins at fee and tax" vouches for both changes. `check RUN --by-origin` replaces the "begins at" groups with a block for each origin, so that each can have its own decision. New cases and changed inputs keep their groups.
@@ -141,7 +143,7 @@ With `--where`, the rules about groups and blocks speak only of the chosen cases
 - **`--where`.** No condition is dropped or added. Accepting approves or signs nothing for a case that wasn't chosen, and each unexplained difference of a chosen case is in a group. An input that's blank or isn't a number meets no bound. Conditions that choose no case are refused, and the other refusals are only tested.
 - **A signature** comes only from its own origin's decision on that very part. It ends when one of the part's figures, or other inputs, are approved for that case. After that the part has to be signed again.
 - **Approved results** change only by accepting a group or an origin, and no decision forgets a case. An approval of other inputs for a case is refused if any of the case's approved amounts has changed since the review. That doesn't cover an early ledger's lines, which have no `approved_amounts`.
-- **An expected change** stays open, with its date, until a decision withdraws or fulfils it. To fulfil it, a decision has to name it and approve a change to its figure, but one case is enough. That `expect` and `withdraw` record what was asked for is only tested.
+- **An expected change** stays open, with its date, until a decision withdraws or fulfils it. To fulfil it, a new decision has to name it and approve a change to its figure in a case with unchanged inputs, but one case is enough. A line that's already in the ledger may do so through changed inputs. That `expect` and `withdraw` record what was asked for is only tested.
 - **Saving a decision** keeps all that the ledger had, and adds a line that reads back as that decision. It isn't confirmed until it's saved.
 - **Reading the ledger** applies every line once, in order, or refuses the file. It's refused if a decision's cases, inputs or amounts aren't those that its id was made from, except in a group's approval with an early, 16-digit id. "Files" above lists the edits that aren't caught. That a refusal names the line is only tested.
 

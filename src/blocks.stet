@@ -40,9 +40,9 @@ pub fn Block.completed(self) -> Map<Text, Change> {
   changed
 }
 
-// Whether accepting the block approves a change to this figure.
-pub fn Block.alters(self, figure: Str) -> Bool {
-  @parts.any((_, part) => not part.waits() and part.change.alters(figure))
+// Whether accepting the block can fulfil an expected change to this figure.
+pub fn Block.can_fulfil(self, figure: Str) -> Bool {
+  @parts.any((_, part) => not part.waits() and part.change.can_fulfil(figure))
 }
 
 pub fn changes_in(parts: Map<Text, Part>) -> Map<Text, Change> {

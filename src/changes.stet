@@ -29,6 +29,9 @@ pub fn Change.alters(self, figure: Str) -> Bool {
   @approved_inputs is not none and @moves.has(figure)
 }
 
+// Other inputs can move a figure while the calculator stays as it was, so they fulfil nothing.
+pub fn Change.can_fulfil(self, figure: Str) -> Bool { @moves.has(figure) and @has_same_inputs() }
+
 // The sorted names of the inputs that were added, changed or removed.
 pub fn Change.changed_inputs(self) -> List<Text> {
   before = @approved_inputs else return @inputs.keys().sorted()

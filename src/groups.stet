@@ -53,6 +53,10 @@ pub fn Group.alters(self, figure: Str) -> Bool {
   @changes.any((_, change) => change.alters(figure))
 }
 
+pub fn Group.can_fulfil(self, figure: Str) -> Bool {
+  @changes.any((_, change) => change.can_fulfil(figure))
+}
+
 // Unlike `alters`, this counts a new case's amounts.
 pub fn Group.lists(self, figure: Str) -> Bool {
   @changes.any((_, change) => change.moves.has(figure))

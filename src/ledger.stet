@@ -255,6 +255,34 @@ pub fn Ledger.apply(edit self, decision: Decision) fails Problem {
   @decisions = proof_only(@decisions + [decision])
 }
 
+// Refuses a decision that the next replay would, and also one that fulfils an expected change
+// through changed inputs. Older ledgers have those, so a replay allows them.
+pub fn Ledger.apply_new(edit self, decision: Decision) fails Problem {
+  claim if succeeds {
+    decision.action.fulfils_only_what_was_made(old @expectations.open)
+  }
+
+  open = @expectations.open
+  @apply(decision)
+  for awaited in open {
+    Expectation { number, figure, .. } = awaited.expected
+    if decision.action.wrongly_fulfils(number, figure) {
+      fail Problem {
+        message: "expected change {number} is to {figure}, and only a case with unchanged inputs can fulfil it",
+      }
+    }
+  }
+}
+
+fn Action.wrongly_fulfils(self, number: Int, figure: Str) -> Bool {
+  match self {
+    :accepted(Approval { fulfils, changes, .. }) =>
+      fulfils.has(number) and not changes.any((_, change) => change.can_fulfil(figure))
+    :signed(Signing { fulfils, block, .. }) => fulfils.has(number) and not block.can_fulfil(figure)
+    :expected(_) | :withdrew(_) | :tolerated(_, _) => false
+  }
+}
+
 fn Ledger.accept(edit self, approval: Approval) {
   if not approval.matches_id() {
     fail Problem {

@@ -69,7 +69,7 @@ pub fn review_lines(
     block = blocks.of_origin(origin, review.groups, state.signatures)
     effects = effects_of(block, map)
     lines += block_summary(block, effects, inputs, map, all_origins)
-    lines += expectation_hints(state.expectations.open, figure => block.alters(figure))
+    lines += expectation_hints(state.expectations.open, figure => block.can_fulfil(figure))
     lines.push("")
   }
 
@@ -86,7 +86,7 @@ pub fn review_lines(
     lines += summary_lines(group, inputs, map)
     lines += signature_lines(group, state.signatures)
     lines += overlap_warning(group, all_origins, recalculated)
-    lines += expectation_hints(state.expectations.open, figure => group.alters(figure))
+    lines += expectation_hints(state.expectations.open, figure => group.can_fulfil(figure))
     lines.push("")
   }
 
@@ -282,9 +282,9 @@ fn warning(suspects: [Text]) -> List<Text> {
   ["  Careful: these amounts may include another group's change to {suspects.join(" or ")}"]
 }
 
-fn expectation_hints(open: [Awaited], is_altered: fn(Str) -> Bool) -> List<Text> {
+fn expectation_hints(open: [Awaited], can_fulfil: fn(Str) -> Bool) -> List<Text> {
   open
-    .filter(awaited => is_altered(awaited.expected.figure))
+    .filter(awaited => can_fulfil(awaited.expected.figure))
     .map(
       awaited => "  If this is \"{awaited.reason}\", accept it with --fulfils {awaited.expected.number}"
     )
