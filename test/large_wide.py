@@ -1,0 +1,28 @@
+#!/usr/bin/env python3
+# Measures the memory that it takes to review runs in which every figure moves.
+from measuring import names_in, signoff, start_ledger, write_run
+
+
+def move_every_amount(case_count, input_count, feeders):
+    def calculate(amount):
+        inputs = range(input_count)
+        rows = (
+            [case * (2 * at + 1) % 97 for at in inputs] + [amount] * len(feeders)
+            for case in range(case_count)
+        )
+        write_run([f"input{at}" for at in inputs], feeders, rows)
+
+    calculate(100)
+    start_ledger(feeders)
+    calculate(101)
+
+
+def unrelated(figure_count):
+    return {f"f{at}": [] for at in range(figure_count)}
+
+
+for case_count, input_count, figure_count in [(20_000, 20, 30), (2_000, 40, 200)]:
+    move_every_amount(case_count, input_count, unrelated(figure_count))
+    checked = signoff(1, "check", "run.csv")
+    assert len(names_in(checked)) == figure_count
+    assert checked.megabytes < 2000
