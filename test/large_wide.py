@@ -26,3 +26,24 @@ for case_count, input_count, figure_count in [(20_000, 20, 30), (2_000, 40, 200)
     checked = signoff(1, "check", "run.csv")
     assert len(names_in(checked)) == figure_count
     assert checked.megabytes < 2000
+
+
+def peak_of_each_command(input_count, feeders):
+    move_every_amount(300, input_count, feeders)
+    outcomes = []
+    for conditions in [[], ["--where", "input0>=10"]]:
+        for view in [[], ["--by-origin"]]:
+            checked = signoff(1, "check", "run.csv", *view, *conditions)
+            request = ["run.csv", names_in(checked)[-1], *conditions]
+            outcomes += [checked, signoff(0, "show", *request)]
+            if conditions:
+                outcomes.append(signoff(0, "accept", *request, "--reason", "Rise", "--by", "Bo"))
+
+    return [outcome.megabytes for outcome in outcomes]
+
+
+# However a case is divided, no command's memory goes with its inputs times its parts.
+pairs = unrelated(100) | {f"sum{at}": [f"f{2 * at}", f"f{2 * at + 1}"] for at in range(50)}
+for feeders in [unrelated(150), pairs]:
+    for few, many in zip(peak_of_each_command(1, feeders), peak_of_each_command(30, feeders)):
+        assert many <= 2 * few
