@@ -156,6 +156,7 @@ Also only tested:
 - A group's description is read back and applied to generated cases. It has to be true of each case in the group, and give the right count of others.
 - What `show` prints for a generated case is read back, and has to give its id and its old and new inputs and amounts.
 - Stale ids, the amounts that `show` lists, the list of missing cases, signing four origins in turn and accepting with `--where` are also tried on 20,000 cases, with the built program.
+- Memory is measured on runs with up to 200 separate origins in each case, and has to stay under 2 GB.
 - `history`, two reviewers who decide at once, and a crash, power cut or disk failure during `accept`.
 
 Checked whenever the ledger is read: each decision has a reviewer and a reason, each approval starts from the amounts that the earlier ones left, and the signatures that it relied on still stand. That catches a merge of two branches that changed the same approved amount. It doesn't catch two that ran `tolerate` on the same figure, where the later line wins without a warning.

@@ -4,8 +4,9 @@ import ./figures { FigureMap, case_column }
 import ./money { Dollars }
 import ./problem { Problem }
 
-// A blank cell has no entry in either of these, so a figure that doesn't apply isn't 0.00.
-pub type Inputs = Map<Text, Text>
+// A blank cell has no entry in either of these, so a figure that doesn't apply isn't 0.00. A case
+// has a part for each of its separate origins, and those all share one copy of its inputs.
+pub type Inputs = Frozen<Map<Text, Text>>
 pub type Amounts = Map<Text, Dollars>
 
 pub data Case { inputs: Inputs, amounts: Amounts }
@@ -55,7 +56,7 @@ fn check_columns(columns: [Text], map: FigureMap) {
 }
 
 fn read_row(reader: csv.Reader, map: FigureMap) -> (Text, Case) {
-  var id = "", case = Case { inputs: Map(), amounts: Map() }
+  var id = "", inputs = Map<Text, Text>(), amounts: Amounts = Map()
   for position, column in reader.names {
     cell = reader.row[position].trim()
     if cell.is_empty() { continue }
@@ -63,12 +64,12 @@ fn read_row(reader: csv.Reader, map: FigureMap) -> (Text, Case) {
     if column == case_column {
       id = cell
     } else if map.figures.has(column) {
-      case.amounts[column] = money.read_amount(cell)
+      amounts[column] = money.read_amount(cell)
         else fail problem.on_line(reader.line, "{column} is {cell}, not an amount such as 1234.50")
     } else {
-      case.inputs[column] = cell
+      inputs[column] = cell
     }
   }
 
-  (id, case)
+  (id, Case { inputs: Frozen.of(inputs), amounts })
 }

@@ -10,7 +10,7 @@ fn refusal(text: Str) -> Text {
 test "a column is an input unless the map lists it as a figure" {
   run = read("tax,case,age,fee\n1.5,A,67,0\n")
   expect run.keys() == ["A"]
-  expect run["A"].inputs == Map.of_pairs([("age", "67")])
+  expect run["A"].inputs.value == Map.of_pairs([("age", "67")])
   expect run["A"].amounts.size == 2
   expect run["A"].amounts["tax"] == 1.50 and run["A"].amounts["fee"] == 0
 }

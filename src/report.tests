@@ -87,12 +87,12 @@ fn meets(row: [Text], condition: Str) -> Bool {
 fn as_run(rows: [List<Text>], first_id: Int) -> Cases {
   var run: Cases = Map()
   for at, row in rows {
-    var case = cases.Case { inputs: Map(), amounts: Map() }
+    var inputs = Map<Text, Text>()
     for name, value in row {
-      if not value.is_empty() { case.inputs["{name}"] = value }
+      if not value.is_empty() { inputs["{name}"] = value }
     }
 
-    run["{first_id + at}"] = case
+    run["{first_id + at}"] = Case { inputs: Frozen.of(inputs), amounts: Map() }
   }
 
   run
@@ -172,7 +172,7 @@ test "the last of many cases counts in a description" {
 fn unquoted(text: Str) -> Text { json.unquote(text) else text }
 
 // Sets each of the listed inputs, or removes it if it's blank.
-fn read_inputs(listing: Str, edit inputs: cases.Inputs) {
+fn read_inputs(listing: Str, edit inputs: Map<Text, Text>) {
   for phrase in split_phrases(listing, "; ") {
     words = split_phrases(phrase, " ")
     (name, value) = (unquoted(words[0]), words[1..].join(" "))
@@ -182,15 +182,15 @@ fn read_inputs(listing: Str, edit inputs: cases.Inputs) {
 
 // Reads a case's section of `show` as its id, the case as it was, and the case as it will be.
 fn read_case(lines: [Text]) -> (Text, Case, Case) {
-  var id = "", was = Case { inputs: Map(), amounts: Map() }, now = copy was
+  var id = "", was = Case { inputs: Frozen.of(Map()), amounts: Map() }, now = copy was
   for line in lines.map(printed => as_seen(printed)) {
     if line.strip_prefix("Case ") is some(name) {
       id = unquoted(name)
     } else if line.strip_prefix("  Inputs: ") is some(listing) {
-      read_inputs(listing, edit now.inputs)
+      now.inputs.edit_value(inputs => read_inputs(listing, edit inputs))
       was.inputs = now.inputs
     } else if line.strip_prefix("  Previously: ") is some(listing) {
-      read_inputs(listing, edit was.inputs)
+      was.inputs.edit_value(inputs => read_inputs(listing, edit inputs))
     } else if line.starts_with("  f") {
       cells = line.words().map(cell => cell.replace(",", ""))
       latest = if cells[2] == "kept" { cells[1] } else { cells[3] }
@@ -207,10 +207,10 @@ fn awkward_text(edit rng: Rng) -> Text {
 }
 
 fn random_case(edit rng: Rng) -> Case {
-  var case = Case { inputs: Map(), amounts: Map() }
+  var case = Case { inputs: Frozen.of(Map()), amounts: Map() }
   for _ in 0..rng.below(4) {
-    name = awkward_text(edit rng)
-    case.inputs[name] = awkward_text(edit rng)
+    (name, value) = (awkward_text(edit rng), awkward_text(edit rng))
+    case.inputs.edit_value(inputs => inputs.set(name, value))
   }
 
   for _ in 0..rng.below(6) {
