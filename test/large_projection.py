@@ -35,3 +35,15 @@ def check_by_origin(times_slower):
 
 raise_contributions(3000, 120, lambda case, month: True)
 assert len(check_by_origin(times_slower=5)) == 120
+
+# However the parts are shared among the blocks, and whatever has been signed, a part isn't worked
+# through again for each of its origins. Cases here pay throughout, retire, or miss a month.
+for is_paid in [
+    lambda case, month: True,
+    lambda case, month: month <= case % 60,
+    lambda case, month: month != case % 60,
+]:
+    raise_contributions(600, 60, is_paid)
+    first, *others = check_by_origin(times_slower=6)
+    signoff(0, "accept", "run.csv", first, "--reason", "Rise", "--by", "Bo")
+    assert check_by_origin(times_slower=6) == others
