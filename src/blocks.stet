@@ -63,7 +63,7 @@ pub spec fn is_listed(origin: Text, group: Group, id: Text, signatures: Signatur
 }
 
 // A merge or a new map can leave an open part with every origin signed. It still needs a decision.
-fn listed_under(origins: [Text], signed: Set<Text>) -> List<Text> {
+pub fn listed_under(origins: [Text], signed: Set<Text>) -> List<Text> {
   claim every origin: Text {
     result.has(origin)
       == (origins.has(origin)

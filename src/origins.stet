@@ -1,12 +1,13 @@
 // Finds where each of a case's differences begins. It's given only those that need review, so one
 // that's within its tolerance can't pass anything on.
+import bitset { BitSet }
 import graph
 import ./changes { Moves }
 import ./figures { FigureMap }
 
 // Differences in one case that have to be reviewed together, and the figures where they begin.
 // There are several origins if their effects meet in a later figure, whose one amount can't be
-// divided between them.
+// divided between them. Each of the moves comes after those of its feeders.
 pub data Trace { origins: List<Text> = [], moves: Moves = Map() }
 
 // Divides `moves` into traces that have no figure in common.
@@ -133,11 +134,19 @@ fn links_between(names: [Text], map: FigureMap) -> Links {
   Links { roots: joined.labels(names.size), knock_ons }
 }
 
-// The figures that a difference at any of `starts` reaches, through `moves`.
-pub fn reached(starts: [Text], moves: Moves, map: FigureMap) -> Set<Text> {
-  var found = Set.of(starts)
-  for name, figure in map.figures {
-    if moves.has(name) and figure.fed_by.any(feeder => found.has(feeder)) { found.add(name) }
+// For each of a trace's moves, the positions in `starts` of the origins that reach it.
+pub fn sources(starts: [Text], moves: Moves, map: FigureMap) -> Map<Text, BitSet> {
+  var found = Map<Text, BitSet>()
+  for position, origin in starts { found[origin] = BitSet.of([position]) }
+  for name, _ in moves {
+    if found.has(name) { continue }
+
+    var arriving = BitSet()
+    for feeder in map.feeders(name) {
+      if found.get(feeder) is some(earlier) { arriving.add_all(earlier) }
+    }
+
+    found[name] = arriving
   }
 
   found

@@ -5,13 +5,13 @@ import ./blocks { Block }
 import ./cases { Cases, Inputs }
 import ./changes { Change, Move }
 import ./comparison
+import ./effects { Effects, Span, Tallies, Tally }
 import ./expectations { Awaited, Expectation }
 import ./figures { FigureMap }
 import ./groups { Cause, Group }
 import ./ledger { Action, Decision, Ledger, Signing }
 import ./likeness { InputTable }
 import ./money { Dollars }
-import ./origins
 import ./quoting
 import ./review { Review }
 import ./signatures { Signatures }
@@ -61,14 +61,19 @@ pub fn review_lines(
     []
   }
 
+  reached: Map<Text, Effects> = if by_origin {
+    effects.by_origin(review.groups, state.signatures, map)
+  } else {
+    Map()
+  }
+
   for at, origin in open_origins {
     invariant every done in open_origins[..at] {
       lines.has(block_heading(blocks.of_origin(done, review.groups, state.signatures)))
     }
 
     block = blocks.of_origin(origin, review.groups, state.signatures)
-    effects = effects_of(block, map)
-    lines += block_summary(block, effects, inputs, map, all_origins)
+    lines += block_summary(block, reached[origin], inputs, map, all_origins)
     lines += expectation_hints(state.expectations.open, figure => block.can_fulfil(figure))
     lines.push("")
   }
@@ -135,7 +140,7 @@ fn summary_lines(group: Group, inputs: InputTable, map: FigureMap) -> List<Text>
   heading: List<Text> = [group_heading(group)]
   heading
     + member_lines(group.changes, inputs)
-    + indented_table(figure_rows(moves_in(group), map), [:left, :right])
+    + indented_table(figure_rows(effects.of_group(group), map), [:left, :right])
 }
 
 // The keys of `members` are the cases' ids.
@@ -170,49 +175,26 @@ fn block_heading(block: Block) -> Text {
 
 fn block_summary(
   block: Block,
-  effects: Effects,
+  reached: Effects,
   inputs: InputTable,
   map: FigureMap,
   all_origins: [Text],
 ) -> List<Text> {
   claim result.has(block_heading(block))
 
-  var shared_rows = figure_rows(effects.with_others, map)
+  var shared_rows = figure_rows(reached.with_others, map)
   for edit row in shared_rows { row[2] = "shared, {row[2]}" }
 
   suspects = all_origins.filter(figure => {
-    figure != block.origin and (effects.alone.has(figure) or effects.with_others.has(figure))
+    figure != block.origin and (reached.alone.has(figure) or reached.with_others.has(figure))
   })
 
   heading: List<Text> = [block_heading(block)]
   heading
     + member_lines(block.parts, inputs)
-    + indented_table(figure_rows(effects.alone, map) + shared_rows, [:left, :right])
+    + indented_table(figure_rows(reached.alone, map) + shared_rows, [:left, :right])
     + meeting_lines(block)
     + warning(suspects)
-}
-
-// The key is the figure's name.
-type MovesByFigure = Map<Text, List<Move>>
-
-// The moves that an origin reaches, by whether another origin reaches them too.
-type Effects { alone: MovesByFigure = Map(), with_others: MovesByFigure = Map() }
-
-fn effects_of(block: Block, map: FigureMap) -> Effects {
-  var effects = Effects {}
-  for _, part in block.parts {
-    moves = part.change.moves
-    own = origins.reached([block.origin], moves, map)
-    others = origins.reached(part.origins.filter(origin => origin != block.origin), moves, map)
-    for name, move in moves {
-      if not own.has(name) { continue }
-
-      edit by_figure = if others.has(name) { effects.with_others } else { effects.alone }
-      by_figure.get_or_insert(name, []).push(move)
-    }
-  }
-
-  effects
 }
 
 fn meeting_lines(block: Block) -> List<Text> {
@@ -298,40 +280,25 @@ fn expectation_title(expected: Expectation) -> Text {
   "change {expected.number}, to {expected.figure}, due {expected.due}"
 }
 
-fn moves_in(group: Group) -> MovesByFigure {
-  var by_figure: MovesByFigure = Map()
-  for _, change in group.changes {
-    for name, move in change.moves { by_figure.get_or_insert(name, []).push(move) }
-  }
-
-  by_figure
+fn figure_rows(tallies: Tallies, map: FigureMap) -> List<List<Text>> {
+  map.in_feed_order(Set.of(tallies.keys())).flat_map(name => rows_for(name, tallies[name]))
 }
 
-fn figure_rows(by_figure: MovesByFigure, map: FigureMap) -> List<List<Text>> {
-  map.in_feed_order(Set.of(by_figure.keys())).flat_map(name => rows_for(name, by_figure[name]))
-}
-
-// A row for each way that the figure changed: by moving, by appearing and by going blank.
-fn rows_for(figure: Text, moves: [Move]) -> List<List<Text>> {
-  var moved = List<i128>(), appeared = List<i128>(), blanked = 0
-  for move in moves {
-    match (move.was, move.now) {
-      (some(was), some(now)) => moved.push(money.cents_moved(was, now))
-      (none, some(now)) => appeared.push(now.units)
-      (_, none) => blanked += 1
-    }
-  }
-
+// A row for each way that the figure changed.
+fn rows_for(figure: Text, tally: Tally) -> List<List<Text>> {
   var rows = List<List<Text>>()
-  if span(moved, signed_dollars) is some(text) {
-    rows.push([figure, moved.size.with_noun("case"), "moved {text}"])
+  if tally.moved is some(span) {
+    rows.push([figure, span.count.with_noun("case"), "moved {range(span, signed_dollars)}"])
   }
 
-  if span(appeared, dollars) is some(text) {
-    rows.push([figure, appeared.size.with_noun("case"), "new, {text}"])
+  if tally.appeared is some(span) {
+    rows.push([figure, span.count.with_noun("case"), "new, {range(span, dollars)}"])
   }
 
-  if blanked > 0 { rows.push([figure, blanked.with_noun("case"), "now blank"]) }
+  if tally.blanked > 0 {
+    rows.push([figure, tally.blanked.with_noun("case"), "now blank"])
+  }
+
   rows
 }
 
@@ -442,9 +409,8 @@ fn fulfilling(numbers: [Int]) -> Text {
   numbers.map(number => ", fulfilling expected change {number}").join("")
 }
 
-fn span(cents: [i128], show: fn(i128) -> Text) -> Text? {
-  (low, high) = (try cents.min(), try cents.max())
-  if low == high { show(low) } else { "{show(low)} to {show(high)}" }
+fn range(span: Span, show: fn(i128) -> Text) -> Text {
+  if span.low == span.high { show(span.low) } else { "{show(span.low)} to {show(span.high)}" }
 }
 
 fn dollars(cents: i128) -> Text { decimal.text(cents, 2).with_commas() }
