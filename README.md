@@ -134,7 +134,7 @@ With `--where`, the rules about groups and blocks speak only of the chosen cases
 - **The verdict.** A check that isn't refused exits with 0 exactly when no approved case is missing, every case has its approved inputs, every amount is within its tolerance of the approved one, and no open expected change is past its date. Neither `--by-origin` nor `--where` makes any difference to that.
 - **The files.** When `--figures` or `--ledger` names a file, no command uses another map or ledger. The default names are only tested.
 - **Tolerances.** `check`, `show` and `accept` never go by a tolerance that's wider than the recorded one. If a figure has none on record, `accept` records the map's. Only `tolerate` changes a recorded one, and it sets it to the map's.
-- **The report** names every missing case, has a heading for every group and overdue change, and rightly ends with PASSED or FAILED. With `--by-origin`, each block has a heading in place of the "begins at" groups, and every part of those groups is in a block, whole. The wording, the counts, the summaries of amounts and the quoting of unusual ids are only tested.
+- **The report** names every missing case, has a heading for every group and overdue change, and rightly ends with PASSED or FAILED. With `--by-origin`, each block has a heading in place of the "begins at" groups, with the id and the number of cases that `show` and `accept` find, and every part of those groups is in a block, whole. The wording, the counts, the summaries of amounts and the quoting of unusual ids are only tested.
 - **Groups.** Each amount that's beyond its tolerance is in exactly one group, with its approved value and its new one. No smaller difference is in any. A case that's new or has other inputs is in exactly one group too.
 - **A group's id** is made from every case, input and amount in the group, old and new. It has 128 bits of SHA-256, and we assume that two different groups don't get the same ones.
 - **`show`** prints a section for every case in the group or block that's named. That a section has all of its case's inputs and amounts is only tested.
@@ -156,7 +156,7 @@ Also only tested:
 - A group's description is read back and applied to generated cases. It has to be true of each case in the group, and give the right count of others.
 - What `show` prints for a generated case is read back, and has to give its id and its old and new inputs and amounts.
 - Stale ids, the amounts that `show` lists, the list of missing cases, signing four origins in turn and accepting with `--where` are also tried on 20,000 cases, with the built program.
-- Memory is measured on runs with up to 200 separate origins in each case, and has to stay under 2 GB.
+- Memory is measured on runs with up to 200 separate origins in each case, and has to stay under 2 GB. `check --by-origin` is timed against plain `check` on projections with up to 120 origins in a part.
 - `history`, two reviewers who decide at once, and a crash, power cut or disk failure during `accept`.
 
 Checked whenever the ledger is read: each decision has a reviewer and a reason, each approval starts from the amounts that the earlier ones left, and the signatures that it relied on still stand. That catches a merge of two branches that changed the same approved amount. It doesn't catch two that ran `tolerate` on the same figure, where the later line wins without a warning.

@@ -1,6 +1,6 @@
 // Regroups the changes to the calculator by origin, so that each origin can have its own decision.
 import ./changes { Change }
-import ./groups { Group }
+import ./groups { Group, Places }
 import ./problem { Problem }
 import ./signatures { Signatures }
 
@@ -15,7 +15,8 @@ pub fn Part.waits(self) -> Bool { not @waiting_for.is_empty() }
 pub data Block { origin: Text, id: Text, parts: Map<Text, Part> }
 
 // Two origins can have the same parts, so the id alone doesn't name a block.
-pub fn Block.name(self) -> Text { "{@origin}:{@id}" }
+pub fn name_of(origin: Str, id: Str) -> Text { "{origin}:{id}" }
+pub fn Block.name(self) -> Text { name_of(@origin, @id) }
 
 // A group's id has no colon.
 pub fn is_name(text: Str) -> Bool { text.has(':') }
@@ -75,44 +76,134 @@ pub fn listed_under(origins: [Text], signed: Set<Text>) -> List<Text> {
   if unsigned.is_empty() { origins.first_items(1) } else { unsigned }
 }
 
-// The origins that have a block, by most cases and then by name.
-pub fn open_origins(open: [Group], signatures: Signatures) -> List<Text> {
+spec fn place_of(by_origin: Map<Text, Places>, origin: Text, id: Text) -> Size? {
+  if by_origin.get(origin) is some(places) { places.get(id) } else { none }
+}
+
+spec fn are_listed(by_origin: Map<Text, Places>, open: [Group], signatures: Signatures) -> Bool {
+  every origin: Text {
+    every id: Text {
+      if place_of(by_origin, origin, id) is some(at) {
+        at < open.size and is_listed(origin, open[at], id, signatures)
+      }
+    }
+  }
+}
+
+// For each origin that has a block, where its parts are among the groups.
+fn places_by_origin(open: [Group], signatures: Signatures) -> Map<Text, Places> {
+  claim are_listed(result, open, signatures)
   claim every group in open {
     every id: Text {
       every origin: Text {
-        if is_listed(origin, group, id, signatures) { result.has(origin) }
+        if is_listed(origin, group, id, signatures) { place_of(result, origin, id) is not none }
       }
     }
   }
 
-  var case_counts = Map<Text, Int>()
+  var found = Map<Text, Places>()
   for at, group in open {
+    invariant are_listed(found, open, signatures)
     invariant every done in open[..at] {
       every id: Text {
         every origin: Text {
-          if is_listed(origin, done, id, signatures) { case_counts.has(origin) }
+          if is_listed(origin, done, id, signatures) { place_of(found, origin, id) is not none }
         }
       }
     }
 
-    count_cases(edit case_counts, group, signatures)
+    add_places(edit found, group, at, signatures)
   }
 
-  case_counts.keys().sorted_by(origin => (-case_counts[origin], origin[..]))
+  found
 }
 
-fn count_cases(edit by_origin: Map<Text, Int>, group: Group, signatures: Signatures) {
-  claim every origin, _ in old by_origin { by_origin.has(origin) }
+fn add_places(edit by_origin: Map<Text, Places>, group: Group, at: Size, signatures: Signatures) {
   claim every id: Text {
     every origin: Text {
-      if is_listed(origin, group, id, signatures) { by_origin.has(origin) }
+      place_of(by_origin, origin, id)
+        == if is_listed(origin, group, id, signatures) {
+          some(at)
+        } else {
+          place_of(old by_origin, origin, id)
+        }
     }
   }
 
   :calculation(origins) = group.cause else return
   for id, change in group.changes {
-    for origin in listed_under(origins, signatures.on(id, change)) { by_origin.increment(origin) }
+    invariant every case: Text {
+      every origin: Text {
+        place_of(by_origin, origin, case)
+          == if not _rest.has(case) and is_listed(origin, group, case, signatures) {
+            some(at)
+          } else {
+            place_of(old by_origin, origin, case)
+          }
+      }
+    }
+
+    add_place(edit by_origin, listed_under(origins, signatures.on(id, change)), id, at)
   }
+}
+
+fn add_place(edit by_origin: Map<Text, Places>, origins: [Text], id: Text, at: Size) {
+  claim every case: Text {
+    every origin: Text {
+      place_of(by_origin, origin, case)
+        == if case == id and origins.has(origin) {
+          some(at)
+        } else {
+          place_of(old by_origin, origin, case)
+        }
+    }
+  }
+
+  for origin in origins { by_origin.get_or_insert(origin, Map())[id] = at }
+}
+
+// A block whose parts are left in their groups, since a part may be in hundreds of blocks.
+pub data Outline { origin: Text, id: Text, places: Places }
+
+pub spec fn Outline.is_of(self, block: Block) -> Bool {
+  @origin == block.origin and @id == block.id and @places.size == block.parts.size
+}
+
+// There's one for each origin that has a block, by most cases and then by name.
+pub fn outlines(open: [Group], signatures: Signatures) -> List<Outline> {
+  claim every group in open {
+    every id: Text {
+      every origin: Text {
+        if is_listed(origin, group, id, signatures) {
+          any outline in result { outline.origin == origin }
+        }
+      }
+    }
+  }
+
+  // Each has the id and the number of cases that `show` and `accept` find.
+  claim every outline in result {
+    if of_origin(outline.origin, open, signatures) returns block { outline.is_of(block) }
+  }
+
+  found = places_by_origin(open, signatures)
+  ids = groups.digests(found.values(), open)
+  listed = List.filled_by(found.size, at => Outline {
+    origin: found.key_at(at),
+    id: ids[at],
+    places: found.value_at(at),
+  })
+
+  prove every outline in listed {
+    if of_origin(outline.origin, open, signatures) returns block { outline.is_of(block) }
+  } by {
+    prove identical(found.get(outline.origin), outline.places)
+    if of_origin(outline.origin, open, signatures) returns block {
+      groups.digests_agree(outline.id, outline.places, open, changes_in(block.parts))
+    }
+  }
+
+  listed.sorted_by(outline => (-outline.places.size, outline.origin[..]))
 }
 
 // It's the group's piece of that case, and waits for just the other origins that are unsigned.
@@ -133,7 +224,6 @@ pub spec fn is_part_of(
     }
 }
 
-// A part is copied into the block of each of its origins, so blocks are made one at a time.
 pub fn of_origin(origin: Text, open: [Group], signatures: Signatures) -> Block {
   claim result.origin == origin, result.matches_id()
   claim every id, part in result.parts {
@@ -146,56 +236,53 @@ pub fn of_origin(origin: Text, open: [Group], signatures: Signatures) -> Block {
     }
   }
 
-  var listed = List<(Text, Part)>()
-  for at, group in open {
-    invariant every found in listed {
-      any done in open { is_part_of(found.1, origin, done, found.0, signatures) }
-    }
-
-    invariant every done in open[..at] {
-      every id: Text {
-        if is_listed(origin, done, id, signatures) {
-          any found in listed { found.0 == id }
-        }
-      }
-    }
-
-    listed += parts_in(group, origin, signatures)
+  claim if places_by_origin(open, signatures).get(origin) is some(placed) {
+    result.parts.size == placed.size and groups.are_at(changes_in(result.parts), placed, open)
   }
 
-  listed.sort_by(((id, _)) => id[..])
-  parts = Map.of_pairs(listed)
+  places: Places = places_by_origin(open, signatures).get(origin) else Map()
+  parts = parts_at(places, origin, open, signatures)
   Block { origin, id: groups.digest(changes_in(parts)), parts }
 }
 
-// Each is given with its case's id.
-fn parts_in(group: Group, origin: Text, signatures: Signatures) -> List<(Text, Part)> {
-  claim every found in result { is_part_of(found.1, origin, group, found.0, signatures) }
-  claim every id: Text {
-    if is_listed(origin, group, id, signatures) {
-      any found in result { found.0 == id }
-    }
+fn parts_at(
+  places: Places,
+  origin: Text,
+  open: [Group],
+  signatures: Signatures,
+) -> Map<Text, Part> {
+  proved require every id, at in places {
+    at < open.size and is_listed(origin, open[at], id, signatures)
   }
 
-  :calculation(origins) = group.cause else return []
-  if not origins.has(origin) { return [] }
+  claim result.size == places.size
+  claim every id: Text { result.has(id) == places.has(id) }
+  claim every id, part in result { is_part_of(part, origin, open[places[id]], id, signatures) }
 
-  var listed = List<(Text, Part)>()
-  for id, change in group.changes {
-    invariant every done: Text {
-      if not _rest.has(done) and is_listed(origin, group, done, signatures) {
-        any found in listed { found.0 == done }
-      }
+  var parts = Map<Text, Part>()
+  ids = places.keys().sorted()
+  for at, id in ids {
+    invariant parts.size == at and every case: Text { parts.has(case) == ids[..at].has(case) }
+    invariant every case, part in parts {
+      is_part_of(part, origin, open[places[case]], case, signatures)
     }
 
-    signed = signatures.on(id, change)
-    if not listed_under(origins, signed).has(origin) { continue }
-
-    waiting_for = origins.filter(other => other != origin and not signed.has(other))
-    listed.push((id, Part { origins, waiting_for, change }))
+    prove not ids[..at].has(id)
+    parts[id] = part_in(open[places[id]], id, origin, signatures)
   }
 
-  listed
+  parts
+}
+
+fn part_in(group: Group, id: Text, origin: Text, signatures: Signatures) -> Part {
+  claim if is_listed(origin, group, id, signatures) {
+    is_part_of(result, origin, group, id, signatures)
+  }
+
+  (origins, change) = (group.cause.origins(), group.changes[id])
+  signed = signatures.on(id, change)
+  waiting_for = origins.filter(other => other != origin and not signed.has(other))
+  Part { origins, waiting_for, change }
 }
 
 pub fn named(name: Str, open: [Group], signatures: Signatures) -> Block fails Problem {
@@ -231,7 +318,7 @@ pub proof fn no_part_is_left_out(
   }
 
   claim if is_listed(origin, open[at], id, signatures) {
-    open_origins(open, signatures).has(origin)
+    outlines(open, signatures).any(outline => outline.origin == origin)
       and identical(of_origin(origin, open, signatures).parts.get(id)?.change, open[at].changes[id])
   }
 

@@ -42,7 +42,13 @@ pub fn of_group(group: Group) -> Tallies {
 }
 
 // The moves that an origin reaches in its block, by whether another origin reaches them too.
-pub data Effects { alone: Tallies = Map(), with_others: Tallies = Map() }
+pub data Effects {
+  alone: Tallies = Map(),
+  with_others: Tallies = Map(),
+
+  // The figures whose expected changes accepting the block can fulfil.
+  fulfillable: Set<Text> = Set(),
+}
 
 // The key is an origin that has a block. A part is traced once, however many blocks it's in.
 pub fn by_origin(open: [Group], signatures: Signatures, map: FigureMap) -> Map<Text, Effects> {
@@ -52,6 +58,12 @@ pub fn by_origin(open: [Group], signatures: Signatures, map: FigureMap) -> Map<T
     for id, part in group.changes {
       listed = Set.of(blocks.listed_under(starts, signatures.on(id, part)))
       add_part(edit found, part, starts, listed, map)
+
+      // A part that's in several blocks would be left waiting by each.
+      if listed.size == 1 {
+        edit effects = found[listed.keys()[0]]
+        effects.fulfillable.extend(part.moves.keys().filter(name => part.can_fulfil(name)))
+      }
     }
   }
 

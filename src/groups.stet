@@ -262,18 +262,178 @@ pub fn digest(pieces: Map<Text, Change>) -> Text {
     result.bytes == codec.hex_of(sha256.sha256_of(all_cases))[..32]
   }
 
-  var hash = sha256.Sha256.new()
+  digest_of(case_texts(pieces))
+}
+
+spec fn is_text_of(text: Frozen<Text>, id: Text, piece: Change?) -> Bool {
+  piece is some(change) and case_text(id, change) returns _ and text.value == case_text(id, change)
+}
+
+fn case_texts(pieces: Map<Text, Change>) -> List<Frozen<Text>> {
+  spec in_turn = pieces.keys().sorted()
+  claim result.size == in_turn.size
+  claim every at, id in in_turn { is_text_of(result[at], id, pieces.get(id)) }
+  claim result.flat_map(text => text.bytes)
+    == in_turn.flat_map(id => case_text(id, pieces[id]).bytes)
+
+  var texts = List<Frozen<Text>>()
   ids = pieces.keys().sorted()
   for at, id in ids {
-    spec done = ids[..at].flat_map(earlier => case_text(earlier, pieces[earlier]).bytes)
+    invariant texts.size == at
+      and every done in 0..at { is_text_of(texts[done], ids[done], pieces.get(ids[done])) }
+    invariant texts.flat_map(text => text.bytes)
+      == ids[..at].flat_map(earlier => case_text(earlier, pieces[earlier]).bytes)
+
+    texts.push(Frozen.of(case_text(id, pieces[id])))
+  }
+
+  texts
+}
+
+fn digest_of(texts: [Frozen<Text>]) -> Text {
+  spec all_cases = texts.flat_map(text => text.bytes)
+  claim if all_cases.size < 1 << 60 {
+    result.bytes == codec.hex_of(sha256.sha256_of(all_cases))[..32]
+  }
+
+  var hash = sha256.Sha256.new()
+  for at, text in texts {
+    spec done = texts[..at].flat_map(earlier => earlier.bytes)
 
     invariant if done.size < 1 << 60 { hash.has_input(done) }
 
-    text = case_text(id, pieces[id])
-    hash.add(text)
+    hash.add(text.value)
   }
 
   codec.hex(hash.digest()).first_bytes(id_digits)
+}
+
+// Picks pieces out of a list of groups. The key is a case's id, and the value is the position of
+// the group that has its piece.
+pub type Places = Map<Text, Size>
+
+pub spec fn are_at(pieces: Map<Text, Change>, places: Places, open: [Group]) -> Bool {
+  every id: Text {
+    if places.get(id) is some(at) {
+      at < open.size and pieces.has(id) and identical(pieces.get(id), open[at].changes.get(id))
+    } else {
+      not pieces.has(id)
+    }
+  }
+}
+
+// The id that a group of the pieces at those places would have.
+pub spec fn is_digest_at(id: Text, places: Places, open: [Group]) -> Bool {
+  in_order(places) returns _
+    and shared_texts(open) returns _
+    and digest_at(in_order(places), open, shared_texts(open)) returns _
+    and digest_at(in_order(places), open, shared_texts(open)) == id
+}
+
+// Where many origins meet, a piece is in many choices. It's encoded only once, and a choice that's
+// repeated is hashed only once.
+pub fn digests(choices: [Places], open: [Group]) -> List<Text> {
+  claim result.size == choices.size
+  claim every at, places in choices { is_digest_at(result[at], places, open) }
+
+  kept = shared_texts(open)
+  var known = Map<Named<Size>, Text>(), ids = List<Text>()
+  for done, places in choices {
+    invariant every listed, id in known {
+      digest_at(listed, open, kept) returns _ and digest_at(listed, open, kept) == id
+    }
+
+    invariant ids.size == done and every at in 0..done { is_digest_at(ids[at], choices[at], open) }
+
+    listed = in_order(places)
+    if not known.has(listed) { known[listed] = digest_at(listed, open, kept) }
+    ids.push(known[listed])
+  }
+
+  ids
+}
+
+// The key is a piece's place.
+type Texts = Map<(Text, Size), Frozen<Text>>
+
+spec fn is_text_at(text: Frozen<Text>, place: (Text, Size), open: [Group]) -> Bool {
+  place.1 < open.size and is_text_of(text, place.0, open[place.1].changes.get(place.0))
+}
+
+spec fn are_right(kept: Texts, open: [Group]) -> Bool {
+  every place, text in kept { is_text_at(text, place, open) }
+}
+
+// A piece with one origin is in just one block, so keeping its text would only cost memory.
+fn shared_texts(open: [Group]) -> Texts {
+  claim are_right(result, open)
+
+  var kept: Texts = Map()
+  for at, group in open {
+    invariant are_right(kept, open)
+
+    if group.cause is :calculation(starts) and starts.size > 1 {
+      for id, piece in group.changes {
+        invariant are_right(kept, open)
+
+        kept[(id, at)] = Frozen.of(case_text(id, piece))
+      }
+    }
+  }
+
+  kept
+}
+
+fn digest_at(places: Named<Size>, open: [Group], kept: Texts) -> Text {
+  digest_of(texts_at(places, open, kept))
+}
+
+fn texts_at(places: Named<Size>, open: [Group], kept: Texts) -> List<Frozen<Text>> {
+  claim result.size == places.size
+  claim if are_right(kept, open) {
+    every at, place in places { is_text_at(result[at], place, open) }
+  }
+
+  var texts = List<Frozen<Text>>()
+  for done, place in places {
+    invariant texts.size == done
+    invariant if are_right(kept, open) {
+      every at in 0..done { is_text_at(texts[at], places[at], open) }
+    }
+
+    (id, at) = place
+    texts.push(copy kept.get(place) else Frozen.of(case_text(id, open[at].changes[id])))
+  }
+
+  texts
+}
+
+// The shortcuts in `digests` never change an id.
+pub proof fn digests_agree(id: Text, places: Places, open: [Group], pieces: Map<Text, Change>) {
+  require is_digest_at(id, places, open), are_at(pieces, places, open)
+
+  claim if digest(pieces) returns plain { id == plain }
+
+  (listed, kept) = (in_order(places), shared_texts(open))
+  (plain, quick) = (case_texts(pieces), texts_at(listed, open, kept))
+  prove every case: Text { pieces.has(case) == places.has(case) }
+  prove every case in places.keys().sorted() {
+    places.has(case) and pieces.keys().sorted().has(case)
+  }
+
+  prove every case in pieces.keys().sorted() {
+    pieces.has(case) and places.keys().sorted().has(case)
+  }
+
+  same_members_sorted(pieces.keys().sorted(), places.keys().sorted(), (a, b) => a < b)
+  prove plain.size == quick.size
+  prove every at, place in listed {
+    place.0 == pieces.keys().sorted()[at]
+      and identical(pieces.get(place.0), open[place.1].changes.get(place.0))
+  }
+
+  prove every at in 0..plain.size { plain[at].value == quick[at].value }
+  prove identical(plain, quick)
 }
 
 fn case_text(id: Text, change: Change) -> Text { json.encode(contents(id, change)) }

@@ -1,7 +1,7 @@
 // Words a review for the terminal, as a list of lines.
 import decimal
 import unicode
-import ./blocks { Block }
+import ./blocks { Block, Outline }
 import ./cases { Cases, Inputs }
 import ./changes { Change, Move }
 import ./comparison
@@ -36,8 +36,8 @@ pub fn review_lines(
 
   // So is every origin's block, when those replace the "begins at" groups.
   claim if by_origin {
-    every origin in blocks.open_origins(review.groups, state.signatures) {
-      result.has(block_heading(blocks.of_origin(origin, review.groups, state.signatures)))
+    every outline in blocks.outlines(review.groups, state.signatures) {
+      result.has(outline_heading(outline))
     }
   }
 
@@ -55,8 +55,8 @@ pub fn review_lines(
   inputs = InputTable(run)
   causes = causes_in_run(review, run, map, state.approved.cases)
   all_origins = Set.of(causes.flat_map(cause => cause.origins())).keys()
-  open_origins: List<Text> = if by_origin {
-    blocks.open_origins(review.groups, state.signatures)
+  outlines: List<Outline> = if by_origin {
+    blocks.outlines(review.groups, state.signatures)
   } else {
     []
   }
@@ -67,14 +67,12 @@ pub fn review_lines(
     Map()
   }
 
-  for at, origin in open_origins {
-    invariant every done in open_origins[..at] {
-      lines.has(block_heading(blocks.of_origin(done, review.groups, state.signatures)))
-    }
+  for at, outline in outlines {
+    invariant every done in outlines[..at] { lines.has(outline_heading(done)) }
 
-    block = blocks.of_origin(origin, review.groups, state.signatures)
-    lines += block_summary(block, reached[origin], inputs, map, all_origins)
-    lines += expectation_hints(state.expectations.open, figure => block.can_fulfil(figure))
+    own = reached[outline.origin]
+    lines += block_summary(outline, review.groups, own, inputs, map, all_origins)
+    lines += expectation_hints(state.expectations.open, figure => own.fulfillable.has(figure))
     lines.push("")
   }
 
@@ -104,7 +102,7 @@ pub fn review_lines(
   }
 
   group_count = review.groups.count(group => not is_replaced(group, by_origin))
-  lines.push(verdict(review, run.size, open_origins.size, group_count))
+  lines.push(verdict(review, run.size, outlines.size, group_count))
   lines
 }
 
@@ -145,7 +143,7 @@ fn summary_lines(group: Group, inputs: InputTable, map: FigureMap) -> List<Text>
 
 // The keys of `members` are the cases' ids.
 fn member_lines<T>(members: Map<Text, T>, inputs: InputTable) -> List<Text> {
-  ids = members.keys()
+  ids = members.keys().sorted()
   var named = quoting.names(ids.first_items(max_cases_named))
   if ids.size > max_cases_named {
     named += " and {(ids.size - max_cases_named).with_commas()} more"
@@ -169,18 +167,30 @@ fn shared_inputs<T>(members: Map<Text, T>, inputs: InputTable) -> Text {
   "{found.conditions.join("; ")} (true of {others})"
 }
 
-fn block_heading(block: Block) -> Text {
-  "Origin {block.name()} ({block.parts.size.with_noun("case")})"
+fn origin_heading(origin: Str, id: Str, case_count: Int) -> Text {
+  "Origin {blocks.name_of(origin, id)} ({case_count.with_noun("case")})"
+}
+
+fn block_heading(block: Block) -> Text { origin_heading(block.origin, block.id, block.parts.size) }
+
+fn outline_heading(outline: Outline) -> Text {
+  // `check` heads a block just as `show` does.
+  claim every block: Block {
+    if outline.is_of(block) and block_heading(block) returns heading { result == heading }
+  }
+
+  origin_heading(outline.origin, outline.id, outline.places.size)
 }
 
 fn block_summary(
-  block: Block,
+  block: Outline,
+  open: [Group],
   reached: Effects,
   inputs: InputTable,
   map: FigureMap,
   all_origins: [Text],
 ) -> List<Text> {
-  claim result.has(block_heading(block))
+  claim result.has(outline_heading(block))
 
   var shared_rows = figure_rows(reached.with_others, map)
   for edit row in shared_rows { row[2] = "shared, {row[2]}" }
@@ -189,19 +199,20 @@ fn block_summary(
     figure != block.origin and (reached.alone.has(figure) or reached.with_others.has(figure))
   })
 
-  heading: List<Text> = [block_heading(block)]
+  heading: List<Text> = [outline_heading(block)]
   heading
-    + member_lines(block.parts, inputs)
+    + member_lines(block.places, inputs)
     + indented_table(figure_rows(reached.alone, map) + shared_rows, [:left, :right])
-    + meeting_lines(block)
+    + meeting_lines(block, open)
     + warning(suspects)
 }
 
-fn meeting_lines(block: Block) -> List<Text> {
-  var counts = Map<Text, Int>()
-  for _, part in block.parts {
-    for origin in part.origins {
-      if origin != block.origin { counts.increment(origin) }
+fn meeting_lines(block: Outline, open: [Group]) -> List<Text> {
+  var cases_by_group = Map<Size, Int>(), counts = Map<Text, Int>()
+  for _, at in block.places { cases_by_group.increment(at) }
+  for at, count in cases_by_group {
+    for origin in open[at].cause.origins() {
+      if origin != block.origin { counts.get_or_insert(origin, 0) += count }
     }
   }
 

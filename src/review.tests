@@ -2,6 +2,7 @@
 // numbered cases and figures, and calls none of the program's code.
 import decimal
 import random { Rng }
+import ./effects
 import ./report
 
 const figure_count = 5
@@ -346,6 +347,11 @@ test "blocks and signatures agree with a plain model" (seed: u32) {
       at = rng.below(expected.size)
       heading = headings.remove(at)
       block = blocks.named(heading.words().list()[1], found.groups, state.signatures)
+
+      // The hints are worked out apart from the block, and have to offer just what it can fulfil.
+      offered = effects.by_origin(found.groups, state.signatures, map)[block.origin].fulfillable
+      expect offered == Set.of(map.figures.keys().filter(figure => block.can_fulfil(figure)))
+
       state = applied(state, :signed(ledger.Signing { fulfils: [], tolerances: Map(), block }))
 
       (origin, listed) = expected[at]
