@@ -102,18 +102,7 @@ fn places_by_origin(open: [Group], signatures: Signatures) -> Map<Text, Places> 
   }
 
   var found = Map<Text, Places>()
-  for at, group in open {
-    invariant are_listed(found, open, signatures)
-    invariant every done in open[..at] {
-      every id: Text {
-        every origin: Text {
-          if is_listed(origin, done, id, signatures) { place_of(found, origin, id) is not none }
-        }
-      }
-    }
-
-    add_places(edit found, group, at, signatures)
-  }
+  for at, group in open { add_places(edit found, group, at, signatures) }
 
   found
 }

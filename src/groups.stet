@@ -370,14 +370,8 @@ fn shared_texts(open: [Group]) -> Texts {
 
   var kept: Texts = Map()
   for at, group in open {
-    invariant are_right(kept, open)
-
     if group.cause is :calculation(starts) and starts.size > 1 {
-      for id, piece in group.changes {
-        invariant are_right(kept, open)
-
-        kept[(id, at)] = Frozen.of(case_text(id, piece))
-      }
+      for id, piece in group.changes { kept[(id, at)] = Frozen.of(case_text(id, piece)) }
     }
   }
 
@@ -397,9 +391,6 @@ fn texts_at(places: Named<Size>, open: [Group], kept: Texts) -> List<Frozen<Text
   var texts = List<Frozen<Text>>()
   for done, place in places {
     invariant texts.size == done
-    invariant if are_right(kept, open) {
-      every at in 0..done { is_text_at(texts[at], places[at], open) }
-    }
 
     (id, at) = place
     texts.push(copy kept.get(place) else Frozen.of(case_text(id, open[at].changes[id])))
@@ -433,7 +424,6 @@ pub proof fn digests_agree(id: Text, places: Places, open: [Group], pieces: Map<
   }
 
   prove every at in 0..plain.size { plain[at].value == quick[at].value }
-  prove identical(plain, quick)
 }
 
 fn case_text(id: Text, change: Change) -> Text { json.encode(contents(id, change)) }

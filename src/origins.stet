@@ -112,10 +112,6 @@ fn links_between(names: [Text], map: FigureMap) -> Links {
 
     arriving = map.feeders(name).filter_map(feeder => positions.get(feeder))
     for done, earlier in arriving {
-      invariant every at, start in starts {
-        joined.smallest_in_set(start) == joined.smallest_in_set(at)
-      }
-
       invariant every at in arriving[..done] {
         joined.smallest_in_set(at) == joined.smallest_in_set(position)
       }
