@@ -1,7 +1,7 @@
 # Notes
 
 ## Open questions
-There are none.
+- Does "whatever its options" in rule 1 take in `--help`? It's read as not: `check --help` checks nothing, prints its usage and exits with 0, like every command's.
 
 ## Rules that must always hold
 1. A run passes only if every case in it has been approved with those very inputs, and every amount is within its tolerance of the approved one. `check` exits with 0 only if the whole run is approved, whatever its options.

@@ -59,6 +59,11 @@ Look at the first group and accept it. The next check shows only the second, whi
 
 The exit code is 1 if `check` finds anything, 2 if a file or a request is refused, and otherwise 0. If its output can't be written, a command may end with 101 or 141 even though its decision was saved, so look at `history`. A decision is recorded under `--by NAME`, or else `$USER`.
 
+Two slips aren't caught, so take care:
+
+- **Accepting a new case is for good,** even a mistyped one, such as `7` for `007`. No command retires a case, so every later run that lacks it fails.
+- **A mistyped `--ledger` starts a new ledger,** as does working in another folder without it. The decision is saved there with no warning, and the real ledger never gets it.
+
 A group's id is a digest of its cases, inputs and amounts. If any of those change after the review, `accept` refuses the old id.
 
 Only a case with unchanged inputs can fulfil an expected change, so `--fulfils` is refused for new cases and changed inputs. If only such cases show the change, accept them without it, and then `withdraw` the change.

@@ -1,5 +1,7 @@
 # Reviews
 
+Both bugs below have been fixed, and the owner has settled all 15 questions. The rules changed for 2, 10 and 12, and the rest stay as built.
+
 ## 2027-01-08, at 7b97123 (after `--where`)
 
 **No bug was found.** All of this was tried on the built program:
