@@ -1619,3 +1619,190 @@ test "--fulfils is offered and allowed just where the calculator changed a figur
     expect fulfilled == if is_recalculated { 2 } else { 0 }  // Its group can, and so can its block.
   })
 }
+
+const saved_approval = `{"on":"2026-07-01","by":"Ann","reason":"Matches the workbook","action":`
+  + `{"accepted":{"group":"795c47b67800fcc65d4afeb0a47bf501","title":"new cases","fulfils":[],`
+  + `"tolerances":{"tax":0.02,"fee":0.00,"net":0.00},"changes":{`
+  + `"A":{"inputs":{"age":"60","status":"single"},`
+  + `"moves":{"tax":{"now":15.00},"fee":{"now":5.00},"net":{"now":80.00}}},`
+  + `"B":{"inputs":{"age":"70","status":"married"},`
+  + `"moves":{"tax":{"now":15.00},"net":{"now":85.00}}},`
+  + `"C":{"inputs":{"age":"80","status":"single"},`
+  + `"moves":{"tax":{"now":15.00},"fee":{"now":5.00},"net":{"now":80.00}}}}}}}`
+
+const saved_expectation = `{"on":"2026-07-02","by":"Ann","reason":"Tax rises to 18%","action":`
+  + `{"expected":{"number":1,"figure":"tax","due":"2099-07-01"}}}`
+
+const saved_afterthoughts: List<Text> = [
+  `{"on":"2026-07-03","by":"Bo","reason":"A new fee","action":`
+    + `{"expected":{"number":2,"figure":"fee","due":"2099-01-01"}}}`,
+  `{"on":"2026-07-04","by":"Bo","reason":"Postponed","action":{"withdrew":2}}`,
+  `{"on":"2026-07-05","by":"Cy","reason":"Net is exact","action":{"tolerated":["net",0.00]}}`,
+]
+
+const status_header = "case,age,status,tax,fee,net\n"
+const status_rows = "A,60,single,15,5,80\nB,70,married,15,,85\nC,80,single,15,5,80\n"
+
+// The ledger is written out as it's saved. It approves `status_rows`, expects the tax to rise, and
+// then has the `later` lines.
+fn with_written_ledger(later: [Text], scene: fn()) {
+  with_tool(() => {
+    write_file("figures.csv", "figure,fed_by,tolerance\ntax,,0.02\nfee,,\nnet,tax fee,\n")
+    write_file("approvals.jsonl", "{saved_approval}\n{saved_expectation}\n{later.join("\n")}\n")
+    scene()
+  })
+}
+
+test "history lists each kind of saved decision" with scenarios {
+  with_written_ledger(saved_afterthoughts, () => {
+    expect succeed("history") == """
+      2026-07-01 Accepted group 795c47b67800fcc65d4afeb0a47bf501: new cases (3 cases)
+        Ann: Matches the workbook
+      2026-07-02 Expected change 1, to tax, due 2099-07-01
+        Ann: Tax rises to 18%
+      2026-07-03 Expected change 2, to fee, due 2099-01-01
+        Bo: A new fee
+      2026-07-04 Withdrew expected change 2
+        Bo: Postponed
+      2026-07-05 Set the tolerance of net to 0.00
+        Cy: Net is exact
+      Still open: expected change 1, to tax, due 2099-07-01
+
+      """
+  })
+}
+
+test "a figure has a row for its moves, its new amounts and its blanks" with scenarios {
+  with_written_ledger(saved_afterthoughts, () => {
+    rows = "A,60,single,15.024,5.005,80\nB,70,married,15,0,85\nC,80,single,15,,80\n"
+    write_file("run.csv", status_header + rows)
+    expect run_command("check run.csv") == failed("""
+      Group a4242615ae584a162b620ebf1324f9ef: begins at fee (3 cases)
+        Cases: A, B, C
+        Inputs: any (this is every case)
+        fee  1 case  moved +0.01
+        fee  1 case  new, 0.00
+        fee  1 case  now blank
+
+      FAILED: 3 cases checked, 1 unexplained group.
+      """)
+  })
+}
+
+test "show gives a tolerated amount as kept when a case's inputs change" with scenarios {
+  with_written_ledger(saved_afterthoughts, () => {
+    rows = status_rows.replace("60,single,15,5,80", "60,single or widowed,15.01,6,79")
+    write_file("run.csv", status_header + rows)
+    group = "63626cc55e609cc875912f8e84f44b7c"
+    expect succeed("show run.csv {group}") == """
+      Group {group}: inputs changed (status), then begins at fee (1 case)
+
+      Case A
+        Inputs: age 60; status "single or widowed"
+        Previously: status single
+        fee   5.00  ->     6.00  +1.00
+        net  80.00  ->    79.00  -1.00
+        tax  15.00  kept
+
+      """
+  })
+}
+
+test "a change that only a new case shows can be withdrawn but not fulfilled" with scenarios {
+  with_written_ledger(saved_afterthoughts, () => {
+    write_file("run.csv", status_header + status_rows + "D,50,single,18,5,77\n")
+    expect run_command("accept run.csv f5d1864d9c02d179e7e85d85423a6b0a --fulfils 1 --reason x")
+      == refused("expected change 1 is to tax, which this group doesn't change")
+    expect succeed("withdraw 1 --reason 'The rise was dropped'") == "Withdrew expected change 1\n"
+  })
+}
+
+test "a --fulfils through changed inputs is refused last, by its lowest number" with scenarios {
+  with_first_run_approved(() => {
+    for figure in ["tax", "net", "fee"] {
+      _ = succeed("expect {figure} --due 2099-07-01 --reason x")
+    }
+
+    write_run("A,61,100,16,5,79")
+    for (numbers, message) in [
+      ("2 1", "expected change 1 is to tax, and only a case with unchanged inputs can fulfil it"),
+      ("1 3", "expected change 3 is to fee, which this group doesn't change"),
+      ("3 4", "expected change 3 is to fee, which this group doesn't change"),
+      ("1 4 3", "there's no open expected change 4"),
+      ("2 2", "there's no open expected change 2"),
+    ] {
+      options = numbers.replace(" ", " --fulfils ")
+      expect run_command("accept run.csv {group_ids()[0]} --fulfils {options} --reason x")
+        == refused(message)
+    }
+  })
+}
+
+// The rest of a ledger's line that signs A's part for one origin, and leaves it waiting for
+// another.
+fn signed_action(origin: Str, other: Str) -> Text {
+  inputs = `{"age":"60","status":"single"}`
+  `"action":{"signed":{"fulfils":[],"tolerances":{},"block":{"origin":"`
+    + origin
+    + `","id":"26261e59a668744a79042089a2f773da","parts":{"A":{"origins":["fee","tax"],`
+    + (`"waiting_for":["` + other + `"],`)
+    + (`"change":{"approved_inputs":` + inputs + `,"inputs":` + inputs)
+    + `,"moves":{"tax":{"was":15.00,"now":18.00},"fee":{"was":5.00,"now":6.00},`
+    + `"net":{"was":80.00,"now":76.00}}}}}}}}}`
+}
+
+test "a part that a merge left fully signed can fulfil a change, and keeps its history"
+    with scenarios {
+  merged = [
+    `{"on":"2026-07-03","by":"Bo","reason":"18% of gross",` + signed_action("tax", "fee"),
+    `{"on":"2026-07-04","by":"Cy","reason":"A dollar more",` + signed_action("fee", "tax"),
+  ]
+  with_written_ledger(merged, () => {
+    rows = status_rows.replace("60,single,15,5,80", "60,single,18,6,76")
+    write_file("run.csv", status_header + rows)
+    id = "26261e59a668744a79042089a2f773da"
+    expect run_command("check run.csv --by-origin") == failed("""
+      Origin fee:{id} (1 case)
+        Cases: A
+        Inputs: age is 60; status is single (true of no other case)
+        fee  1 case  moved +1.00
+        net  1 case  shared, moved -4.00
+        Meets tax in 1 case
+        If this is "Tax rises to 18%", accept it with --fulfils 1
+
+      FAILED: 3 cases checked, 1 unexplained origin.
+      """)
+
+    expect succeed("history A") == """
+      2026-07-01 Accepted group 795c47b67800fcc65d4afeb0a47bf501: new cases (3 cases)
+        Ann: Matches the workbook
+        Inputs: age 60; status single
+        tax  blank  ->  15.00
+        fee  blank  ->   5.00
+        net  blank  ->  80.00
+      2026-07-03 Accepted origin tax:{id} (1 case), 0 approved, 1 waiting
+        Bo: 18% of gross
+        Inputs: age 60; status single
+        tax  15.00  ->  18.00  +3.00
+        fee   5.00  ->   6.00  +1.00
+        net  80.00  ->  76.00  -4.00
+        Waiting for fee
+      2026-07-04 Accepted origin fee:{id} (1 case), 0 approved, 1 waiting
+        Cy: A dollar more
+        Inputs: age 60; status single
+        tax  15.00  ->  18.00  +3.00
+        fee   5.00  ->   6.00  +1.00
+        net  80.00  ->  76.00  -4.00
+        Waiting for tax
+
+      """
+  })
+}
+
+test "a map with a cycle is refused" with scenarios {
+  with_tool(() => {
+    write_file("figures.csv", "figure,fed_by,tolerance\ntax,net,\nnet,tax,\n")
+    expect run_command("check run.csv")
+      == refused("figures.csv: a figure feeds itself, through tax, net")
+  })
+}
