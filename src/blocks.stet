@@ -1,7 +1,9 @@
 // Regroups the changes to the calculator by origin, so that each origin can have its own decision.
 import ./changes { Change }
-import ./groups { Group, Places }
+import ./groups { Group }
+import ./ids
 import ./problem { Problem }
+import ./quick_ids
 import ./signatures { Signatures }
 
 // One case's piece of a "begins at" group. `origins` are that group's, and `waiting_for` has those
@@ -21,7 +23,7 @@ pub fn Block.name(self) -> Text { name_of(@origin, @id) }
 // A group's id has no colon.
 pub fn is_name(text: Str) -> Bool { text.has(':') }
 
-pub fn Block.matches_id(self) -> Bool { @id == groups.digest(changes_in(@parts)) }
+pub fn Block.matches_id(self) -> Bool { @id == ids.of_changes(changes_in(@parts)) }
 
 // The parts that accepting the block approves.
 pub fn Block.completed(self) -> Map<Text, Change> {
@@ -74,6 +76,20 @@ pub fn listed_under(origins: [Text], signed: Set<Text>) -> List<Text> {
 
   unsigned = origins.filter(origin => not signed.has(origin))
   if unsigned.is_empty() { origins.first_items(1) } else { unsigned }
+}
+
+// Where a block's parts are. The key is a case's id, and the value is the position of the group
+// that has its part.
+pub type Places = Map<Text, Size>
+
+pub spec fn are_at(pieces: Map<Text, Change>, places: Places, open: [Group]) -> Bool {
+  every id: Text {
+    if places.get(id) is some(at) {
+      at < open.size and pieces.has(id) and identical(pieces.get(id), open[at].changes.get(id))
+    } else {
+      not pieces.has(id)
+    }
+  }
 }
 
 spec fn place_of(by_origin: Map<Text, Places>, origin: Text, id: Text) -> Size? {
@@ -176,10 +192,10 @@ pub fn outlines(open: [Group], signatures: Signatures) -> List<Outline> {
   }
 
   found = places_by_origin(open, signatures)
-  ids = groups.digests(found.values(), open)
+  block_ids = quick_ids.of_each(found.values(), open)
   listed = List.filled_by(found.size, at => Outline {
     origin: found.key_at(at),
-    id: ids[at],
+    id: block_ids[at],
     places: found.value_at(at),
   })
 
@@ -188,7 +204,7 @@ pub fn outlines(open: [Group], signatures: Signatures) -> List<Outline> {
   } by {
     prove identical(found.get(outline.origin), outline.places)
     if of_origin(outline.origin, open, signatures) returns block {
-      groups.digests_agree(outline.id, outline.places, open, changes_in(block.parts))
+      quick_ids.shortcuts_keep_the_id(outline.id, outline.places, open, changes_in(block.parts))
     }
   }
 
@@ -226,12 +242,12 @@ pub fn of_origin(origin: Text, open: [Group], signatures: Signatures) -> Block {
   }
 
   claim if places_by_origin(open, signatures).get(origin) is some(placed) {
-    result.parts.size == placed.size and groups.are_at(changes_in(result.parts), placed, open)
+    result.parts.size == placed.size and are_at(changes_in(result.parts), placed, open)
   }
 
   places: Places = places_by_origin(open, signatures).get(origin) else Map()
   parts = parts_at(places, origin, open, signatures)
-  Block { origin, id: groups.digest(changes_in(parts)), parts }
+  Block { origin, id: ids.of_changes(changes_in(parts)), parts }
 }
 
 fn parts_at(
@@ -249,14 +265,14 @@ fn parts_at(
   claim every id, part in result { is_part_of(part, origin, open[places[id]], id, signatures) }
 
   var parts = Map<Text, Part>()
-  ids = places.keys().sorted()
-  for at, id in ids {
-    invariant parts.size == at and every case: Text { parts.has(case) == ids[..at].has(case) }
+  in_turn = places.keys().sorted()
+  for at, id in in_turn {
+    invariant parts.size == at and every case: Text { parts.has(case) == in_turn[..at].has(case) }
     invariant every case, part in parts {
       is_part_of(part, origin, open[places[case]], case, signatures)
     }
 
-    prove not ids[..at].has(id)
+    prove not in_turn[..at].has(id)
     parts[id] = part_in(open[places[id]], id, origin, signatures)
   }
 

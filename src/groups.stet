@@ -1,10 +1,7 @@
 // Sorts a run's differences into the groups that reviewers accept.
-import codec
-import json
-import sha256
-import ./changes { Change, Moves }
+import ./changes { Change }
 import ./figures { FigureMap }
-import ./money { Dollars }
+import ./ids
 import ./origins
 import ./quoting
 
@@ -46,7 +43,7 @@ pub type Group {
   pub readonly changes: Map<Text, Change>,
 }
   // A group's id is made from all that accepting it would approve.
-  claim @id == digest(@changes)
+  claim @id == ids.of_changes(@changes)
   claim every _, piece in @changes { @cause.fits(piece) }
 
 pub fn Group.alters(self, figure: Str) -> Bool {
@@ -94,8 +91,6 @@ pub spec fn are_separate(groups: [Group]) -> Bool {
     every j, other in groups { i == j or one.is_apart_from(other) }
   }
 }
-
-const id_digits = 32
 
 // The largest group is first.
 pub fn by_cause(changed: Map<Text, Change>, map: FigureMap) -> List<Group> {
@@ -151,7 +146,8 @@ fn largest_first(members: Members) -> List<Group> {
     every j, other in result { i == j or one.cause != other.cause }
   }
 
-  var groups = members.map((cause, pieces) => Group { id: digest(pieces), cause, changes: pieces })
+  var groups =
+    members.map((cause, pieces) => Group { id: ids.of_changes(pieces), cause, changes: pieces })
   groups.sort_by(group => (-group.changes.size, group.cause.title()))
   groups
 }
@@ -188,19 +184,19 @@ fn members_by_cause(changed: Map<Text, Change>, map: FigureMap) -> Members {
   }
 
   var members: Members = Map()
-  ids = changed.keys().sorted()
-  for at, id in ids {
-    invariant every done in ids[..at] {
+  in_turn = changed.keys().sorted()
+  for at, id in in_turn {
+    invariant every done in in_turn[..at] {
       changed.get(done) is some(whole) and is_shared_out(members, done, whole)
     }
 
     invariant every cause: Cause {
       every other: Text {
-        ids[..at].has(other) or piece_for(members, cause, other) is none
+        in_turn[..at].has(other) or piece_for(members, cause, other) is none
       }
     }
 
-    prove not ids[..at].has(id)
+    prove not in_turn[..at].has(id)
     change = changed[id]
     add_case(edit members, id, divide(change, map))
     prove is_shared_out(members, id, change)
@@ -250,217 +246,4 @@ fn divide(change: Change, map: FigureMap) -> List<(Cause, Change)> {
   traces.map(
     found => (Cause.calculation(found.origins.sorted()), Change { ..change, moves: found.moves })
   )
-}
-
-// Each case goes in as JSON, so that one text can't run into the next. They're sorted by id,
-// since a tool that rewrites a ledger's JSON may reorder them.
-pub fn digest(pieces: Map<Text, Change>) -> Text {
-  // Every case goes into the id, however many there are. The limit is SHA-256's. The id keeps 128
-  // bits, since whoever prepares two runs can make n bits agree in about 2^(n/2) tries.
-  spec all_cases = pieces.keys().sorted().flat_map(id => case_text(id, pieces[id]).bytes)
-  claim if all_cases.size < 1 << 60 {
-    result.bytes == codec.hex_of(sha256.sha256_of(all_cases))[..32]
-  }
-
-  digest_of(case_texts(pieces))
-}
-
-spec fn is_text_of(text: Frozen<Text>, id: Text, piece: Change?) -> Bool {
-  piece is some(change) and case_text(id, change) returns _ and text.value == case_text(id, change)
-}
-
-fn case_texts(pieces: Map<Text, Change>) -> List<Frozen<Text>> {
-  spec in_turn = pieces.keys().sorted()
-  claim result.size == in_turn.size
-  claim every at, id in in_turn { is_text_of(result[at], id, pieces.get(id)) }
-  claim result.flat_map(text => text.bytes)
-    == in_turn.flat_map(id => case_text(id, pieces[id]).bytes)
-
-  var texts = List<Frozen<Text>>()
-  ids = pieces.keys().sorted()
-  for at, id in ids {
-    invariant texts.size == at
-      and every done in 0..at { is_text_of(texts[done], ids[done], pieces.get(ids[done])) }
-    invariant texts.flat_map(text => text.bytes)
-      == ids[..at].flat_map(earlier => case_text(earlier, pieces[earlier]).bytes)
-
-    texts.push(Frozen.of(case_text(id, pieces[id])))
-  }
-
-  texts
-}
-
-fn digest_of(texts: [Frozen<Text>]) -> Text {
-  spec all_cases = texts.flat_map(text => text.bytes)
-  claim if all_cases.size < 1 << 60 {
-    result.bytes == codec.hex_of(sha256.sha256_of(all_cases))[..32]
-  }
-
-  var hash = sha256.Sha256.new()
-  for at, text in texts {
-    spec done = texts[..at].flat_map(earlier => earlier.bytes)
-
-    invariant if done.size < 1 << 60 { hash.has_input(done) }
-
-    hash.add(text.value)
-  }
-
-  codec.hex(hash.digest()).first_bytes(id_digits)
-}
-
-// Picks pieces out of a list of groups. The key is a case's id, and the value is the position of
-// the group that has its piece.
-pub type Places = Map<Text, Size>
-
-pub spec fn are_at(pieces: Map<Text, Change>, places: Places, open: [Group]) -> Bool {
-  every id: Text {
-    if places.get(id) is some(at) {
-      at < open.size and pieces.has(id) and identical(pieces.get(id), open[at].changes.get(id))
-    } else {
-      not pieces.has(id)
-    }
-  }
-}
-
-// The id that a group of the pieces at those places would have.
-pub spec fn is_digest_at(id: Text, places: Places, open: [Group]) -> Bool {
-  in_order(places) returns _
-    and shared_texts(open) returns _
-    and digest_at(in_order(places), open, shared_texts(open)) returns _
-    and digest_at(in_order(places), open, shared_texts(open)) == id
-}
-
-// Where many origins meet, a piece is in many choices. It's encoded only once, and a choice that's
-// repeated is hashed only once.
-pub fn digests(choices: [Places], open: [Group]) -> List<Text> {
-  claim result.size == choices.size
-  claim every at, places in choices { is_digest_at(result[at], places, open) }
-
-  kept = shared_texts(open)
-  var known = Map<Named<Size>, Text>(), ids = List<Text>()
-  for done, places in choices {
-    invariant every listed, id in known {
-      digest_at(listed, open, kept) returns _ and digest_at(listed, open, kept) == id
-    }
-
-    invariant ids.size == done and every at in 0..done { is_digest_at(ids[at], choices[at], open) }
-
-    listed = in_order(places)
-    if not known.has(listed) { known[listed] = digest_at(listed, open, kept) }
-    ids.push(known[listed])
-  }
-
-  ids
-}
-
-// The key is a piece's place.
-type Texts = Map<(Text, Size), Frozen<Text>>
-
-spec fn is_text_at(text: Frozen<Text>, place: (Text, Size), open: [Group]) -> Bool {
-  place.1 < open.size and is_text_of(text, place.0, open[place.1].changes.get(place.0))
-}
-
-spec fn are_right(kept: Texts, open: [Group]) -> Bool {
-  every place, text in kept { is_text_at(text, place, open) }
-}
-
-// A piece with one origin is in just one block, so keeping its text would only cost memory.
-fn shared_texts(open: [Group]) -> Texts {
-  claim are_right(result, open)
-
-  var kept: Texts = Map()
-  for at, group in open {
-    if group.cause is :calculation(starts) and starts.size > 1 {
-      for id, piece in group.changes { kept[(id, at)] = Frozen.of(case_text(id, piece)) }
-    }
-  }
-
-  kept
-}
-
-fn digest_at(places: Named<Size>, open: [Group], kept: Texts) -> Text {
-  digest_of(texts_at(places, open, kept))
-}
-
-fn texts_at(places: Named<Size>, open: [Group], kept: Texts) -> List<Frozen<Text>> {
-  claim result.size == places.size
-  claim if are_right(kept, open) {
-    every at, place in places { is_text_at(result[at], place, open) }
-  }
-
-  var texts = List<Frozen<Text>>()
-  for done, place in places {
-    invariant texts.size == done
-
-    (id, at) = place
-    texts.push(copy kept.get(place) else Frozen.of(case_text(id, open[at].changes[id])))
-  }
-
-  texts
-}
-
-// The shortcuts in `digests` never change an id.
-pub proof fn digests_agree(id: Text, places: Places, open: [Group], pieces: Map<Text, Change>) {
-  require is_digest_at(id, places, open), are_at(pieces, places, open)
-
-  claim if digest(pieces) returns plain { id == plain }
-
-  (listed, kept) = (in_order(places), shared_texts(open))
-  (plain, quick) = (case_texts(pieces), texts_at(listed, open, kept))
-  prove every case: Text { pieces.has(case) == places.has(case) }
-  prove every case in places.keys().sorted() {
-    places.has(case) and pieces.keys().sorted().has(case)
-  }
-
-  prove every case in pieces.keys().sorted() {
-    pieces.has(case) and places.keys().sorted().has(case)
-  }
-
-  same_members_sorted(pieces.keys().sorted(), places.keys().sorted(), (a, b) => a < b)
-  prove plain.size == quick.size
-  prove every at, place in listed {
-    place.0 == pieces.keys().sorted()[at]
-      and identical(pieces.get(place.0), open[place.1].changes.get(place.0))
-  }
-
-  prove every at in 0..plain.size { plain[at].value == quick[at].value }
-}
-
-fn case_text(id: Text, change: Change) -> Text { json.encode(contents(id, change)) }
-
-// A case's text leaves out nothing: not its id, an input or an amount, whether old or new.
-pub proof fn case_text_is_exact(id: Text, change: Change, other_id: Text, other: Change) {
-  claim if case_text(id, change) == case_text(other_id, other) {
-    json.try_decode<Contents>(case_text(id, change)) == contents(id, change)
-      and id == other_id
-      and change == other
-  }
-}
-
-type Named<T> = List<(Text, T)>
-
-// A case's id, its approved inputs and amounts, its new inputs and its moves.
-type Contents = (Text, Named<Text>?, Named<Dollars>?, Named<Text>, List<(Text, Dollars?, Dollars?)>)
-
-// Everything is sorted, so that the order of a run's columns makes no difference.
-fn contents(id: Text, change: Change) -> Contents {
-  approved_inputs = change.approved_inputs.map(inputs => in_order(inputs))
-  approved_amounts = change.approved_amounts.map(amounts => in_order(amounts))
-  (id, approved_inputs, approved_amounts, in_order(change.inputs), moves_in_order(change.moves))
-}
-
-fn in_order<T: Equal + Copy>(values: Map<Text, T>) -> Named<T> {
-  claim every name, value in values { result.has((name, value)) }
-  claim every listed in result { values.get(listed.0) == listed.1 }
-
-  values.keys().sorted().map(name => (name, values[name]))
-}
-
-fn moves_in_order(moves: Moves) -> List<(Text, Dollars?, Dollars?)> {
-  claim every name, move in moves { result.has((name, move.was, move.now)) }
-  claim every listed in result {
-    moves.get(listed.0) is some(move) and move.was == listed.1 and move.now == listed.2
-  }
-
-  moves.map((name, move) => (name, move.was, move.now)).sorted_by(move => move.0)
 }

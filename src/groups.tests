@@ -39,7 +39,7 @@ test "new cases and changed inputs aren't mixed with changes to the calculator" 
 }
 
 test "a group's id changes with any case, input or amount in it" {
-  ids = [
+  found = [
     only_id(approved_rows, sample_run("A,60,100,16,5,79")),
     only_id(approved_rows, sample_run("A,60,100,16.01,5,79")),
     only_id(approved_rows, sample_run("A,60,100,16,5,79.01")),
@@ -48,7 +48,7 @@ test "a group's id changes with any case, input or amount in it" {
     only_id("A,61,100,15,5,80", sample_run("A,61,100,16,5,79")),
     only_id("Z,60,100,15,5,80", sample_run("Z,60,100,16,5,79")),
   ]
-  expect Set.of(ids).size == ids.size
+  expect Set.of(found).size == found.size
 }
 
 test "a group's id doesn't depend on the order of rows or columns" {
@@ -67,16 +67,16 @@ fn large_group_id(approved: [Text], run: [Text]) -> Text {
 test "a large group's id changes with any one of its cases" {
   approved = List.filled_by(large_group, number => "M{number},60,100,15,5,80")
   reviewed = List.filled_by(large_group, number => "M{number},61,100,16,5,79")
-  var ids = Set.of([large_group_id(approved, reviewed)])
+  var found = Set.of([large_group_id(approved, reviewed)])
   for at in 0..large_group {
     var edited = copy reviewed
     edited[at] += ".01"
-    ids.add(large_group_id(approved, edited))
+    found.add(large_group_id(approved, edited))
     edited[at] = reviewed[at].replace(",61,", ",62,")
-    ids.add(large_group_id(approved, edited))
+    found.add(large_group_id(approved, edited))
     edited.remove(at)
-    ids.add(large_group_id(approved, edited))
+    found.add(large_group_id(approved, edited))
   }
 
-  expect ids.size == 1 + 3 * large_group
+  expect found.size == 1 + 3 * large_group
 }

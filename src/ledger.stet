@@ -9,7 +9,7 @@ import ./blocks { Block }
 import ./changes { Change }
 import ./expectations { Awaited, Expectation, Expectations }
 import ./figures { Tolerances }
-import ./groups
+import ./ids
 import ./money { Tolerance }
 import ./problem { Problem }
 import ./signatures { Signatures }
@@ -41,7 +41,7 @@ pub data Approval {
 // The early ids, of 16 digits, were made in another way, and are taken on trust.
 fn Approval.matches_id(self) -> Bool {
   is_early = @group.size == 16 and codec.from_hex(@group) is not none
-  is_early or @group == groups.digest(@changes)
+  is_early or @group == ids.of_changes(@changes)
 }
 
 // One origin's decision. It records which parts it left waiting, so that a merge of ledgers can't
@@ -120,13 +120,13 @@ pub type Ledger {
   // Unless it has an early id, an approval counts only for the changes that its id was made from.
   claim every decision in @decisions {
     if decision.action is :accepted(approval) {
-      approval.group.size == 16 or approval.group == groups.digest(approval.changes)
+      approval.group.size == 16 or approval.group == ids.of_changes(approval.changes)
     }
   }
 
   claim every decision in @decisions {
     if decision.action is :signed(signing) {
-      signing.block.id == groups.digest(blocks.changes_in(signing.block.parts))
+      signing.block.id == ids.of_changes(blocks.changes_in(signing.block.parts))
     }
   }
 

@@ -7,7 +7,7 @@ fn decided(action: Action) -> Decision { Decision { on: today, by: "Ann", reason
 
 fn approval_of(rows: Str, ledger: Ledger) -> Approval {
   changes = comparison.compare(ledger.approved.cases, sample_run(rows), sample_map()).changes
-  Approval { group: groups.digest(changes), title: "all", changes }
+  Approval { group: ids.of_changes(changes), title: "all", changes }
 }
 
 fn with_approval(saved: [u8], rows: Str) -> List<u8> {
