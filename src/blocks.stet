@@ -1,9 +1,10 @@
 // Regroups the changes to the calculator by origin, so that each origin can have its own decision.
+// A Block has its parts in full, for `show`, `accept` and the ledger. `check` lists every block at
+// once, and uses the lighter Outline of outlines.stet.
 import ./changes { Change }
 import ./groups { Group }
 import ./ids
 import ./problem { Problem }
-import ./quick_ids
 import ./signatures { Signatures }
 
 // One case's piece of a "begins at" group. `origins` are that group's, and `waiting_for` has those
@@ -66,7 +67,7 @@ pub spec fn is_listed(origin: Text, group: Group, id: Text, signatures: Signatur
 }
 
 // A merge or a new map can leave an open part with every origin signed. It still needs a decision.
-pub fn listed_under(origins: [Text], signed: Set<Text>) -> List<Text> {
+fn listed_under(origins: [Text], signed: Set<Text>) -> List<Text> {
   claim every origin: Text {
     result.has(origin)
       == (origins.has(origin)
@@ -92,11 +93,20 @@ pub spec fn are_at(pieces: Map<Text, Change>, places: Places, open: [Group]) -> 
   }
 }
 
-spec fn place_of(by_origin: Map<Text, Places>, origin: Text, id: Text) -> Size? {
+// The key is an origin that has a block.
+pub type Listing = Map<Text, Places>
+
+// Where the origin is in the listing, if its block has the part that group `at` has of this case.
+pub fn position_with(listing: Listing, origin: Text, id: Text, at: Size) -> Size? {
+  position = try listing.position(origin)
+  if listing.value_at(position).get(id) == at { position } else { none }
+}
+
+spec fn place_of(by_origin: Listing, origin: Text, id: Text) -> Size? {
   if by_origin.get(origin) is some(places) { places.get(id) } else { none }
 }
 
-spec fn are_listed(by_origin: Map<Text, Places>, open: [Group], signatures: Signatures) -> Bool {
+spec fn are_listed(by_origin: Listing, open: [Group], signatures: Signatures) -> Bool {
   every origin: Text {
     every id: Text {
       if place_of(by_origin, origin, id) is some(at) {
@@ -106,8 +116,8 @@ spec fn are_listed(by_origin: Map<Text, Places>, open: [Group], signatures: Sign
   }
 }
 
-// For each origin that has a block, where its parts are among the groups.
-fn places_by_origin(open: [Group], signatures: Signatures) -> Map<Text, Places> {
+// This alone decides which blocks a part is in. Blocks, outlines and their tables all go by it.
+pub fn places_by_origin(open: [Group], signatures: Signatures) -> Listing {
   claim are_listed(result, open, signatures)
   claim every group in open {
     every id: Text {
@@ -117,13 +127,13 @@ fn places_by_origin(open: [Group], signatures: Signatures) -> Map<Text, Places> 
     }
   }
 
-  var found = Map<Text, Places>()
+  var found: Listing = Map()
   for at, group in open { add_places(edit found, group, at, signatures) }
 
   found
 }
 
-fn add_places(edit by_origin: Map<Text, Places>, group: Group, at: Size, signatures: Signatures) {
+fn add_places(edit by_origin: Listing, group: Group, at: Size, signatures: Signatures) {
   claim every id: Text {
     every origin: Text {
       place_of(by_origin, origin, id)
@@ -152,7 +162,7 @@ fn add_places(edit by_origin: Map<Text, Places>, group: Group, at: Size, signatu
   }
 }
 
-fn add_place(edit by_origin: Map<Text, Places>, origins: [Text], id: Text, at: Size) {
+fn add_place(edit by_origin: Listing, origins: [Text], id: Text, at: Size) {
   claim every case: Text {
     every origin: Text {
       place_of(by_origin, origin, case)
@@ -165,50 +175,6 @@ fn add_place(edit by_origin: Map<Text, Places>, origins: [Text], id: Text, at: S
   }
 
   for origin in origins { by_origin.get_or_insert(origin, Map())[id] = at }
-}
-
-// A block whose parts are left in their groups, since a part may be in hundreds of blocks.
-pub data Outline { origin: Text, id: Text, places: Places }
-
-pub spec fn Outline.is_of(self, block: Block) -> Bool {
-  @origin == block.origin and @id == block.id and @places.size == block.parts.size
-}
-
-// There's one for each origin that has a block, by most cases and then by name.
-pub fn outlines(open: [Group], signatures: Signatures) -> List<Outline> {
-  claim every group in open {
-    every id: Text {
-      every origin: Text {
-        if is_listed(origin, group, id, signatures) {
-          any outline in result { outline.origin == origin }
-        }
-      }
-    }
-  }
-
-  // Each has the id and the number of cases that `show` and `accept` find.
-  claim every outline in result {
-    if of_origin(outline.origin, open, signatures) returns block { outline.is_of(block) }
-  }
-
-  found = places_by_origin(open, signatures)
-  block_ids = quick_ids.of_each(found.values(), open)
-  listed = List.filled_by(found.size, at => Outline {
-    origin: found.key_at(at),
-    id: block_ids[at],
-    places: found.value_at(at),
-  })
-
-  prove every outline in listed {
-    if of_origin(outline.origin, open, signatures) returns block { outline.is_of(block) }
-  } by {
-    prove identical(found.get(outline.origin), outline.places)
-    if of_origin(outline.origin, open, signatures) returns block {
-      quick_ids.shortcuts_keep_the_id(outline.id, outline.places, open, changes_in(block.parts))
-    }
-  }
-
-  listed.sorted_by(outline => (-outline.places.size, outline.origin[..]))
 }
 
 // It's the group's piece of that case, and waits for just the other origins that are unsigned.
@@ -306,28 +272,4 @@ pub fn named(name: Str, open: [Group], signatures: Signatures) -> Block fails Pr
   }
 
   block
-}
-
-// Whatever has been signed, each piece of a "begins at" group is in some origin's block, whole.
-pub proof fn no_part_is_left_out(
-  open: [Group],
-  signatures: Signatures,
-  at: Size,
-  id: Text,
-  origin: Text,
-) {
-  require groups.are_separate(open), at < open.size, open[at].changes.has(id)
-
-  claim if open[at].cause is :calculation(origins) {
-    any start in origins { is_listed(start, open[at], id, signatures) }
-  }
-
-  claim if is_listed(origin, open[at], id, signatures) {
-    outlines(open, signatures).any(outline => outline.origin == origin)
-      and identical(of_origin(origin, open, signatures).parts.get(id)?.change, open[at].changes[id])
-  }
-
-  if is_listed(origin, open[at], id, signatures) {
-    prove every other, group in open { other == at or not is_listed(origin, group, id, signatures) }
-  }
 }

@@ -1,11 +1,10 @@
 // Sums up the amounts in a group, or those that each origin reaches, for the report's tables.
-import ./blocks
-import ./changes { Change, Move }
+import ./blocks { Listing }
+import ./changes { Move }
 import ./figures { FigureMap }
 import ./groups { Group }
 import ./money
 import ./origins
-import ./signatures { Signatures }
 
 // How many amounts there are, and the lowest and the highest in cents.
 pub data Span { count: Int, low: i128, high: i128 }
@@ -42,54 +41,28 @@ pub fn of_group(group: Group) -> Tallies {
 }
 
 // The moves that an origin reaches in its block, by whether another origin reaches them too.
-pub data Effects {
-  alone: Tallies = Map(),
-  with_others: Tallies = Map(),
+pub data Effects { alone: Tallies = Map(), with_others: Tallies = Map() }
 
-  // The figures whose expected changes accepting the block can fulfil.
-  fulfillable: Set<Text> = Set(),
-}
+pub fn Effects.has(self, figure: Str) -> Bool { @alone.has(figure) or @with_others.has(figure) }
 
-// The key is an origin that has a block. A part is traced once, however many blocks it's in.
-pub fn by_origin(open: [Group], signatures: Signatures, map: FigureMap) -> Map<Text, Effects> {
-  var found = Map<Text, Effects>()
-  for group in open {
+// There's one for each block, in the listing's order. For speed it goes through the groups and not
+// the blocks, so that a part is traced once, however many blocks it's in.
+pub fn of_blocks(listing: Listing, open: [Group], map: FigureMap) -> List<Effects> {
+  var found = List.filled(listing.size, Effects {})
+  for at, group in open {
     :calculation(starts) = group.cause else continue
     for id, part in group.changes {
-      listed = Set.of(blocks.listed_under(starts, signatures.on(id, part)))
-      add_part(edit found, part, starts, listed, map)
-
-      // A part that's in several blocks would be left waiting by each.
-      if listed.size == 1 {
-        edit effects = found[listed.keys()[0]]
-        effects.fulfillable.extend(part.moves.keys().filter(name => part.can_fulfil(name)))
+      positions = starts.map(origin => blocks.position_with(listing, origin, id, at))
+      for name, sources in origins.sources(starts, part.moves, map) {
+        (move, is_shared) = (part.moves[name], sources.count() > 1)
+        for source in sources.iter() {
+          edit effects = found[positions[source] else continue]
+          edit tallies = if is_shared { effects.with_others } else { effects.alone }
+          tallies.get_or_insert(name, Tally {}).add(move)
+        }
       }
     }
   }
 
   found
-}
-
-fn add_part(
-  edit found: Map<Text, Effects>,
-  part: Change,
-  starts: [Text],
-  listed: Set<Text>,
-  map: FigureMap,
-) {
-  // Where each of `starts` is in `found`, if its block has this part.
-  slots: List<Int?> = starts.map(origin => if listed.has(origin) {
-    found.position_or_insert(origin, Effects {})
-  } else {
-    none
-  })
-
-  for name, sources in origins.sources(starts, part.moves, map) {
-    (move, is_shared) = (part.moves[name], sources.count() > 1)
-    for source in sources.iter() {
-      edit effects = found.value_at(slots[source] else continue)
-      edit tallies = if is_shared { effects.with_others } else { effects.alone }
-      tallies.get_or_insert(name, Tally {}).add(move)
-    }
-  }
 }

@@ -11,7 +11,7 @@ pub type Cause =
   | other_inputs(inputs: List<Text>, origins: List<Text>)
   | calculation(origins: List<Text>)
 
-pub fn Cause.origins(self) -> List<Text> {
+pub fn Cause.origins(self) -> [Text] {
   match self {
     :new_cases => []
     :other_inputs(_, starts) | :calculation(starts) => starts

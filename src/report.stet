@@ -1,17 +1,18 @@
 // Words a review for the terminal, as a list of lines.
 import decimal
 import unicode
-import ./blocks { Block, Outline }
+import ./blocks { Block }
 import ./cases { Cases, Inputs }
 import ./changes { Change, Move }
 import ./comparison
-import ./effects { Effects, Span, Tallies, Tally }
+import ./effects { Span, Tallies, Tally }
 import ./expectations { Awaited, Expectation }
 import ./figures { FigureMap }
 import ./groups { Cause, Group }
 import ./ledger { Action, Decision, Ledger, Signing }
 import ./likeness { InputTable }
 import ./money { Dollars }
+import ./outlines { Outline }
 import ./quoting
 import ./review { Review }
 import ./signatures { Signatures }
@@ -36,7 +37,7 @@ pub fn review_lines(
 
   // So is every origin's block, when those replace the "begins at" groups.
   claim if by_origin {
-    every outline in blocks.outlines(review.groups, state.signatures) {
+    every outline in outlines.of_groups(review.groups, state.signatures, map) {
       result.has(outline_heading(outline))
     }
   }
@@ -55,24 +56,21 @@ pub fn review_lines(
   inputs = InputTable(run)
   causes = causes_in_run(review, run, map, state.approved.cases)
   all_origins = Set.of(causes.flat_map(cause => cause.origins())).keys()
-  outlines: List<Outline> = if by_origin {
-    blocks.outlines(review.groups, state.signatures)
+  outlined: List<Outline> = if by_origin {
+    outlines.of_groups(review.groups, state.signatures, map)
   } else {
     []
   }
 
-  reached: Map<Text, Effects> = if by_origin {
-    effects.by_origin(review.groups, state.signatures, map)
-  } else {
-    Map()
-  }
+  for at, outline in outlined {
+    invariant every done in outlined[..at] { lines.has(outline_heading(done)) }
 
-  for at, outline in outlines {
-    invariant every done in outlines[..at] { lines.has(outline_heading(done)) }
+    lines += outline_summary(outline, review.groups, inputs, map, all_origins)
+    completed = outline.completed(review.groups)
+    lines += expectation_hints(state.expectations.open, figure => {
+      completed.any((_, change) => change.can_fulfil(figure))
+    })
 
-    own = reached[outline.origin]
-    lines += block_summary(outline, review.groups, own, inputs, map, all_origins)
-    lines += expectation_hints(state.expectations.open, figure => own.fulfillable.has(figure))
     lines.push("")
   }
 
@@ -102,7 +100,7 @@ pub fn review_lines(
   }
 
   group_count = review.groups.count(group => not is_replaced(group, by_origin))
-  lines.push(verdict(review, run.size, outlines.size, group_count))
+  lines.push(verdict(review, run.size, outlined.size, group_count))
   lines
 }
 
@@ -182,41 +180,25 @@ fn outline_heading(outline: Outline) -> Text {
   origin_heading(outline.origin, outline.id, outline.places.size)
 }
 
-fn block_summary(
-  block: Outline,
+fn outline_summary(
+  outline: Outline,
   open: [Group],
-  reached: Effects,
   inputs: InputTable,
   map: FigureMap,
   all_origins: [Text],
 ) -> List<Text> {
-  claim result.has(outline_heading(block))
+  claim result.has(outline_heading(outline))
 
-  var shared_rows = figure_rows(reached.with_others, map)
+  var shared_rows = figure_rows(outline.effects.with_others, map)
   for edit row in shared_rows { row[2] = "shared, {row[2]}" }
 
-  suspects = all_origins.filter(figure => {
-    figure != block.origin and (reached.alone.has(figure) or reached.with_others.has(figure))
-  })
-
-  heading: List<Text> = [outline_heading(block)]
+  suspects = all_origins.filter(figure => figure != outline.origin and outline.effects.has(figure))
+  heading: List<Text> = [outline_heading(outline)]
   heading
-    + member_lines(block.places, inputs)
-    + indented_table(figure_rows(reached.alone, map) + shared_rows, [:left, :right])
-    + meeting_lines(block, open)
+    + member_lines(outline.places, inputs)
+    + indented_table(figure_rows(outline.effects.alone, map) + shared_rows, [:left, :right])
+    + count_lines("Meets", outline.meetings(open))
     + warning(suspects)
-}
-
-fn meeting_lines(block: Outline, open: [Group]) -> List<Text> {
-  var cases_by_group = Map<Size, Int>(), counts = Map<Text, Int>()
-  for _, at in block.places { cases_by_group.increment(at) }
-  for at, count in cases_by_group {
-    for origin in open[at].cause.origins() {
-      if origin != block.origin { counts.get_or_insert(origin, 0) += count }
-    }
-  }
-
-  count_lines("Meets", counts)
 }
 
 fn signature_lines(group: Group, signatures: Signatures) -> List<Text> {

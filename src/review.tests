@@ -2,7 +2,7 @@
 // numbered cases and figures, and calls none of the program's code.
 import decimal
 import random { Rng }
-import ./effects
+import ./outlines
 import ./report
 
 const figure_count = 5
@@ -348,9 +348,9 @@ test "blocks and signatures agree with a plain model" (seed: u32) {
       heading = headings.remove(at)
       block = blocks.named(heading.words().list()[1], found.groups, state.signatures)
 
-      // The hints are worked out apart from the block, and have to offer just what it can fulfil.
-      offered = effects.by_origin(found.groups, state.signatures, map)[block.origin].fulfillable
-      expect offered == Set.of(map.figures.keys().filter(figure => block.can_fulfil(figure)))
+      // The hints go by the outline, which has to approve just the parts that the block does.
+      outline = outlines.of_groups(found.groups, state.signatures, map)[at]
+      expect outline.completed(found.groups) == block.completed()
 
       state = applied(state, :signed(ledger.Signing { fulfils: [], tolerances: Map(), block }))
 
