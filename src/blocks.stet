@@ -44,11 +44,6 @@ pub fn Block.completed(self) -> Map<Text, Change> {
   changed
 }
 
-// Whether accepting the block can fulfil an expected change to this figure.
-pub fn Block.can_fulfil(self, figure: Str) -> Bool {
-  @parts.any((_, part) => not part.waits() and part.change.can_fulfil(figure))
-}
-
 pub fn changes_in(parts: Map<Text, Part>) -> Map<Text, Change> {
   claim every id: Text { identical(result.get(id), parts.get(id)?.change) }
 

@@ -24,14 +24,6 @@ pub data Change {
 pub fn Change.has_same_inputs(self) -> Bool { @approved_inputs == @inputs }
 pub fn Change.is_empty(self) -> Bool { @has_same_inputs() and @moves.is_empty() }
 
-// A new case alters nothing, since it had no approved amounts.
-pub fn Change.alters(self, figure: Str) -> Bool {
-  @approved_inputs is not none and @moves.has(figure)
-}
-
-// Other inputs can move a figure while the calculator stays as it was, so they fulfil nothing.
-pub fn Change.can_fulfil(self, figure: Str) -> Bool { @moves.has(figure) and @has_same_inputs() }
-
 // The sorted names of the inputs that were added, changed or removed.
 pub fn Change.changed_inputs(self) -> List<Text> {
   before = @approved_inputs else return @inputs.keys().sorted()
@@ -44,6 +36,22 @@ pub fn Change.kept_amounts(self) -> Amounts {
   var kept: Amounts = @approved_amounts else Map()
   kept.retain((figure, _) => not @moves.has(figure))
   kept
+}
+
+// These three ask whether any of the changes moves a figure, and each counts fewer cases than the
+// one before. This one counts a new case, whose amounts all move from blank.
+pub fn moves_in_any_case(changed: Map<Text, Change>, figure: Str) -> Bool {
+  changed.any((_, change) => change.moves.has(figure))
+}
+
+// The case has been approved before, though perhaps with other inputs.
+pub fn moves_in_approved_case(changed: Map<Text, Change>, figure: Str) -> Bool {
+  changed.any((_, change) => change.approved_inputs is not none and change.moves.has(figure))
+}
+
+// The case has its approved inputs, so it's the calculator that has changed.
+pub fn moves_with_same_inputs(changed: Map<Text, Change>, figure: Str) -> Bool {
+  changed.any((_, change) => change.moves.has(figure) and change.has_same_inputs())
 }
 
 // It has the case's approved amounts just if it changes that case's inputs.

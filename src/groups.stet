@@ -46,19 +46,6 @@ pub type Group {
   claim @id == ids.of_changes(@changes)
   claim every _, piece in @changes { @cause.fits(piece) }
 
-pub fn Group.alters(self, figure: Str) -> Bool {
-  @changes.any((_, change) => change.alters(figure))
-}
-
-pub fn Group.can_fulfil(self, figure: Str) -> Bool {
-  @changes.any((_, change) => change.can_fulfil(figure))
-}
-
-// Unlike `alters`, this counts a new case's amounts.
-pub fn Group.lists(self, figure: Str) -> Bool {
-  @changes.any((_, change) => change.moves.has(figure))
-}
-
 // Whether accepting the group would approve this amount.
 pub spec fn Group.holds(self, id: Text, figure: Text) -> Bool {
   @changes.get(id) is some(piece) and piece.moves.has(figure)

@@ -6,7 +6,7 @@ import time
 import unicode
 import ./baseline { Baseline }
 import ./blocks { Block }
-import ./changes { Change }
+import ./changes { Change, moves_in_approved_case, moves_with_same_inputs }
 import ./expectations { Awaited, Expectation, Expectations }
 import ./figures { Tolerances }
 import ./ids
@@ -58,15 +58,13 @@ spec fn Action.closes(self, number: Int) -> Bool {
   }
 }
 
-// Whether they change this figure in a case that was already approved.
-spec fn moves(approved: Map<Text, Change>, figure: Text) -> Bool {
+spec fn is_moved_in_approved_case(approved: Map<Text, Change>, figure: Text) -> Bool {
   any _, change in approved {
     change.approved_inputs is not none and change.moves.has(figure)
   }
 }
 
-// Whether they change this figure in a case whose inputs are the approved ones.
-spec fn recalculates(approved: Map<Text, Change>, figure: Text) -> Bool {
+spec fn is_moved_with_same_inputs(approved: Map<Text, Change>, figure: Text) -> Bool {
   any _, change in approved {
     change.approved_inputs == change.inputs and change.moves.has(figure)
   }
@@ -78,9 +76,9 @@ pub spec fn Action.fulfils_only_what_was_made(self, open: [Awaited]) -> Bool {
     Expectation { number, figure, .. } = awaited.expected
     match self {
       :accepted(approval) =>
-        not approval.fulfils.has(number) or recalculates(approval.changes, figure)
-      :signed(signing) =>
-        not signing.fulfils.has(number) or recalculates(signing.block.completed(), figure)
+        not approval.fulfils.has(number) or is_moved_with_same_inputs(approval.changes, figure)
+      :signed(signing) => not signing.fulfils.has(number)
+        or is_moved_with_same_inputs(signing.block.completed(), figure)
       :expected(_) | :withdrew(_) | :tolerated(_, _) => true
     }
   }
@@ -211,13 +209,15 @@ pub fn Ledger.apply(edit self, decision: Decision) fails Problem {
   // Only an approval that changes its figure can fulfil it.
   claim if decision.action is :accepted(approval) {
     every awaited in old @expectations.open {
-      moves(approval.changes, awaited.expected.figure) or @expectations.open.has(awaited)
+      is_moved_in_approved_case(approval.changes, awaited.expected.figure)
+        or @expectations.open.has(awaited)
     }
   }
 
   claim if decision.action is :signed(signing) {
     every awaited in old @expectations.open {
-      moves(signing.block.completed(), awaited.expected.figure) or @expectations.open.has(awaited)
+      is_moved_in_approved_case(signing.block.completed(), awaited.expected.figure)
+        or @expectations.open.has(awaited)
     }
   }
 
@@ -277,8 +277,9 @@ pub fn Ledger.apply_new(edit self, decision: Decision) fails Problem {
 fn Action.wrongly_fulfils(self, number: Int, figure: Str) -> Bool {
   match self {
     :accepted(Approval { fulfils, changes, .. }) =>
-      fulfils.has(number) and not changes.any((_, change) => change.can_fulfil(figure))
-    :signed(Signing { fulfils, block, .. }) => fulfils.has(number) and not block.can_fulfil(figure)
+      fulfils.has(number) and not moves_with_same_inputs(changes, figure)
+    :signed(Signing { fulfils, block, .. }) =>
+      fulfils.has(number) and not moves_with_same_inputs(block.completed(), figure)
     :expected(_) | :withdrew(_) | :tolerated(_, _) => false
   }
 }
@@ -367,7 +368,7 @@ fn Ledger.approve(edit self, reviewed: Map<Text, Change>, fulfils: [Int], if_unc
 
   for number in fulfils {
     figure = @expectations.get(number).figure
-    if not reviewed.any((_, change) => change.alters(figure)) {
+    if not moves_in_approved_case(reviewed, figure) {
       fail Problem { message: "expected change {number} is to {figure}, {if_unchanged}" }
     }
 

@@ -66,11 +66,7 @@ pub fn review_lines(
     invariant every done in outlined[..at] { lines.has(outline_heading(done)) }
 
     lines += outline_summary(outline, review.groups, inputs, map, all_origins)
-    completed = outline.completed(review.groups)
-    lines += expectation_hints(state.expectations.open, figure => {
-      completed.any((_, change) => change.can_fulfil(figure))
-    })
-
+    lines += expectation_hints(state.expectations.open, outline.completed(review.groups))
     lines.push("")
   }
 
@@ -87,7 +83,7 @@ pub fn review_lines(
     lines += summary_lines(group, inputs, map)
     lines += signature_lines(group, state.signatures)
     lines += overlap_warning(group, all_origins, recalculated)
-    lines += expectation_hints(state.expectations.open, figure => group.can_fulfil(figure))
+    lines += expectation_hints(state.expectations.open, group.changes)
     lines.push("")
   }
 
@@ -244,8 +240,11 @@ fn overlap_warning(group: Group, all_origins: [Text], recalculated: Set<Text>) -
   own = group.cause.origins()
   has_new_inputs = group.cause is not :calculation(_)
   suspects = all_origins.filter(figure => {
-    is_knock_on = not own.has(figure) and group.alters(figure)
-    is_knock_on or (has_new_inputs and recalculated.has(figure) and group.lists(figure))
+    is_knock_on = not own.has(figure) and changes.moves_in_approved_case(group.changes, figure)
+    is_knock_on
+      or (has_new_inputs
+        and recalculated.has(figure)
+        and changes.moves_in_any_case(group.changes, figure))
   })
 
   warning(suspects)
@@ -257,9 +256,9 @@ fn warning(suspects: [Text]) -> List<Text> {
   ["  Careful: these amounts may include another group's change to {suspects.join(" or ")}"]
 }
 
-fn expectation_hints(open: [Awaited], can_fulfil: fn(Str) -> Bool) -> List<Text> {
+fn expectation_hints(open: [Awaited], approved: Map<Text, Change>) -> List<Text> {
   open
-    .filter(awaited => can_fulfil(awaited.expected.figure))
+    .filter(awaited => changes.moves_with_same_inputs(approved, awaited.expected.figure))
     .map(
       awaited => "  If this is \"{awaited.reason}\", accept it with --fulfils {awaited.expected.number}"
     )

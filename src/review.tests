@@ -412,7 +412,10 @@ test "narrowed reviews and decisions agree with a plain model" (seed: u32) {
     block_lines = report.review_lines(found, run, map, state, by_origin: true)
     expect read_warnings(lines) == found.groups.map(group => {
       all_figures()
-        .filter(f => group.lists("f{f}") and is_suspect(f, group.cause.title(), model.pieces()))
+        .filter(
+          f => changes.moves_in_any_case(group.changes, "f{f}")
+            and is_suspect(f, group.cause.title(), model.pieces())
+        )
         .map(f => "f{f}")
     })
 
