@@ -30,7 +30,11 @@ pub fn Expectations.add(edit self, take awaited: Awaited) fails Problem {
 
 pub fn Expectations.get(self, number: Int) -> Expectation fails Problem {
   @open.first_where(awaited => awaited.expected.number == number)?.expected
-    else fail Problem { message: "there's no open expected change {number}" }
+    else fail not_open(number)
+}
+
+pub fn not_open(number: Int) -> Problem {
+  Problem { message: "there's no open expected change {number}" }
 }
 
 pub fn Expectations.close(edit self, number: Int) fails Problem {

@@ -6,9 +6,10 @@ import time
 import unicode
 import ./baseline { Baseline }
 import ./blocks { Block }
-import ./changes { Change, moves_in_approved_case, moves_with_same_inputs }
+import ./changes { Change }
 import ./expectations { Awaited, Expectation, Expectations }
 import ./figures { Tolerances }
+import ./fulfilment { Source, is_moved_in_approved_case, is_moved_with_same_inputs }
 import ./ids
 import ./money { Tolerance }
 import ./problem { Problem }
@@ -55,18 +56,6 @@ spec fn Action.closes(self, number: Int) -> Bool {
     :signed(signing) => signing.fulfils.has(number)
     :expected(_) | :tolerated(_, _) => false
     :withdrew(withdrawn) => withdrawn == number
-  }
-}
-
-spec fn is_moved_in_approved_case(approved: Map<Text, Change>, figure: Text) -> Bool {
-  any _, change in approved {
-    change.approved_inputs is not none and change.moves.has(figure)
-  }
-}
-
-spec fn is_moved_with_same_inputs(approved: Map<Text, Change>, figure: Text) -> Bool {
-  any _, change in approved {
-    change.approved_inputs == change.inputs and change.moves.has(figure)
   }
 }
 
@@ -144,7 +133,7 @@ pub fn Ledger.new() -> Ledger {
   }
 }
 
-pub fn Ledger.apply(edit self, decision: Decision) fails Problem {
+pub fn Ledger.apply(edit self, decision: Decision, source: Source = :made_now) fails Problem {
   claim if succeeds { identical(@decisions, old @decisions + [decision]) }
 
   // No decision makes a missing case go away, and only `accept` changes what's approved.
@@ -206,7 +195,12 @@ pub fn Ledger.apply(edit self, decision: Decision) fails Problem {
     every awaited in @expectations.open { not decision.action.closes(awaited.expected.number) }
   }
 
-  // Only an approval that changes its figure can fulfil it.
+  // A new decision fulfils it only through a case with unchanged inputs.
+  claim if succeeds and source == :made_now {
+    decision.action.fulfils_only_what_was_made(old @expectations.open)
+  }
+
+  // Even a saved one has to change its figure in an approved case.
   claim if decision.action is :accepted(approval) {
     every awaited in old @expectations.open {
       is_moved_in_approved_case(approval.changes, awaited.expected.figure)
@@ -244,8 +238,8 @@ pub fn Ledger.apply(edit self, decision: Decision) fails Problem {
   }
 
   match decision.action {
-    :accepted(approval) => @accept(approval)
-    :signed(signing) => @sign(signing)
+    :accepted(approval) => @accept(approval, source)
+    :signed(signing) => @sign(signing, source)
     :expected(expected) =>
       @expectations.add(Awaited { expected, by: decision.by, reason: decision.reason })
     :withdrew(number) => @expectations.close(number)
@@ -255,47 +249,21 @@ pub fn Ledger.apply(edit self, decision: Decision) fails Problem {
   @decisions = proof_only(@decisions + [decision])
 }
 
-// Refuses a decision that the next replay would, and also one that fulfils an expected change
-// through changed inputs. Older ledgers have those, so a replay allows them.
-pub fn Ledger.apply_new(edit self, decision: Decision) fails Problem {
-  claim if succeeds {
-    decision.action.fulfils_only_what_was_made(old @expectations.open)
-  }
-
-  open = @expectations.open
-  @apply(decision)
-  for awaited in open {
-    Expectation { number, figure, .. } = awaited.expected
-    if decision.action.wrongly_fulfils(number, figure) {
-      fail Problem {
-        message: "expected change {number} is to {figure}, and only a case with unchanged inputs can fulfil it",
-      }
-    }
-  }
-}
-
-fn Action.wrongly_fulfils(self, number: Int, figure: Str) -> Bool {
-  match self {
-    :accepted(Approval { fulfils, changes, .. }) =>
-      fulfils.has(number) and not moves_with_same_inputs(changes, figure)
-    :signed(Signing { fulfils, block, .. }) =>
-      fulfils.has(number) and not moves_with_same_inputs(block.completed(), figure)
-    :expected(_) | :withdrew(_) | :tolerated(_, _) => false
-  }
-}
-
-fn Ledger.accept(edit self, approval: Approval) {
+fn Ledger.accept(edit self, approval: Approval, source: Source) {
   if not approval.matches_id() {
     fail Problem {
       message: "the approval's cases, inputs or amounts aren't those of group {approval.group}",
     }
   }
 
-  @approve(approval.changes, approval.fulfils, "which this group doesn't change")
+  check_follows_from(@approved, approval.changes)
+  fulfilment.check(approval.fulfils, approval.changes, @expectations, :group, source)
+
+  @approve(approval.changes, approval.fulfils)
   add_first_tolerances(edit @tolerances, approval.tolerances)
 }
 
-fn Ledger.sign(edit self, signing: Signing) {
+fn Ledger.sign(edit self, signing: Signing, source: Source) {
   block = signing.block
   if not block.matches_id() {
     fail Problem {
@@ -304,7 +272,11 @@ fn Ledger.sign(edit self, signing: Signing) {
   }
 
   check_other_origins(block, @signatures)
-  @approve(block.completed(), signing.fulfils, "and this decision would approve no change to it")
+  completed = block.completed()
+  check_follows_from(@approved, completed)
+  fulfilment.check(signing.fulfils, completed, @expectations, :origin, source)
+
+  @approve(completed, signing.fulfils)
   add_first_tolerances(edit @tolerances, signing.tolerances)
   add_signatures(edit @signatures, block, @approved)
 }
@@ -353,28 +325,24 @@ fn check_other_origins(block: Block, standing: Signatures) {
   }
 }
 
-// `if_unchanged` ends the refusal of an expected change whose figure isn't among those reviewed.
-fn Ledger.approve(edit self, reviewed: Map<Text, Change>, fulfils: [Int], if_unchanged: Str) {
+// This catches a line that was deleted, or two that a merge of branches has put together.
+fn check_follows_from(approved: Baseline, reviewed: Map<Text, Change>) {
+  claim succeeds
+    == every id, change in reviewed { baseline.starts_from(approved.cases, id, change) }
+
+  for id, change in reviewed {
+    if not approved.is_start_of(id, change) {
+      fail Problem { message: "the approval of case {id} doesn't follow from the earlier ones" }
+    }
+  }
+}
+
+fn Ledger.approve(edit self, reviewed: Map<Text, Change>, fulfils: [Int]) {
   claim if succeeds {
     every awaited in @expectations.open { not fulfils.has(awaited.expected.number) }
   }
 
-  // This catches a line that was deleted, or two that a merge of branches has put together.
-  for id, change in reviewed {
-    if not @approved.is_start_of(id, change) {
-      fail Problem { message: "the approval of case {id} doesn't follow from the earlier ones" }
-    }
-  }
-
-  for number in fulfils {
-    figure = @expectations.get(number).figure
-    if not moves_in_approved_case(reviewed, figure) {
-      fail Problem { message: "expected change {number} is to {figure}, {if_unchanged}" }
-    }
-
-    @expectations.close(number)
-  }
-
+  for number in fulfils { @expectations.close(number) }
   @approved.approve(reviewed)
   @signatures.end(reviewed)
 }
@@ -418,7 +386,7 @@ pub fn replay(saved: [u8], visit: fn(Decision)) -> Ledger fails Problem {
       fail problem.on_line(line_number, "{e}")
     }
 
-    ledger.apply(decision) catch e { fail problem.on_line(line_number, e.message) }
+    ledger.apply(decision, :saved) catch e { fail problem.on_line(line_number, e.message) }
     visit(decision)
   }
 

@@ -182,7 +182,7 @@ fn record(options: Options, reason: Words, decide: pure fn(Ledger) -> Action fai
     saved = contents else []
     var state = ledger.parse(saved) catch e { fail in_file(path, e) }
     decision = Decision { on, by, reason, action: decide(state) }
-    state.apply_new(decision)
+    state.apply(decision)
     confirmation = report.headline(decision.action)
     ledger.appended(saved, decision)
   })

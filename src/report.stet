@@ -8,6 +8,7 @@ import ./comparison
 import ./effects { Span, Tallies, Tally }
 import ./expectations { Awaited, Expectation }
 import ./figures { FigureMap }
+import ./fulfilment
 import ./groups { Cause, Group }
 import ./ledger { Action, Decision, Ledger, Signing }
 import ./likeness { InputTable }
@@ -258,7 +259,7 @@ fn warning(suspects: [Text]) -> List<Text> {
 
 fn expectation_hints(open: [Awaited], approved: Map<Text, Change>) -> List<Text> {
   open
-    .filter(awaited => changes.moves_with_same_inputs(approved, awaited.expected.figure))
+    .filter(awaited => fulfilment.can_fulfil(approved, awaited.expected.figure))
     .map(
       awaited => "  If this is \"{awaited.reason}\", accept it with --fulfils {awaited.expected.number}"
     )
