@@ -9,6 +9,7 @@ import ./blocks
 import ./cases { Cases }
 import ./expectations { Expectation }
 import ./figures { FigureMap }
+import ./findings
 import ./ledger { Action, Approval, Decision, Ledger, Signing, Words }
 import ./problem { Problem }
 import ./report
@@ -200,23 +201,23 @@ fn print(lines: [Text]) {
 
 fn check(options: Options, run_path: Path, request: Check) -> Outcome {
   claim if succeeds {
-    last review.of_run returned verdict and (result.exit_code == 0) == verdict.passes
+    last findings.of_run returned found and (result.exit_code == 0) == found.whole_run.passes
   }
 
   // That review is of the run, map and ledger that were loaded, as of today.
-  claim before review.of_run(run, map, state, date) {
+  claim before findings.of_run(run, map, state, date) {
     are_loaded(run, map, options, run_path) and is_loaded(state, options) and today returned date
   }
 
   // It's narrowed by the conditions that were given, and by no others.
-  claim before review.of_run(run, _, _, _, conditions) {
+  claim before findings.of_run(run, _, _, _, conditions) {
     identical(conditions, selection.for_run(request.conditions, run))
   }
 
   // It's the one that's reported, too.
   claim before report.review_lines(reported, _, _, state, by_origin) {
-    last review.of_run returned verdict
-      and identical(reported, verdict)
+    last findings.of_run returned found
+      and identical(reported, found)
       and is_loaded(state, options)
       and by_origin == request.by_origin
   }
@@ -228,9 +229,9 @@ fn check(options: Options, run_path: Path, request: Check) -> Outcome {
   map = load_map(options.figures_path())
   (run, state) = (load_run(run_path, map), load_ledger(options.ledger_path()))
   map.check_within(state.tolerances)
-  found = review.of_run(run, map, state, today(), selection.for_run(request.conditions, run))
+  found = findings.of_run(run, map, state, today(), selection.for_run(request.conditions, run))
   print(report.review_lines(found, run, map, state, request.by_origin))
-  if found.passes { :done } else { :run_failed }
+  if found.whole_run.passes { :done } else { :run_failed }
 }
 
 fn show(options: Options, run_path: Path, name: Str, request: Show) {

@@ -4,61 +4,60 @@ import unicode
 import ./blocks { Block }
 import ./cases { Cases, Inputs }
 import ./changes { Change, Move }
-import ./comparison
 import ./effects { Span, Tallies, Tally }
 import ./expectations { Awaited, Expectation }
 import ./figures { FigureMap }
+import ./findings { Findings }
 import ./fulfilment
-import ./groups { Cause, Group }
+import ./groups { Group }
 import ./ledger { Action, Decision, Ledger, Signing }
 import ./likeness { InputTable }
 import ./money { Dollars }
 import ./outlines { Outline }
 import ./quoting
-import ./review { Review }
 import ./signatures { Signatures }
+import ./warnings { RunOrigins }
 
 const max_cases_named = 8
 
 // With `by_origin`, a block for each origin takes the place of the "begins at" groups.
 pub fn review_lines(
-  review: Review,
+  found: Findings,
   run: Cases,
   map: FigureMap,
   state: Ledger,
   by_origin: Bool,
 ) -> List<Text> {
   // Every missing case, group and overdue change is named, however many there are.
-  claim every id in review.missing { result.has("  {quoting.name(id)}") }
-  claim every group in review.groups {
+  claim every id in found.listed.missing { result.has("  {quoting.name(id)}") }
+  claim every group in found.listed.groups {
     (by_origin and group.cause is :calculation(_)) or result.has(group_heading(group))
   }
 
-  claim every awaited in review.overdue { result.has(overdue_heading(awaited.expected)) }
+  claim every awaited in found.listed.overdue { result.has(overdue_heading(awaited.expected)) }
 
   // So is every origin's block, when those replace the "begins at" groups.
   claim if by_origin {
-    every outline in outlines.of_groups(review.groups, state.signatures, map) {
+    every outline in outlines.of_groups(found.listed.groups, state.signatures, map) {
       result.has(outline_heading(outline))
     }
   }
 
   // The last line has the verdict.
   claim result.last() is some(last)
-    and last.starts_with(if review.passes { "PASSED" } else { "FAILED" })
+    and last.starts_with(if found.whole_run.passes { "PASSED" } else { "FAILED" })
 
   var lines = List<Text>()
-  if not review.missing.is_empty() {
-    lines.push("Missing from this run ({review.missing.size.with_noun("case")})")
-    for id in review.missing { lines.push("  {quoting.name(id)}") }
+  if not found.listed.missing.is_empty() {
+    lines.push("Missing from this run ({found.listed.missing.size.with_noun("case")})")
+    for id in found.listed.missing { lines.push("  {quoting.name(id)}") }
     lines.push("")
   }
 
   inputs = InputTable(run)
-  causes = causes_in_run(review, run, map, state.approved.cases)
-  all_origins = Set.of(causes.flat_map(cause => cause.origins())).keys()
+  origins = found.whole_run.origins
   outlined: List<Outline> = if by_origin {
-    outlines.of_groups(review.groups, state.signatures, map)
+    outlines.of_groups(found.listed.groups, state.signatures, map)
   } else {
     []
   }
@@ -66,16 +65,15 @@ pub fn review_lines(
   for at, outline in outlined {
     invariant every done in outlined[..at] { lines.has(outline_heading(done)) }
 
-    lines += outline_summary(outline, review.groups, inputs, map, all_origins)
-    lines += expectation_hints(state.expectations.open, outline.completed(review.groups))
+    lines += outline_summary(outline, found.listed.groups, inputs, map, origins)
+    lines += expectation_hints(state.expectations.open, outline.completed(found.listed.groups))
     lines.push("")
   }
 
   spec with_blocks = lines
-  recalculated = calculation_origins(causes)
-  for at, group in review.groups {
+  for at, group in found.listed.groups {
     invariant every line in with_blocks { lines.has(line) }
-    invariant every done in review.groups[..at] {
+    invariant every done in found.listed.groups[..at] {
       is_replaced(done, by_origin) or lines.has(group_heading(done))
     }
 
@@ -83,12 +81,12 @@ pub fn review_lines(
 
     lines += summary_lines(group, inputs, map)
     lines += signature_lines(group, state.signatures)
-    lines += overlap_warning(group, all_origins, recalculated)
+    lines += warning(origins.suspects_in_group(group))
     lines += expectation_hints(state.expectations.open, group.changes)
     lines.push("")
   }
 
-  for awaited in review.overdue {
+  for awaited in found.listed.overdue {
     invariant every line in with_blocks { lines.has(line) }
 
     lines.push(overdue_heading(awaited.expected))
@@ -96,8 +94,8 @@ pub fn review_lines(
     lines.push("")
   }
 
-  group_count = review.groups.count(group => not is_replaced(group, by_origin))
-  lines.push(verdict(review, run.size, outlined.size, group_count))
+  group_count = found.listed.groups.count(group => not is_replaced(group, by_origin))
+  lines.push(verdict_line(found, run.size, outlined.size, group_count))
   lines
 }
 
@@ -105,19 +103,25 @@ fn is_replaced(group: Group, by_origin: Bool) -> Bool {
   by_origin and group.cause is :calculation(_)
 }
 
-fn verdict(review: Review, case_count: Int, origin_count: Int, group_count: Int) -> Text {
-  share = review.chosen_count.map(count => "{count.with_commas()} of ") else ""
-  checked = "{share}{case_count.with_noun("case")} checked"
-  if review.passes { return "PASSED: {checked}, nothing to explain." }
-  if review.other_count > 0 {
-    return "FAILED: {checked}, {review.other_count.with_noun("other case")} unexplained."
+fn verdict_line(found: Findings, case_count: Int, origin_count: Int, group_count: Int) -> Text {
+  checked = match found.scope {
+    :every_case => "{case_count.with_noun("case")} checked"
+    :narrowed(chosen_count) =>
+      "{chosen_count.with_commas()} of {case_count.with_noun("case")} checked"
+  }
+
+  if found.whole_run.passes { return "PASSED: {checked}, nothing to explain." }
+
+  // With nothing to list, all of the unexplained cases are ones that weren't chosen.
+  if found.listed.is_clean() {
+    return "FAILED: {checked}, {found.whole_run.unexplained_count.with_noun("other case")} unexplained."
   }
 
   counts = [
-    (review.missing.size, "missing case"),
+    (found.listed.missing.size, "missing case"),
     (origin_count, "unexplained origin"),
     (group_count, "unexplained group"),
-    (review.overdue.size, "overdue change"),
+    (found.listed.overdue.size, "overdue change"),
   ]
   failures = counts.filter(((count, _)) => count > 0).map(((count, noun)) => count.with_noun(noun))
   "FAILED: {checked}, {failures.join(", ")}."
@@ -182,20 +186,19 @@ fn outline_summary(
   open: [Group],
   inputs: InputTable,
   map: FigureMap,
-  all_origins: [Text],
+  origins: RunOrigins,
 ) -> List<Text> {
   claim result.has(outline_heading(outline))
 
   var shared_rows = figure_rows(outline.effects.with_others, map)
   for edit row in shared_rows { row[2] = "shared, {row[2]}" }
 
-  suspects = all_origins.filter(figure => figure != outline.origin and outline.effects.has(figure))
   heading: List<Text> = [outline_heading(outline)]
   heading
     + member_lines(outline.places, inputs)
     + indented_table(figure_rows(outline.effects.alone, map) + shared_rows, [:left, :right])
     + count_lines("Meets", outline.meetings(open))
-    + warning(suspects)
+    + warning(origins.suspects_in_block(outline))
 }
 
 fn signature_lines(group: Group, signatures: Signatures) -> List<Text> {
@@ -214,41 +217,6 @@ fn signature_lines(group: Group, signatures: Signatures) -> List<Text> {
 fn count_lines(words: Str, cases_by_origin: Map<Text, Int>) -> List<Text> {
   names = cases_by_origin.keys().sorted()
   names.map(name => "  {words} {name} in {cases_by_origin[name].with_noun("case")}")
-}
-
-// The warnings go by the whole run, since the sign of a hidden change may be in a case that wasn't
-// chosen.
-fn causes_in_run(review: Review, run: Cases, map: FigureMap, approved: Cases) -> List<Cause> {
-  if review.chosen_count is none { return review.groups.map(group => group.cause) }
-
-  changed = comparison.compare(approved, run, map).changes
-  groups.by_cause(changed, map).map(group => group.cause)
-}
-
-// The figures where a difference begins in a case whose inputs haven't changed.
-fn calculation_origins(causes: [Cause]) -> Set<Text> {
-  var starts = Set<Text>()
-  for cause in causes {
-    if cause is :calculation(figures) { starts.extend(figures) }
-  }
-
-  starts
-}
-
-// A change to a figure can pass for the effect of a feeder that moved, or of new inputs. The only
-// sign of it is that the figure is an origin in other cases.
-fn overlap_warning(group: Group, all_origins: [Text], recalculated: Set<Text>) -> List<Text> {
-  own = group.cause.origins()
-  has_new_inputs = group.cause is not :calculation(_)
-  suspects = all_origins.filter(figure => {
-    is_knock_on = not own.has(figure) and changes.moves_in_approved_case(group.changes, figure)
-    is_knock_on
-      or (has_new_inputs
-        and recalculated.has(figure)
-        and changes.moves_in_any_case(group.changes, figure))
-  })
-
-  warning(suspects)
 }
 
 fn warning(suspects: [Text]) -> List<Text> {

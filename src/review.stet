@@ -1,4 +1,4 @@
-// All that a run leaves for reviewers to deal with.
+// All that a run's chosen cases leave for reviewers to deal with. The verdict is in findings.stet.
 import time
 import ./baseline { amount, is_after_approving }
 import ./blocks { Block }
@@ -13,16 +13,17 @@ import ./problem { Problem }
 import ./selection { Condition, is_chosen }
 import ./signatures { Signatures }
 
+// `unexplained_count` is the number of chosen cases that don't match an approval.
 pub data Review {
-  passes: Bool,
   missing: List<Text>,
   groups: List<Group>,
   overdue: List<Awaited>,
-  chosen_count: Int?,  // This is none if there were no conditions.
+  unexplained_count: Size,
+}
 
-  // How many cases that weren't chosen are unexplained. They're counted only if there's nothing to
-  // list.
-  other_count: Size,
+// This doesn't go by the groups, so that a slip in grouping can't make a run pass.
+pub fn Review.is_clean(self) -> Bool {
+  @missing.is_empty() and @unexplained_count == 0 and @overdue.is_empty()
 }
 
 // The run has that case, and its inputs there meet every condition.
@@ -47,8 +48,7 @@ spec fn is_faithful(group: Group, approved: Cases, run: Cases) -> Bool {
   }
 }
 
-// The conditions narrow the groups, but not the verdict. They never hide a missing case or an
-// overdue change.
+// The conditions narrow the groups. They never hide a missing case or an overdue change.
 pub fn of_run(
   run: Cases,
   map: FigureMap,
@@ -58,23 +58,13 @@ pub fn of_run(
 ) -> Review {
   proved require map.is_within(ledger.tolerances)
 
-  // The verdict is on the whole run, whatever the conditions are.
-  claim result.passes
-    == (is_as_approved(ledger.approved.cases, run, map, [])
+  claim result.is_clean()
+    == (is_as_approved(ledger.approved.cases, run, map, conditions)
       and every awaited in ledger.expectations.open { today <= awaited.expected.due })
 
-  // Whatever the map says, no amount passes that's beyond the tolerance on record.
-  claim if result.passes {
-    every id, _ in run {
-      every figure, recorded in ledger.tolerances {
-        are_close(amount(ledger.approved.cases, id, figure), amount(run, id, figure), recorded)
-      }
-    }
-  }
-
-  // A missing case is always a failure, and is named.
-  claim every id, _ in ledger.approved.cases {
-    run.has(id) or (not result.passes and result.missing.has(id))
+  // Each missing case is named.
+  claim every id: Text {
+    result.missing.has(id) == (ledger.approved.cases.has(id) and not run.has(id))
   }
 
   // So is each expected change that's past its date.
@@ -108,9 +98,7 @@ pub fn of_run(
   claim groups.are_separate(result.groups)
   claim every group in result.groups { is_faithful(group, ledger.approved.cases, run) }
 
-  // A run never fails without saying why.
-  claim result.passes
-    or result.missing.size + result.groups.size + result.overdue.size + result.other_count > 0
+  claim if result.unexplained_count > 0 { result.groups.size > 0 }
 
   approved = ledger.approved.cases
   compared = comparison.compare(approved, run, map, conditions)
@@ -122,25 +110,15 @@ pub fn of_run(
     pieces_are_faithful(group, compared.changes, approved, run, map, conditions)
   }
 
-  // The verdict doesn't go by the groups, so that a slip in grouping can't make a run pass.
-  has_nothing_to_list = compared.is_clean() and overdue.is_empty()
-  other_count: Size = if has_nothing_to_list and not conditions.is_empty() {
-    comparison.compare(approved, run, map).changes.size
-  } else {
-    0
+  prove every id, change in compared.changes {
+    not change.is_empty() and any group in grouped { group.changes.has(id) }
   }
 
   Review {
-    passes: has_nothing_to_list and other_count == 0,
+    unexplained_count: compared.changes.size,
     missing: compared.missing,
     groups: grouped,
     overdue,
-    chosen_count: if conditions.is_empty() {
-      none
-    } else {
-      selection.count_chosen(run, conditions)
-    },
-    other_count,
   }
 }
 

@@ -2,6 +2,7 @@
 // numbered cases and figures, and calls none of the program's code.
 import decimal
 import random { Rng }
+import ./findings
 import ./outlines
 import ./report
 
@@ -162,26 +163,26 @@ test "reviews and approvals agree with a plain model" (seed: u32) {
     missing = approved.keys().filter(case => not rows.has(case))
     run = real_cases(rows, map)
     state = ledger.parse(saved)
-    found = of_run(run, map, state, today)
-    expect in_order(found.groups.flat_map(group => pieces_of(group))) == in_order(pieces)
-    expect found.groups.size == Set.of(pieces.map(piece => piece.title)).size
-    expect found.missing.sorted() == missing.sorted().map(case => "{case}")
-    expect found.passes == (pieces.is_empty() and missing.is_empty())
+    found = findings.of_run(run, map, state, today)
+    expect in_order(found.listed.groups.flat_map(group => pieces_of(group))) == in_order(pieces)
+    expect found.listed.groups.size == Set.of(pieces.map(piece => piece.title)).size
+    expect found.listed.missing.sorted() == missing.sorted().map(case => "{case}")
+    expect found.whole_run.passes == (pieces.is_empty() and missing.is_empty())
 
-    suspects = found.groups.map(group => {
+    suspects = found.listed.groups.map(group => {
       all_figures().filter(f => is_suspect(f, group.cause.title(), pieces)).map(f => "f{f}")
     })
 
     expect read_warnings(report.review_lines(found, run, map, state, by_origin: false)) == suspects
 
     var ids_left = List<Text>()
-    for group in found.groups {
+    for group in found.listed.groups {
       if rng.below(3) == 0 {
         ids_left.push(group.id)
         continue
       }
 
-      action = ledger.Action.accepted(found.approval(group.id, []))
+      action = ledger.Action.accepted(found.listed.approval(group.id, []))
       saved = ledger.appended(saved, ledger.Decision { on: today, by: "Ann", reason: "x", action })
       for piece in pieces.filter(piece => piece.title == group.cause.title()) {
         edit known = approved.get_or_insert(piece.case, rows[piece.case])
@@ -337,7 +338,7 @@ test "blocks and signatures agree with a plain model" (seed: u32) {
 
     map = model.plan.real_map()
     run = real_cases(model.rows, map)
-    (found, expected) = (of_run(run, map, state, today), model.blocks())
+    (found, expected) = (findings.of_run(run, map, state, today), model.blocks())
     lines = report.review_lines(found, run, map, state, by_origin: true)
     expect read_summaries(lines)
       == expected.map(((origin, listed)) => model.summary(origin, listed))
@@ -346,11 +347,11 @@ test "blocks and signatures agree with a plain model" (seed: u32) {
       var headings = lines.filter(line => line.starts_with("Origin "))
       at = rng.below(expected.size)
       heading = headings.remove(at)
-      block = blocks.named(heading.words().list()[1], found.groups, state.signatures)
+      block = blocks.named(heading.words().list()[1], found.listed.groups, state.signatures)
 
       // The hints go by the outline, which has to approve just the parts that the block does.
-      outline = outlines.of_groups(found.groups, state.signatures, map)[at]
-      expect outline.completed(found.groups) == block.completed()
+      outline = outlines.of_groups(found.listed.groups, state.signatures, map)[at]
+      expect outline.completed(found.listed.groups) == block.completed()
 
       state = applied(state, :signed(ledger.Signing { fulfils: [], tolerances: Map(), block }))
 
@@ -362,10 +363,16 @@ test "blocks and signatures agree with a plain model" (seed: u32) {
       }
 
       // Every other origin keeps its cases and its id.
-      after = report.review_lines(of_run(run, map, state, today), run, map, state, by_origin: true)
+      after = report.review_lines(
+        findings.of_run(run, map, state, today),
+        run,
+        map,
+        state,
+        by_origin: true,
+      )
       expect after.filter(line => line.starts_with("Origin ")) == headings
-    } else if rng.choice(found.groups) is some(group) {
-      state = applied(state, :accepted(found.approval(group.id, [])))
+    } else if rng.choice(found.listed.groups) is some(group) {
+      state = applied(state, :accepted(found.listed.approval(group.id, [])))
       for piece in model.pieces().filter(piece => piece.title == group.cause.title()) {
         model.approve(piece)
       }
@@ -401,16 +408,17 @@ test "narrowed reviews and decisions agree with a plain model" (seed: u32) {
     var narrow = copy model
     narrow.rows.retain((_, row) => low <= row.age <= high)
     (run, pieces, expected) = (real_cases(model.rows, map), narrow.pieces(), narrow.blocks())
-    found = of_run(run, map, state, today, selection.for_run(["age>={low}", "age<={high}"], run))
+    found =
+      findings.of_run(run, map, state, today, selection.for_run(["age>={low}", "age<={high}"], run))
     missing = model.approved.keys().filter(case => not model.rows.has(case))
-    expect in_order(found.groups.flat_map(group => pieces_of(group))) == in_order(pieces)
-    expect found.missing.sorted() == missing.sorted().map(case => "{case}")
-    expect found.passes == (model.pieces().is_empty() and missing.is_empty())
+    expect in_order(found.listed.groups.flat_map(group => pieces_of(group))) == in_order(pieces)
+    expect found.listed.missing.sorted() == missing.sorted().map(case => "{case}")
+    expect found.whole_run.passes == (model.pieces().is_empty() and missing.is_empty())
 
     // The warnings go by the whole run.
     lines = report.review_lines(found, run, map, state, by_origin: false)
     block_lines = report.review_lines(found, run, map, state, by_origin: true)
-    expect read_warnings(lines) == found.groups.map(group => {
+    expect read_warnings(lines) == found.listed.groups.map(group => {
       all_figures()
         .filter(
           f => changes.moves_in_any_case(group.changes, "f{f}")
@@ -436,7 +444,7 @@ test "narrowed reviews and decisions agree with a plain model" (seed: u32) {
 
     // The ids and the order are those of a run that has just the chosen cases.
     few = real_cases(narrow.rows, map)
-    alone = of_run(few, map, state, today)
+    alone = findings.of_run(few, map, state, today)
     for (by_origin, reported) in [(false, lines), (true, block_lines)] {
       expect headings_in(reported)
         == headings_in(report.review_lines(alone, few, map, state, by_origin))
@@ -445,14 +453,14 @@ test "narrowed reviews and decisions agree with a plain model" (seed: u32) {
     if expected.size > 0 and rng.below(3) > 0 {
       at = rng.below(expected.size)
       name = headings_in(block_lines)[at].words().list()[1]
-      block = blocks.named(name, found.groups, state.signatures)
+      block = blocks.named(name, found.listed.groups, state.signatures)
       state = applied(state, :signed(ledger.Signing { fulfils: [], tolerances: Map(), block }))
       for piece in expected[at].1 {
         model.signatures.push((expected[at].0, model.part(piece)))
         if model.unsigned(piece).is_empty() { model.approve(piece) }
       }
-    } else if rng.choice(found.groups) is some(group) {
-      state = applied(state, :accepted(found.approval(group.id, [])))
+    } else if rng.choice(found.listed.groups) is some(group) {
+      state = applied(state, :accepted(found.listed.approval(group.id, [])))
       for piece in pieces.filter(piece => piece.title == group.cause.title()) {
         model.approve(piece)
       }
@@ -464,11 +472,11 @@ test "narrowed reviews and decisions agree with a plain model" (seed: u32) {
 
 // Both of a run's reports, and all that accepting each of its blocks would save.
 fn as_reviewed(run: Cases, map: FigureMap, state: Ledger) -> (List<Text>, List<Block>) {
-  found = of_run(run, map, state, today)
+  found = findings.of_run(run, map, state, today)
   lines = report.review_lines(found, run, map, state, by_origin: false)
     + report.review_lines(found, run, map, state, by_origin: true)
   names = lines.filter_map(line => copy (try line.strip_prefix("Origin ")).cut(' ').0)
-  (lines, names.map(name => blocks.named(name, found.groups, state.signatures)))
+  (lines, names.map(name => blocks.named(name, found.listed.groups, state.signatures)))
 }
 
 test "a run is reviewed and signed as if its tolerated amounts hadn't moved" (seed: u32) {

@@ -33,7 +33,8 @@ pub fn count_chosen(run: Cases, conditions: [Condition]) -> Int {
   run.count((_, case) => is_chosen(case.inputs, conditions))
 }
 
-// A mistyped condition is refused, since a review of no cases would pass.
+// A mistyped condition is refused. It would list nothing, as if the cases it meant had no
+// differences.
 pub fn for_run(texts: [Text], run: Cases) -> List<Condition> fails Problem {
   // No condition is dropped, and some case meets them all.
   claim if succeeds {
