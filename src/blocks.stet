@@ -268,3 +268,17 @@ pub fn named(name: Str, open: [Group], signatures: Signatures) -> Block fails Pr
 
   block
 }
+
+// For each of a group's origins, how many of its parts have been signed for it.
+pub fn signed_counts(group: Group, signatures: Signatures) -> Map<Text, Int> {
+  :calculation(starts) = group.cause else return Map()
+  var counts = Map<Text, Int>()
+  for id, part in group.changes {
+    // A signature may be for a figure that was an origin only in an earlier map.
+    for origin in signatures.on(id, part) {
+      if starts.has(origin) { counts.increment(origin) }
+    }
+  }
+
+  counts
+}

@@ -5,9 +5,12 @@ import ./cases { Cases }
 import ./changes { are_close }
 import ./comparison { is_as_approved }
 import ./figures { FigureMap }
+import ./groups { Group }
 import ./ledger { Ledger }
+import ./outlines { Outline }
 import ./review { Review }
 import ./selection { Condition }
+import ./signatures { Signatures }
 import ./warnings { RunOrigins }
 
 // `listed` is the review of the chosen cases, which is the one that `show` and `accept` go by.
@@ -69,4 +72,32 @@ pub fn of_run(
 
   whole_run = verdict_on(review.of_run(run, map, ledger, today))
   Findings { whole_run, scope: :narrowed(selection.count_chosen(run, conditions)), listed }
+}
+
+// The blocks and the groups that a check lists. The groups can be large, so they aren't copied.
+pub data Contents { outlines: List<Outline>, group_positions: List<Int> }
+
+// With `by_origin`, a block for each origin takes the place of the "begins at" groups.
+pub fn contents(
+  open: [Group],
+  by_origin: Bool,
+  signatures: Signatures,
+  map: FigureMap,
+) -> Contents {
+  claim every at in result.group_positions { 0 <= at < open.size }
+  claim every at, group in open {
+    result.group_positions.has(at) == not (by_origin and group.cause is :calculation(_))
+  }
+
+  claim if by_origin {
+    identical(result.outlines, outlines.of_groups(open, signatures, map))
+  }
+
+  positions = List.filled_by(open.size, at => at)
+  if not by_origin { return Contents { outlines: [], group_positions: positions } }
+
+  Contents {
+    outlines: outlines.of_groups(open, signatures, map),
+    group_positions: positions.filter(at => open[at].cause is not :calculation(_)),
+  }
 }

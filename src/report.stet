@@ -7,7 +7,7 @@ import ./changes { Change, Move }
 import ./effects { Span, Tallies, Tally }
 import ./expectations { Awaited, Expectation }
 import ./figures { FigureMap }
-import ./findings { Findings }
+import ./findings { Contents, Findings }
 import ./fulfilment
 import ./groups { Group }
 import ./ledger { Action, Decision, Ledger, Signing }
@@ -16,11 +16,10 @@ import ./money { Dollars }
 import ./outlines { Outline }
 import ./quoting
 import ./signatures { Signatures }
-import ./warnings { RunOrigins }
 
 const max_cases_named = 8
 
-// With `by_origin`, a block for each origin takes the place of the "begins at" groups.
+// All that `check` prints.
 pub fn review_lines(
   found: Findings,
   run: Cases,
@@ -47,63 +46,63 @@ pub fn review_lines(
   claim result.last() is some(last)
     and last.starts_with(if found.whole_run.passes { "PASSED" } else { "FAILED" })
 
-  var lines = List<Text>()
-  if not found.listed.missing.is_empty() {
-    lines.push("Missing from this run ({found.listed.missing.size.with_noun("case")})")
-    for id in found.listed.missing { lines.push("  {quoting.name(id)}") }
-    lines.push("")
-  }
+  (listed, origins, inputs) = (found.listed, found.whole_run.origins, InputTable(run))
+  contents = findings.contents(listed.groups, by_origin, state.signatures, map)
 
-  inputs = InputTable(run)
-  origins = found.whole_run.origins
-  outlined: List<Outline> = if by_origin {
-    outlines.of_groups(found.listed.groups, state.signatures, map)
-  } else {
-    []
-  }
+  var lines = missing_lines(listed.missing)
+  for at, outline in contents.outlines {
+    invariant every done in contents.outlines[..at] { lines.has(outline_heading(done)) }
 
-  for at, outline in outlined {
-    invariant every done in outlined[..at] { lines.has(outline_heading(done)) }
-
-    lines += outline_summary(outline, found.listed.groups, inputs, map, origins)
-    lines += expectation_hints(state.expectations.open, outline.completed(found.listed.groups))
+    lines += outline_summary(outline, listed.groups, inputs, map)
+    lines += warning(origins.suspects_in_block(outline))
+    lines += expectation_hints(state.expectations.open, outline.completed(listed.groups))
     lines.push("")
   }
 
   spec with_blocks = lines
-  for at, group in found.listed.groups {
+  for at, position in contents.group_positions {
     invariant every line in with_blocks { lines.has(line) }
-    invariant every done in found.listed.groups[..at] {
-      is_replaced(done, by_origin) or lines.has(group_heading(done))
+    invariant every done in contents.group_positions[..at] {
+      lines.has(group_heading(listed.groups[done]))
     }
 
-    if is_replaced(group, by_origin) { continue }
-
-    lines += summary_lines(group, inputs, map)
-    lines += signature_lines(group, state.signatures)
+    group = listed.groups[position]
+    lines += group_summary(group, state.signatures, inputs, map)
     lines += warning(origins.suspects_in_group(group))
     lines += expectation_hints(state.expectations.open, group.changes)
     lines.push("")
   }
 
-  for awaited in found.listed.overdue {
-    invariant every line in with_blocks { lines.has(line) }
+  lines += overdue_lines(listed.overdue)
+  lines.push(verdict_line(found, contents, run.size))
+  lines
+}
 
+fn missing_lines(missing: [Text]) -> List<Text> {
+  claim every id in missing { result.has("  {quoting.name(id)}") }
+
+  if missing.is_empty() { return [] }
+
+  var lines: List<Text> = ["Missing from this run ({missing.size.with_noun("case")})"]
+  for id in missing { lines.push("  {quoting.name(id)}") }
+  lines.push("")
+  lines
+}
+
+fn overdue_lines(overdue: [Awaited]) -> List<Text> {
+  claim every awaited in overdue { result.has(overdue_heading(awaited.expected)) }
+
+  var lines = List<Text>()
+  for awaited in overdue {
     lines.push(overdue_heading(awaited.expected))
     lines.push("  {awaited.by}: {awaited.reason}")
     lines.push("")
   }
 
-  group_count = found.listed.groups.count(group => not is_replaced(group, by_origin))
-  lines.push(verdict_line(found, run.size, outlined.size, group_count))
   lines
 }
 
-fn is_replaced(group: Group, by_origin: Bool) -> Bool {
-  by_origin and group.cause is :calculation(_)
-}
-
-fn verdict_line(found: Findings, case_count: Int, origin_count: Int, group_count: Int) -> Text {
+fn verdict_line(found: Findings, contents: Contents, case_count: Int) -> Text {
   checked = match found.scope {
     :every_case => "{case_count.with_noun("case")} checked"
     :narrowed(chosen_count) =>
@@ -119,8 +118,8 @@ fn verdict_line(found: Findings, case_count: Int, origin_count: Int, group_count
 
   counts = [
     (found.listed.missing.size, "missing case"),
-    (origin_count, "unexplained origin"),
-    (group_count, "unexplained group"),
+    (contents.outlines.size, "unexplained origin"),
+    (contents.group_positions.size, "unexplained group"),
     (found.listed.overdue.size, "overdue change"),
   ]
   failures = counts.filter(((count, _)) => count > 0).map(((count, noun)) => count.with_noun(noun))
@@ -131,13 +130,19 @@ fn group_heading(group: Group) -> Text {
   "Group {group.id}: {group.cause.title()} ({group.changes.size.with_noun("case")})"
 }
 
-fn summary_lines(group: Group, inputs: InputTable, map: FigureMap) -> List<Text> {
+fn group_summary(
+  group: Group,
+  signatures: Signatures,
+  inputs: InputTable,
+  map: FigureMap,
+) -> List<Text> {
   claim result.has(group_heading(group))
 
   heading: List<Text> = [group_heading(group)]
   heading
     + member_lines(group.changes, inputs)
     + indented_table(figure_rows(effects.of_group(group), map), [:left, :right])
+    + count_lines("Signed for", blocks.signed_counts(group, signatures))
 }
 
 // The keys of `members` are the cases' ids.
@@ -186,7 +191,6 @@ fn outline_summary(
   open: [Group],
   inputs: InputTable,
   map: FigureMap,
-  origins: RunOrigins,
 ) -> List<Text> {
   claim result.has(outline_heading(outline))
 
@@ -198,20 +202,6 @@ fn outline_summary(
     + member_lines(outline.places, inputs)
     + indented_table(figure_rows(outline.effects.alone, map) + shared_rows, [:left, :right])
     + count_lines("Meets", outline.meetings(open))
-    + warning(origins.suspects_in_block(outline))
-}
-
-fn signature_lines(group: Group, signatures: Signatures) -> List<Text> {
-  :calculation(starts) = group.cause else return []
-  var counts = Map<Text, Int>()
-  for id, part in group.changes {
-    // A signature may be for a figure that was an origin only in an earlier map.
-    for origin in signatures.on(id, part) {
-      if starts.has(origin) { counts.increment(origin) }
-    }
-  }
-
-  count_lines("Signed for", counts)
 }
 
 fn count_lines(words: Str, cases_by_origin: Map<Text, Int>) -> List<Text> {
