@@ -49,6 +49,25 @@ fn Approval.matches_id(self) -> Bool {
 // approve a part that no decision did. `fulfils` and `tolerances` are as in an Approval.
 pub data Signing { fulfils: List<Int>, tolerances: Tolerances, block: Block }
 
+// Whether it approves or signs anything for this case.
+pub spec fn Action.covers(self, id: Text) -> Bool {
+  match self {
+    :accepted(approval) => approval.changes.has(id)
+    :signed(signing) => signing.block.parts.has(id)
+    :expected(_) | :withdrew(_) | :tolerated(_, _) => false
+  }
+}
+
+// It accepts a group or an origin, with just these expected changes and tolerances.
+pub spec fn Action.records(self, fulfils: [Int], tolerances: Tolerances) -> Bool {
+  match self {
+    :accepted(approval) =>
+      approval.fulfils == fulfils and identical(approval.tolerances, tolerances)
+    :signed(signing) => signing.fulfils == fulfils and identical(signing.tolerances, tolerances)
+    :expected(_) | :withdrew(_) | :tolerated(_, _) => false
+  }
+}
+
 // Whether it names this expected change as fulfilled or withdrawn.
 spec fn Action.closes(self, number: Int) -> Bool {
   match self {

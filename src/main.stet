@@ -10,7 +10,7 @@ import ./cases { Cases }
 import ./expectations { Expectation }
 import ./figures { FigureMap }
 import ./findings
-import ./ledger { Action, Approval, Decision, Ledger, Signing, Words }
+import ./ledger { Action, Decision, Ledger, Words }
 import ./problem { Problem }
 import ./report
 import ./review { chooses }
@@ -271,7 +271,8 @@ fn show(options: Options, run_path: Path, name: Str, request: Show) {
   }
 }
 
-fn accept(options: Options, run_path: Path, group_id: Str, request: Accept) {
+// `name` is a group's id, or ORIGIN:ID.
+fn accept(options: Options, run_path: Path, name: Str, request: Accept) {
   claim before review.of_run(run, map, state, _, conditions) {
     are_loaded(run, map, options, run_path)
       and last ledger.parse returned parsed
@@ -279,63 +280,20 @@ fn accept(options: Options, run_path: Path, group_id: Str, request: Accept) {
       and identical(conditions, selection.for_run(request.conditions, run))
   }
 
-  // What's saved is just the group that has this id, in a review against the ledger as it stands.
-  claim before ledger.appended(saved, decision) {
-    last ledger.parse(saved) returned _
-      and last review.of_run returned found
-      and decision.action is :accepted(approval)
-      and identical(approval.changes, found.group(group_id).changes)
-      and approval.fulfils == request.fulfils
-  }
-
-  // It approves nothing for a case that wasn't chosen.
-  claim before ledger.appended(_, decision) {
-    last review.of_run(run, _, _, _, conditions) returned _
-      and decision.action is :accepted(approval)
-      and every id, _ in approval.changes { chooses(conditions, run, id) }
-  }
-
-  // With it go the map's tolerances for the figures that have none on record.
-  claim before ledger.appended(_, decision) {
-    last review.of_run(_, map, state) returned _
-      and decision.action is :accepted(approval)
-      and identical(approval.tolerances, map.tolerances_not_in(state.tolerances))
-  }
-
-  map = load_map(options.figures_path())
-  (run, date) = (load_run(run_path, map), today())
-  conditions = selection.for_run(request.conditions, run)
-  record(options, request.reason, state => {
-    map.check_within(state.tolerances)
-    approval = review.of_run(run, map, state, date, conditions).approval(group_id, request.fulfils)
-    :accepted(Approval { ..approval, tolerances: map.tolerances_not_in(state.tolerances) })
-  })
-}
-
-fn accept_origin(options: Options, run_path: Path, name: Str, request: Accept) {
-  claim before review.of_run(run, map, state, _, conditions) {
-    are_loaded(run, map, options, run_path)
-      and last ledger.parse returned parsed
-      and identical(parsed, state)
-      and identical(conditions, selection.for_run(request.conditions, run))
-  }
-
-  // What's saved is just the block that's named, in a review against the ledger as it stands, with
-  // the map's tolerances for the figures that have none on record.
+  // What's saved is just the group or the block that's named, in a review against the ledger as it
+  // stands, with the map's tolerances for the figures that have none on record.
   claim before ledger.appended(saved, decision) {
     last ledger.parse(saved) returned _
       and last review.of_run(_, map, state) returned found
-      and decision.action is :signed(signing)
-      and identical(signing.block, blocks.named(name, found.groups, state.signatures))
-      and signing.fulfils == request.fulfils
-      and identical(signing.tolerances, map.tolerances_not_in(state.tolerances))
+      and found.is_accepted_by(decision.action, name, state.signatures)
+      and decision.action.records(request.fulfils, map.tolerances_not_in(state.tolerances))
   }
 
   // It approves or signs nothing for a case that wasn't chosen.
   claim before ledger.appended(_, decision) {
-    last review.of_run(run, _, _, _, conditions) returned _
-      and decision.action is :signed(signing)
-      and every id, _ in signing.block.parts { chooses(conditions, run, id) }
+    last review.of_run(run, _, _, _, conditions) returned _ and every id: Text {
+      if decision.action.covers(id) { chooses(conditions, run, id) }
+    }
   }
 
   map = load_map(options.figures_path())
@@ -344,11 +302,12 @@ fn accept_origin(options: Options, run_path: Path, name: Str, request: Accept) {
   record(options, request.reason, state => {
     map.check_within(state.tolerances)
     found = review.of_run(run, map, state, date, conditions)
-    :signed(Signing {
-      fulfils: request.fulfils,
-      tolerances: map.tolerances_not_in(state.tolerances),
-      block: blocks.named(name, found.groups, state.signatures),
-    })
+    found.acceptance(
+      name,
+      state.signatures,
+      request.fulfils,
+      map.tolerances_not_in(state.tolerances),
+    )
   })
 }
 
@@ -422,10 +381,8 @@ fn perform(options: Options) -> Outcome {
 
   match options.command {
     :check(run, request) => return check(options, run.path(), request)
-    :show(run, group, request) => show(options, run.path(), group, request)
-    :accept(run, name, request) if blocks.is_name(name) =>
-      accept_origin(options, run.path(), name, request)
-    :accept(run, group, request) => accept(options, run.path(), group, request)
+    :show(run, name, request) => show(options, run.path(), name, request)
+    :accept(run, name, request) => accept(options, run.path(), name, request)
     :expect_change(figure, request) => expect_change(options, figure, request)
     :withdraw(number, request) => record(options, request.reason, _ => :withdrew(number))
     :tolerate(figure, request) => tolerate(options, figure, request)

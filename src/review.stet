@@ -6,9 +6,9 @@ import ./cases { Cases }
 import ./changes { Change, are_close }
 import ./comparison { is_as_approved }
 import ./expectations { Awaited }
-import ./figures { FigureMap }
+import ./figures { FigureMap, Tolerances }
 import ./groups { Group }
-import ./ledger { Approval, Ledger }
+import ./ledger { Action, Approval, Ledger, Signing }
 import ./problem { Problem }
 import ./selection { Condition, is_chosen }
 import ./signatures { Signatures }
@@ -288,15 +288,38 @@ pub fn Review.group(self, id: Str) -> Group fails Problem {
   }
 }
 
-pub fn Review.approval(self, group_id: Str, fulfils: List<Int>) -> Approval fails Problem {
-  // An approval has just what `show` lists for that id.
-  claim succeeds == (@group(group_id) succeeds)
+// The action has just what `show` lists for that name.
+pub spec fn Review.is_accepted_by(self, action: Action, name: Str, signatures: Signatures) -> Bool {
+  if blocks.is_name(name) {
+    action is :signed(signing)
+      and blocks.named(name, @groups, signatures) returns block
+      and identical(signing.block, block)
+  } else {
+    action is :accepted(approval)
+      and approval.group == name
+      and @group(name) returns group
+      and identical(approval.changes, group.changes)
+  }
+}
+
+// The action that approves the group with this id, or signs the block that's named ORIGIN:ID.
+pub fn Review.acceptance(
+  self,
+  name: Str,
+  signatures: Signatures,
+  fulfils: List<Int>,
+  tolerances: Tolerances,
+) -> Action fails Problem {
+  claim if not blocks.is_name(name) { succeeds == (@group(name) succeeds) }
   claim if succeeds {
-    result.group == group_id
-      and result.fulfils == fulfils
-      and identical(result.changes, @group(group_id).changes)
+    @is_accepted_by(result, name, signatures) and result.records(fulfils, tolerances)
   }
 
-  group = @group(group_id)
-  Approval { group: group.id, title: group.cause.title(), fulfils, changes: group.changes }
+  if blocks.is_name(name) {
+    return :signed(Signing { fulfils, tolerances, block: blocks.named(name, @groups, signatures) })
+  }
+
+  group = @group(name)
+  title = group.cause.title()
+  :accepted(Approval { group: group.id, title, fulfils, tolerances, changes: group.changes })
 }

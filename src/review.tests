@@ -182,7 +182,7 @@ test "reviews and approvals agree with a plain model" (seed: u32) {
         continue
       }
 
-      action = ledger.Action.accepted(found.listed.approval(group.id, []))
+      action = found.listed.acceptance(group.id, state.signatures, [], Map())
       saved = ledger.appended(saved, ledger.Decision { on: today, by: "Ann", reason: "x", action })
       for piece in pieces.filter(piece => piece.title == group.cause.title()) {
         edit known = approved.get_or_insert(piece.case, rows[piece.case])
@@ -372,7 +372,7 @@ test "blocks and signatures agree with a plain model" (seed: u32) {
       )
       expect after.filter(line => line.starts_with("Origin ")) == headings
     } else if rng.choice(found.listed.groups) is some(group) {
-      state = applied(state, :accepted(found.listed.approval(group.id, [])))
+      state = applied(state, found.listed.acceptance(group.id, state.signatures, [], Map()))
       for piece in model.pieces().filter(piece => piece.title == group.cause.title()) {
         model.approve(piece)
       }
@@ -460,7 +460,7 @@ test "narrowed reviews and decisions agree with a plain model" (seed: u32) {
         if model.unsigned(piece).is_empty() { model.approve(piece) }
       }
     } else if rng.choice(found.listed.groups) is some(group) {
-      state = applied(state, :accepted(found.listed.approval(group.id, [])))
+      state = applied(state, found.listed.acceptance(group.id, state.signatures, [], Map()))
       for piece in pieces.filter(piece => piece.title == group.cause.title()) {
         model.approve(piece)
       }
@@ -488,7 +488,7 @@ test "a run is reviewed and signed as if its tolerated amounts hadn't moved" (se
   plan = random_plan(edit rng)
   map = plan.real_map()
   first = of_run(real_cases(before, map), map, Ledger(), today)
-  state = applied(Ledger(), :accepted(first.approval(first.groups[0].id, [])))
+  state = applied(Ledger(), first.acceptance(first.groups[0].id, Signatures(), [], Map()))
 
   var noisy = copy before, quiet = copy before
   for case, was in before {
