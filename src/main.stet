@@ -14,7 +14,7 @@ import ./ledger { Action, Decision, Ledger, Words }
 import ./problem { Problem }
 import ./report
 import ./review { chooses }
-import ./selection
+import ./selection { Condition }
 
 // Compares a calculator's results with the approved ones, and sorts the differences into groups.
 data Options {
@@ -123,12 +123,6 @@ spec fn are_loaded(run: Cases, map: FigureMap, options: Options, run_path: Path)
     }
 }
 
-spec fn is_loaded(state: Ledger, options: Options) -> Bool {
-  any load_ledger(path) returned loaded {
-    path == options.ledger_path() and identical(loaded, state)
-  }
-}
-
 // There's no ledger until the first decision. Without one every case is new, so no run passes.
 fn load_ledger(path: Path) -> Ledger {
   claim before io.read(from) { from == path }
@@ -199,26 +193,50 @@ fn print(lines: [Text]) {
   for line in lines { Console.print(printf.replace_control_chars(line)) }
 }
 
+// All that `check` and `show` review.
+data Loaded {
+  run: Cases,
+  map: FigureMap,
+  state: Ledger,
+  date: time.Date,
+  conditions: List<Condition>,
+}
+
+// It has the files that the command line names, today's date, and just the conditions that were
+// given.
+spec fn Loaded.is_for(self, options: Options, run_path: Path, condition_texts: [Text]) -> Bool {
+  are_loaded(@run, @map, options, run_path)
+    and (any load_ledger(path) returned state {
+      path == options.ledger_path() and identical(state, @state)
+    })
+    and (any today returned date { date == @date })
+    and selection.for_run(condition_texts, @run) returns conditions
+    and identical(conditions, @conditions)
+}
+
+fn load_for_review(options: Options, run_path: Path, condition_texts: [Text]) -> Loaded {
+  map = load_map(options.figures_path())
+  (run, state) = (load_run(run_path, map), load_ledger(options.ledger_path()))
+  map.check_within(state.tolerances)
+  (date, conditions) = (today(), selection.for_run(condition_texts, run))
+  Loaded { run, map, state, date, conditions }
+}
+
 fn check(options: Options, run_path: Path, request: Check) -> Outcome {
   claim if succeeds {
     last findings.of_run returned found and (result.exit_code == 0) == found.whole_run.passes
   }
 
-  // That review is of the run, map and ledger that were loaded, as of today.
-  claim before findings.of_run(run, map, state, date) {
-    are_loaded(run, map, options, run_path) and is_loaded(state, options) and today returned date
+  // Those findings are of just what was loaded for this command.
+  claim before findings.of_run(run, map, state, date, conditions) {
+    Loaded { run, map, state, date, conditions }.is_for(options, run_path, request.conditions)
   }
 
-  // It's narrowed by the conditions that were given, and by no others.
-  claim before findings.of_run(run, _, _, _, conditions) {
-    identical(conditions, selection.for_run(request.conditions, run))
-  }
-
-  // It's the one that's reported, too.
+  // They're the ones that are reported, too.
   claim before report.review_lines(reported, _, _, state, by_origin) {
-    last findings.of_run returned found
+    last findings.of_run(_, _, reviewed) returned found
       and identical(reported, found)
-      and is_loaded(state, options)
+      and identical(state, reviewed)
       and by_origin == request.by_origin
   }
 
@@ -226,19 +244,16 @@ fn check(options: Options, run_path: Path, request: Check) -> Outcome {
     last report.review_lines returned lines and last print(printed) returned _ and printed == lines
   }
 
-  map = load_map(options.figures_path())
-  (run, state) = (load_run(run_path, map), load_ledger(options.ledger_path()))
-  map.check_within(state.tolerances)
-  found = findings.of_run(run, map, state, today(), selection.for_run(request.conditions, run))
+  Loaded { run, map, state, date, conditions } =
+    load_for_review(options, run_path, request.conditions)
+  found = findings.of_run(run, map, state, date, conditions)
   print(report.review_lines(found, run, map, state, request.by_origin))
   if found.whole_run.passes { :done } else { :run_failed }
 }
 
 fn show(options: Options, run_path: Path, name: Str, request: Show) {
-  claim before review.of_run(run, map, state, _, conditions) {
-    are_loaded(run, map, options, run_path)
-      and is_loaded(state, options)
-      and identical(conditions, selection.for_run(request.conditions, run))
+  claim before review.of_run(run, map, state, date, conditions) {
+    Loaded { run, map, state, date, conditions }.is_for(options, run_path, request.conditions)
   }
 
   // It prints all of the group or the block that's named.
@@ -260,10 +275,9 @@ fn show(options: Options, run_path: Path, name: Str, request: Show) {
       }
   }
 
-  map = load_map(options.figures_path())
-  (run, state) = (load_run(run_path, map), load_ledger(options.ledger_path()))
-  map.check_within(state.tolerances)
-  found = review.of_run(run, map, state, today(), selection.for_run(request.conditions, run))
+  Loaded { run, map, state, date, conditions } =
+    load_for_review(options, run_path, request.conditions)
+  found = review.of_run(run, map, state, date, conditions)
   if blocks.is_name(name) {
     print(report.block_lines(blocks.named(name, found.groups, state.signatures)))
   } else {
@@ -332,23 +346,24 @@ fn tolerate(options: Options, figure: Str, request: Tolerate) {
   record(options, request.reason, _ => :tolerated(figure, map.tolerance(figure)))
 }
 
-fn history(path: Path) {
+// Returns what `describe` says of each decision, and where they leave things.
+fn read_history(path: Path, describe: fn(Decision) -> List<Text>) -> (List<Text>, Ledger) {
   saved = io.read(path)
   var lines = List<Text>()
-  state = ledger.replay(saved, decision => lines += report.decision_lines(decision)) catch e {
+  state = ledger.replay(saved, decision => lines += describe(decision)) catch e {
     fail in_file(path, e)
   }
 
+  (lines, state)
+}
+
+fn history(path: Path) {
+  (lines, state) = read_history(path, report.decision_lines)
   print(lines + report.open_expectation_lines(state.expectations.open))
 }
 
 fn case_history(path: Path, id: Str) {
-  saved = io.read(path)
-  var lines = List<Text>()
-  _ = ledger.replay(saved, decision => lines += report.case_history_lines(decision, id)) catch e {
-    fail in_file(path, e)
-  }
-
+  (lines, _) = read_history(path, decision => report.case_history_lines(decision, id))
   if lines.is_empty() {
     fail Problem { message: "case {id} has never been approved" }
   }
