@@ -4,12 +4,16 @@ import server/scenarios {
   CommandResult, check_all_or_nothing, check_concurrent, read_file, run_command, write_file,
 }
 import ./samples { map_text, run_header }
+import ./scenes/fixtures {
+  approve_whole, before_rise, fee_block, fee_of_b, many, many_ids, mixed_b, mixed_before,
+  mixed_header, older_ledger, rise_header, saved_afterthoughts, second_run, status_header,
+  status_rows, tax_block, tax_of_b, whole_rise, with_doubled_tax, with_first_run_approved,
+  with_guarantee_rise, with_mixed_changes, with_written_ledger, write_grid, young_rise,
+}
 
-const first_run = "A,60,100,15,5,80\nB,70,2000,300,5,1695\nC,80,100,15,,85\n"
+pub const first_run = "A,60,100,15,5,80\nB,70,2000,300,5,1695\nC,80,100,15,,85\n"
 
-fn write_run(rows: Str) { write_file("run.csv", run_header + rows) }
-
-fn with_tool(scene: fn()) {
+pub fn with_tool(scene: fn()) {
   scenarios.run(
     main,
     autostart: false,
@@ -22,28 +26,47 @@ fn with_tool(scene: fn()) {
   )
 }
 
-fn refused(message: Str) -> CommandResult {
-  CommandResult { exit_code: 2, stderr: "signoff: {message}\n" }
+pub fn write_run(rows: Str) { write_file("run.csv", run_header + rows) }
+
+pub fn saved_ledger() -> Text {
+  read_file("approvals.jsonl") else panic("a decision was saved")
 }
 
-fn failed(report: Str) -> CommandResult { CommandResult { exit_code: 1, stdout: "{report}\n" } }
-
-fn group_ids(run: Str = "run.csv") -> List<Text> {
-  report = run_command("check {run}").stdout
-  report.lines().filter_map(line => copy (try line.strip_prefix("Group ")).cut(':').0)
-}
-
-fn succeed(command: Str) -> Text {
+pub fn succeed(command: Str) -> Text {
   result = run_command(command)
   expect result.exit_code == 0 and result.stderr == ""
   result.stdout
 }
 
-fn with_first_run_approved(scene: fn()) {
-  with_tool(() => {
-    _ = succeed("accept run.csv {group_ids()[0]} --reason 'Checked by hand'")
-    scene()
-  })
+pub fn failed(report: Str) -> CommandResult { CommandResult { exit_code: 1, stdout: "{report}\n" } }
+
+pub fn refused(message: Str) -> CommandResult {
+  CommandResult { exit_code: 2, stderr: "signoff: {message}\n" }
+}
+
+pub fn group_ids(run: Str = "run.csv") -> List<Text> {
+  report = run_command("check {run}").stdout
+  report.lines().filter_map(line => copy (try line.strip_prefix("Group ")).cut(':').0)
+}
+
+pub fn block_names(run: Str = "run.csv") -> List<Text> {
+  report = run_command("check {run} --by-origin").stdout
+  report.lines().filter_map(line => copy (try line.strip_prefix("Origin ")).cut(' ').0)
+}
+
+// Accepts an origin, and returns how many of its parts were approved and left waiting.
+pub fn sign(run: Str, name: Str) -> Text {
+  confirmation = succeed("accept {run} {name} --reason x")
+  confirmation.trim().cut_text("), ").1 else panic("the counts come last")
+}
+
+// Returns the lines that `decide` adds to the ledger, and takes them out again.
+pub fn on_a_branch(decide: fn()) -> Text {
+  base = saved_ledger()
+  decide()
+  added: Text = saved_ledger()[base.size..]
+  write_file("approvals.jsonl", base)
+  added
 }
 
 test "before any approval, every case is new" with scenarios {
@@ -89,9 +112,6 @@ test "a case's id or a reason can't forge a line of the report" with scenarios {
     expect run_command("check run.csv").stdout.contains("ann: A\u{fffd}PASSED\u{fffd}[8m\n")
   })
 }
-
-// The tax changes in A and B, and C gains a fee.
-const second_run = "A,60,100,16,5,79\nB,70,2000,320,5,1675\nC,80,100,15,2,83\n"
 
 test "groups are accepted separately, and later checks show only what's left" with scenarios {
   with_first_run_approved(() => {
@@ -362,19 +382,6 @@ test "a reviewer is warned when one change may hide another" with scenarios {
   })
 }
 
-// These are more than any list in a report would be cut down to.
-const many = 150
-
-fn many_ids() -> List<Text> { List.filled_by(many, number => "M{number.zero_pad(3)}") }
-
-// Each number names a figure, whose amount is 1.25, and an input, whose value is the case's id.
-fn write_grid(ids: [Text], numbers: [Text]) {
-  write_file("figures.csv", "figure,fed_by,tolerance\n" + numbers.map(n => "f{n},,\n").join(""))
-  header = numbers.map(n => ",i{n},f{n}").join("")
-  rows = ids.map(id => id + ",{id},1.25".repeat(numbers.size))
-  write_file("run.csv", "case{header}\n{rows.join("\n")}")
-}
-
 test "show lists a long or a wide group to its end" with scenarios {
   (ids, columns) = each((many_ids(), 2), (many_ids().filter(id => id < "M002"), many))
   with_tool(() => {
@@ -519,22 +526,6 @@ test "show gives the old value of each of many inputs and amounts" with scenario
   })
 }
 
-// In after.csv, a bug doubles A's tax. In grown.csv, it also reaches B, whose age has changed, and
-// the new case C.
-fn with_doubled_tax(scene: fn()) {
-  with_tool(() => {
-    write_file("figures.csv", "figure,fed_by,tolerance\ntax,,0.02\nfee,,\n")
-    write_file("wide.csv", "figure,fed_by,tolerance\ntax,,20\nfee,,\n")
-    write_file("before.csv", "case,age,tax,fee\nA,60,15,5\nB,61,15,5\n")
-    write_file("after.csv", "case,age,tax,fee\nA,60,30,5\nB,61,15,5\n")
-    write_file("grown.csv", "case,age,tax,fee\nA,60,30,5\nB,62,30,5\nC,63,30,5\n")
-    group = "e07bcd4415f10cfe81aa44838f566202"
-    expect succeed("accept before.csv {group} --by Ann --reason 'Matches the workbook'")
-      == "Accepted group {group}: new cases (2 cases)\n"
-    scene()
-  })
-}
-
 test "a wider tolerance is refused until a reviewer approves it" with scenarios {
   with_doubled_tax(() => {
     (saved, new_case) = (read_file("approvals.jsonl"), group_ids("grown.csv")[2])
@@ -580,16 +571,6 @@ test "tolerate records the map's tolerance, and history lists it" with scenarios
 
       """
   })
-}
-
-// A line that approves A and B as in before.csv, from before tolerances were recorded.
-fn older_ledger(group: Str) -> Text {
-  moves = `"moves":{"tax":{"now":15.00},"fee":{"now":5.00}}`
-  `{"on":"2026-07-01","by":"Ann","reason":"Matches the workbook","action":{"accepted":{"group":"`
-    + group
-    + `","title":"new cases","fulfils":[],"changes":{`
-    + (`"A":{"inputs":{"age":"60"},` + moves + "},")
-    + (`"B":{"inputs":{"age":"61"},` + moves + "}}}}}\n")
 }
 
 // The tolerances are in cents. The map also has pay, so that it's never empty.
@@ -745,41 +726,6 @@ test "no command uses the default map or ledger when others are named" with scen
   })
 }
 
-const mixed_header = "case,account,insured,tax,net,fee,balance\n"
-
-const mixed_before = """
-  A,accumulation,no,15,85,5,80
-  B,accumulation,yes,15,85,5,80
-  C,pension,yes,0,100,5,95
-  D,pension,no,0,100,5,95
-  E,accumulation,no,30,170,5,165
-  """
-
-const mixed_after = """
-  A,accumulation,no,18,82,5,77
-  B,accumulation,yes,18,82,6,76
-  C,pension,yes,0,100,6,94
-  D,pension,no,0,100,5,95
-  E,accumulation,no,36,164,5,159
-  """
-
-const tax_block = "tax:7aa53019bbc1df577cee0fce11b3c88a"
-const fee_block = "fee:5c97b14fc404ed9f0b8e95d629ca0a4c"
-
-// In after.csv the tax rises in A, B and E, and the fee in B and C. In other.csv, B's balance is a
-// cent higher than that, D is missing and F is new.
-fn with_mixed_changes(scene: fn()) {
-  with_tool(() => {
-    write_file("figures.csv", "figure,fed_by,tolerance\ntax,,\nnet,tax,\nfee,,\nbalance,net fee,\n")
-    write_file("run.csv", mixed_header + mixed_before)
-    write_file("after.csv", mixed_header + mixed_after)
-    other = mixed_after.replace("D,pension,no,0,100,5,95", "F,pension,no,0,50,5,45")
-    write_file("other.csv", mixed_header + other.replace(",76", ",76.01"))
-    _ = succeed("accept run.csv {group_ids()[0]} --reason 'Matches the workbook'")
-    scene()
-  })
-}
-
 test "a check by origin has a block for each origin" with scenarios {
   with_mixed_changes(() => {
     expect succeed("check run.csv --by-origin") == "PASSED: 5 cases checked, nothing to explain.\n"
@@ -842,11 +788,6 @@ test "show lists each of an origin's parts in full" with scenarios {
   })
 }
 
-fn block_names(run: Str = "run.csv") -> List<Text> {
-  report = run_command("check {run} --by-origin").stdout
-  report.lines().filter_map(line => copy (try line.strip_prefix("Origin ")).cut(' ').0)
-}
-
 test "a stale id, or a figure that has no block, is refused" with scenarios {
   with_mixed_changes(() => {
     id = block_names("other.csv")[1].replace("fee:", "")
@@ -873,12 +814,6 @@ test "an origin's name may have a colon" with scenarios {
   })
 }
 
-// Accepts an origin, and returns how many of its parts were approved and left waiting.
-fn sign(run: Str, name: Str) -> Text {
-  confirmation = succeed("accept {run} {name} --reason x")
-  confirmation.trim().cut_text("), ").1 else panic("the counts come last")
-}
-
 test "a part is approved once each of its origins has been signed" with scenarios {
   with_mixed_changes(() => {
     expect succeed("accept after.csv {fee_block} --by Bo --reason 'The insured pay a dollar more'")
@@ -894,16 +829,6 @@ test "a part is approved once each of its origins has been signed" with scenario
     expect succeed("check after.csv --by-origin")
       == "PASSED: 5 cases checked, nothing to explain.\n"
   })
-}
-
-// Only B changes, in both its tax and its fee.
-const mixed_b = mixed_before.replace("yes,15,85,5,80", "yes,18,82,6,76")
-const fee_of_b = "fee:02014655c2a7ab4f676af5e63946f0f1"
-const tax_of_b = "tax:02014655c2a7ab4f676af5e63946f0f1"
-
-fn approve_whole(rows: Str) {
-  write_file("run.csv", mixed_header + rows)
-  _ = succeed("accept run.csv {group_ids()[0]} --reason x")
 }
 
 test "a signature stays ended when its case goes back to how it was" with scenarios {
@@ -1072,19 +997,6 @@ test "history gives each origin's decision, and what it left a part waiting for"
   })
 }
 
-fn saved_ledger() -> Text {
-  read_file("approvals.jsonl") else panic("a decision was saved")
-}
-
-// Returns the lines that `decide` adds to the ledger, and takes them out again.
-fn on_a_branch(decide: fn()) -> Text {
-  base = saved_ledger()
-  decide()
-  added: Text = saved_ledger()[base.size..]
-  write_file("approvals.jsonl", base)
-  added
-}
-
 test "a merge that leaves a part fully signed lists it under its first origin" with scenarios {
   with_mixed_changes(() => {
     fee = on_a_branch(() => { _ = sign("after.csv", fee_block) })
@@ -1211,41 +1123,6 @@ test "two reviewers who sign at once act as if they took turns" with scenarios {
 test "whatever fails, an origin is signed in all of its parts or in none" with scenarios {
   with_mixed_changes(() => {
     check_all_or_nothing("accept after.csv {fee_block} --reason x", reads: ["check after.csv"])
-  })
-}
-
-const rise_header = "case,account,age,salary,employer,tax,fee,balance\n"
-
-const before_rise = """
-  A,accumulation,40,1000,115,17.25,5,92.75
-  B,accumulation,64,2000,230,34.50,5,190.50
-  C,accumulation,65,1000,115,17.25,5,92.75
-  D,pension,100,,,0,5,495
-  E,inactive,66,,,0,5,95
-  """
-
-const after_rise = """
-  A,accumulation,40,1000,120,18,5,97
-  B,accumulation,64,2000,240,36,6,198
-  C,accumulation,65,1000,120,36,5,79
-  D,pension,100,,,0,6,494
-  E,inactive,66,,,2,5,93
-  """
-
-const whole_rise = "employer:5864ee2fd736699927ad06af8c34e723"
-const young_rise = "employer:90f45822342afbbff1a7e92e8050c4f3"
-
-// The employer's contribution rises, the fee rises in B and D, and the tax is wrong from age 65.
-fn with_guarantee_rise(scene: fn()) {
-  with_tool(() => {
-    write_file(
-      "figures.csv",
-      "figure,fed_by,tolerance\nemployer,,\ntax,employer,\nfee,,\nbalance,employer tax fee,\n",
-    )
-    write_file("before.csv", rise_header + before_rise)
-    write_file("after.csv", rise_header + after_rise)
-    _ = succeed("accept before.csv e71b61d1b4cf773de4437570d1bb618f --reason Workbook")
-    scene()
   })
 }
 
@@ -1617,39 +1494,6 @@ test "--fulfils is offered and allowed just where the calculator changed a figur
     }
 
     expect fulfilled == if is_recalculated { 2 } else { 0 }  // Its group can, and so can its block.
-  })
-}
-
-const saved_approval = `{"on":"2026-07-01","by":"Ann","reason":"Matches the workbook","action":`
-  + `{"accepted":{"group":"795c47b67800fcc65d4afeb0a47bf501","title":"new cases","fulfils":[],`
-  + `"tolerances":{"tax":0.02,"fee":0.00,"net":0.00},"changes":{`
-  + `"A":{"inputs":{"age":"60","status":"single"},`
-  + `"moves":{"tax":{"now":15.00},"fee":{"now":5.00},"net":{"now":80.00}}},`
-  + `"B":{"inputs":{"age":"70","status":"married"},`
-  + `"moves":{"tax":{"now":15.00},"net":{"now":85.00}}},`
-  + `"C":{"inputs":{"age":"80","status":"single"},`
-  + `"moves":{"tax":{"now":15.00},"fee":{"now":5.00},"net":{"now":80.00}}}}}}}`
-
-const saved_expectation = `{"on":"2026-07-02","by":"Ann","reason":"Tax rises to 18%","action":`
-  + `{"expected":{"number":1,"figure":"tax","due":"2099-07-01"}}}`
-
-const saved_afterthoughts: List<Text> = [
-  `{"on":"2026-07-03","by":"Bo","reason":"A new fee","action":`
-    + `{"expected":{"number":2,"figure":"fee","due":"2099-01-01"}}}`,
-  `{"on":"2026-07-04","by":"Bo","reason":"Postponed","action":{"withdrew":2}}`,
-  `{"on":"2026-07-05","by":"Cy","reason":"Net is exact","action":{"tolerated":["net",0.00]}}`,
-]
-
-const status_header = "case,age,status,tax,fee,net\n"
-const status_rows = "A,60,single,15,5,80\nB,70,married,15,,85\nC,80,single,15,5,80\n"
-
-// The ledger is written out as it's saved. It approves `status_rows`, expects the tax to rise, and
-// then has the `later` lines.
-fn with_written_ledger(later: [Text], scene: fn()) {
-  with_tool(() => {
-    write_file("figures.csv", "figure,fed_by,tolerance\ntax,,0.02\nfee,,\nnet,tax fee,\n")
-    write_file("approvals.jsonl", "{saved_approval}\n{saved_expectation}\n{later.join("\n")}\n")
-    scene()
   })
 }
 
