@@ -32,6 +32,8 @@ pub fn saved_ledger() -> Text {
   read_file("approvals.jsonl") else panic("a decision was saved")
 }
 
+pub fn write_ledger(lines: Str) { write_file("approvals.jsonl", lines) }
+
 pub fn succeed(command: Str) -> Text {
   result = run_command(command)
   expect result.exit_code == 0 and result.stderr == ""
@@ -42,6 +44,26 @@ pub fn failed(report: Str) -> CommandResult { CommandResult { exit_code: 1, stdo
 
 pub fn refused(message: Str) -> CommandResult {
   CommandResult { exit_code: 2, stderr: "signoff: {message}\n" }
+}
+
+// The refusal of a stale or unknown id. `kind` is "group" or "origin".
+pub fn not_found(kind: Str, name: Str) -> CommandResult {
+  refused("this run has no {kind} {name}. It may have changed or been accepted, so check again")
+}
+
+// The commands that review a run. `name` is that of a group or a block.
+pub fn review_commands(run: Str, name: Str) -> List<Text> {
+  ["show {run} {name}", "accept {run} {name} --reason x", "check {run}", "check {run} --by-origin"]
+}
+
+// Each of these succeeds in turn, if accepting `name` approves the run and it has a case A.
+pub fn every_command(run: Str, name: Str) -> List<Text> {
+  decisions: List<Text> = [
+    "expect tax --due 1960-07-01 --reason x",
+    "withdraw 1 --reason x",
+    "tolerate tax --reason x",
+  ]
+  decisions + review_commands(run, name) + ["history", "history A"]
 }
 
 pub fn group_ids(run: Str = "run.csv") -> List<Text> {
@@ -65,7 +87,7 @@ pub fn on_a_branch(decide: fn()) -> Text {
   base = saved_ledger()
   decide()
   added: Text = saved_ledger()[base.size..]
-  write_file("approvals.jsonl", base)
+  write_ledger(base)
   added
 }
 
@@ -136,14 +158,12 @@ test "groups are accepted separately, and later checks show only what's left" wi
 
 test "a group that has changed by a cent since it was reviewed can't be accepted" with scenarios {
   with_first_run_approved(() => {
-    saved = read_file("approvals.jsonl")
+    saved = saved_ledger()
     write_run(second_run)
     tax = group_ids()[0]
     write_run(second_run.replace("1675", "1675.01"))
-    expect run_command("accept run.csv {tax} --reason x") == refused(
-      "this run has no group {tax}. It may have changed or been accepted, so check again"
-    )
-    expect read_file("approvals.jsonl") == saved
+    expect run_command("accept run.csv {tax} --reason x") == not_found("group", tax)
+    expect saved_ledger() == saved
   })
 }
 
@@ -154,9 +174,7 @@ test "a run that was made to share the start of another's id isn't taken for it"
     write_file("forged.csv", "case,ref,net\nA,blgmlicimkhmadid,500\n")
     reviewed = group_ids()[0]
     expect group_ids("forged.csv")[0][..16] == reviewed[..16]
-    expect run_command("accept forged.csv {reviewed} --reason x") == refused(
-      "this run has no group {reviewed}. It may have changed or been accepted, so check again"
-    )
+    expect run_command("accept forged.csv {reviewed} --reason x") == not_found("group", reviewed)
   })
 }
 
@@ -167,9 +185,7 @@ test "new inputs can't be accepted with other amounts than they were reviewed wi
     write_run("A,60,100,90,5,5")
     _ = succeed("accept run.csv {group_ids()[0]} --reason 'More tax until 61'")
     write_run("A,61,100,90,5,5")
-    expect run_command("accept run.csv {reviewed} --reason x") == refused(
-      "this run has no group {reviewed}. It may have changed or been accepted, so check again"
-    )
+    expect run_command("accept run.csv {reviewed} --reason x") == not_found("group", reviewed)
   })
 }
 
@@ -483,20 +499,17 @@ test "a check goes by the map and the ledger that are named" with scenarios {
 
 test "no command goes past a damaged line of the ledger" with scenarios {
   with_first_run_approved(() => {
-    damaged = (read_file("approvals.jsonl") else panic("it was saved")) + "<<<<<<< HEAD\n"
-    write_file("approvals.jsonl", damaged)
-    for command in [
-      "check run.csv",
-      "history",
-      "history A",
-      "expect tax --due 2030-01-01 --reason x",
-    ] {
+    write_run(second_run)
+    group = group_ids()[0]
+    damaged = saved_ledger() + "<<<<<<< HEAD\n"
+    write_ledger(damaged)
+    for command in every_command("run.csv", group) {
       result = run_command(command)
       expect result.exit_code == 2 and result.stdout == ""
       expect result.stderr.starts_with("signoff: approvals.jsonl: line 2: ")
     }
 
-    expect read_file("approvals.jsonl") == damaged
+    expect saved_ledger() == damaged
   })
 }
 
@@ -528,19 +541,15 @@ test "show gives the old value of each of many inputs and amounts" with scenario
 
 test "a wider tolerance is refused until a reviewer approves it" with scenarios {
   with_doubled_tax(() => {
-    (saved, new_case) = (read_file("approvals.jsonl"), group_ids("grown.csv")[2])
-    for command in [
-      "check after.csv",
-      "show grown.csv {new_case}",
-      "accept grown.csv {new_case} --reason x",
-    ] {
+    (saved, new_case) = (saved_ledger(), group_ids("grown.csv")[2])
+    for command in review_commands("grown.csv", new_case) + ["check after.csv"] {
       expect run_command("{command} --figures wide.csv") == refused(
         "the map gives tax a tolerance of 20.00, which is wider than the 0.02 on record. "
           + "To approve it, run signoff tolerate tax --reason TEXT with this map and ledger"
       )
     }
 
-    expect read_file("approvals.jsonl") == saved
+    expect saved_ledger() == saved
     expect succeed("tolerate tax --figures wide.csv --by Bo --reason 'Tax is only an estimate'")
       == "Set the tolerance of tax to 20.00\n"
     expect succeed("check after.csv --figures wide.csv")
@@ -582,7 +591,7 @@ fn write_map(tolerances: Map<Text, Int>) {
 test "however the map is edited, runs go by the decided tolerances" (seed: u32) with scenarios {
   with_tool(() => {
     var rng = random.new(seed), mapped = Map<Text, Int>(), recorded = Map<Text, Int>(), added = ""
-    write_file("approvals.jsonl", older_ledger("e07bcd4415f10cfe81aa44838f566202"))
+    write_ledger(older_ledger("e07bcd4415f10cfe81aa44838f566202"))
     for step in 0..8 {
       for name in ["tax", "fee"] {
         if rng.below(6) == 0 { _ = mapped.swap_remove(name) } else { mapped[name] = rng.below(3) }
@@ -601,12 +610,12 @@ test "however the map is edited, runs go by the decided tolerances" (seed: u32) 
       match rng.below(3) {
         0 => {
           write_file("new.csv", "case,pay,tax,fee\nN{step},,,")
-          saved = read_file("approvals.jsonl")
+          saved = saved_ledger()
           group = group_ids("new.csv --ledger absent")[0]
           accepted = run_command("accept new.csv {group} --reason x")
           expect accepted.exit_code == if is_too_wide { 2 } else { 0 }
           if is_too_wide {
-            expect read_file("approvals.jsonl") == saved
+            expect saved_ledger() == saved
             continue
           }
 
@@ -629,23 +638,14 @@ test "every command refuses an approval whose amount was edited" with scenarios 
     (group, new_case) = ("e07bcd4415f10cfe81aa44838f566202", group_ids("grown.csv")[2])
     tax_of_a = `"60"},"moves":{"tax":{"now":`
     edited = older_ledger(group).replace("{tax_of_a}15.00", "{tax_of_a}30.00")
-    write_file("approvals.jsonl", edited)
-    for command in [
-      "check after.csv",
-      "show grown.csv {new_case}",
-      "accept grown.csv {new_case} --reason x",
-      "expect tax --due 2099-07-01 --reason x",
-      "withdraw 1 --reason x",
-      "tolerate tax --reason x",
-      "history",
-      "history A",
-    ] {
+    write_ledger(edited)
+    for command in every_command("grown.csv", new_case) + ["check after.csv"] {
       expect run_command(command) == refused(
         "approvals.jsonl: line 1: the approval's cases, inputs or amounts aren't those of group {group}"
       )
     }
 
-    expect read_file("approvals.jsonl") == edited
+    expect saved_ledger() == edited
   })
 }
 
@@ -708,21 +708,12 @@ test "no command uses the default map or ledger when others are named" with scen
     group = group_ids()[0]
     write_file("map.csv", map_text)
     write_file("figures.csv", "damaged")
-    write_file("approvals.jsonl", "damaged")
-    for command in [
-      "show run.csv {group}",
-      "accept run.csv {group} --reason x",
-      "expect tax --due 1960-07-01 --reason x",
-      "withdraw 1 --reason x",
-      "tolerate tax --reason x",
-      "check run.csv",
-      "history",
-      "history A",
-    ] {
+    write_ledger("damaged")
+    for command in every_command("run.csv", group) {
       _ = succeed("{command} --figures map.csv --ledger decisions.jsonl")
     }
 
-    expect read_file("approvals.jsonl") == "damaged"
+    expect saved_ledger() == "damaged"
   })
 }
 
@@ -793,9 +784,7 @@ test "a stale id, or a figure that has no block, is refused" with scenarios {
     id = block_names("other.csv")[1].replace("fee:", "")
     id_of_nothing = "e3b0c44298fc1c149afbf4c8996fb924"
     for name in [fee_block, "tax:{id}", "balance:{id}", ":{id}", "fee:", "net:{id_of_nothing}"] {
-      refusal = refused(
-        "this run has no origin {name}. It may have changed or been accepted, so check again"
-      )
+      refusal = not_found("origin", name)
       expect run_command("show other.csv {name}") == refusal
       expect run_command("accept other.csv {name} --reason x") == refusal
     }
@@ -845,15 +834,11 @@ test "a signature stays ended when its case goes back to how it was" with scenar
 
 test "accepting an origin records tolerances, and is refused by a wider one" with scenarios {
   with_doubled_tax(() => {
-    write_file("approvals.jsonl", older_ledger("e07bcd4415f10cfe81aa44838f566202"))
+    write_ledger(older_ledger("e07bcd4415f10cfe81aa44838f566202"))
     _ = sign("after.csv", block_names("after.csv")[0])
     write_file("run.csv", "case,age,tax,fee\nA,60,30,6\n")
     name = block_names()[0]
-    for command in [
-      "check run.csv --by-origin",
-      "show run.csv {name}",
-      "accept run.csv {name} --reason x",
-    ] {
+    for command in review_commands("run.csv", name) {
       expect run_command("{command} --figures wide.csv").stderr.contains("wider than the 0.02")
     }
   })
@@ -1003,7 +988,7 @@ test "a merge that leaves a part fully signed lists it under its first origin" w
     tax = on_a_branch(() => { _ = sign("after.csv", tax_block) })
     base = saved_ledger()
     for merged in [fee + tax, tax + fee] {
-      write_file("approvals.jsonl", base + merged)
+      write_ledger(base + merged)
       expect run_command("check after.csv").stdout
         .contains("  Signed for fee in 1 case\n  Signed for tax in 1 case\n")
       expect block_names("after.csv") == [fee_of_b]
@@ -1018,7 +1003,7 @@ test "a merge that leaves a part fully signed lists it under its first origin" w
 test "a merge in which an origin approves the same part twice is refused" with scenarios {
   with_mixed_changes(() => {
     fee = on_a_branch(() => { _ = sign("after.csv", fee_block) })
-    write_file("approvals.jsonl", saved_ledger() + fee + fee)
+    write_ledger(saved_ledger() + fee + fee)
     expect run_command("check after.csv") == refused(
       "approvals.jsonl: line 3: the approval of case C doesn't follow from the earlier ones"
     )
@@ -1030,7 +1015,7 @@ test "a signature that a merge puts after its part's approval never counts" with
     write_file("b.csv", mixed_header + mixed_b)
     fee = on_a_branch(() => { _ = sign("b.csv", fee_of_b) })
     approve_whole(mixed_b)
-    write_file("approvals.jsonl", saved_ledger() + fee)
+    write_ledger(saved_ledger() + fee)
     _ = succeed("check b.csv")
     approve_whole(mixed_before)
     expect block_names("b.csv") == [fee_of_b, tax_of_b]
@@ -1052,7 +1037,7 @@ test "a part's approval is refused without the signature that it relied on" with
     [fee, tax] = both.lines() else panic("there are two decisions")
     base = saved_ledger()
     for (earlier, line) in [(copy base, 2), ("{base}{fee}\n{there_and_back}", 5)] {
-      write_file("approvals.jsonl", earlier + tax)
+      write_ledger(earlier + tax)
       expect run_command("check b.csv") == refused(
         "approvals.jsonl: line {line}: the approval of case B needs an earlier signature for fee"
       )
@@ -1088,18 +1073,8 @@ test "every command refuses a signature whose case, input or amount was edited" 
       ("94.00", "94.01"),
       (fee_block[4..], fee_block[4..20]),
     ] {
-      write_file("approvals.jsonl", base + fee.replace(from, to))
-      for command in [
-        "check after.csv",
-        "check after.csv --by-origin",
-        "show after.csv {tax_block}",
-        "accept after.csv {tax_block} --reason x",
-        "expect tax --due 2099-07-01 --reason x",
-        "withdraw 1 --reason x",
-        "tolerate tax --reason x",
-        "history",
-        "history A",
-      ] {
+      write_ledger(base + fee.replace(from, to))
+      for command in every_command("after.csv", tax_block) {
         expect run_command(command) == refused(
           "approvals.jsonl: line 2: the signature's cases, inputs or amounts aren't those of origin "
             + fee_block.replace(from, to)
@@ -1273,9 +1248,7 @@ test "an id isn't found under conditions that give it other cases" with scenario
       ("origin", young_rise, "--where 'age<=65'"),
       ("group", whole_group[..], "--where 'age<=64'"),
     ] {
-      refusal = refused(
-        "this run has no {kind} {name}. It may have changed or been accepted, so check again"
-      )
+      refusal = not_found(kind, name)
       expect run_command("show after.csv {name} {options}") == refusal
       expect run_command("accept after.csv {name} {options} --reason x") == refusal
     }
@@ -1464,7 +1437,7 @@ test "an older ledger in which an edited salary fulfilled a change still opens" 
       + `"tolerances":{},"changes":{"A":{"approved_inputs":{"salary":"1000"},`
       + `"approved_amounts":{"employer":115.00},"inputs":{"salary":"2000"},`
       + `"moves":{"employer":{"was":115.00,"now":230.00}}}}}}}`
-    write_file("approvals.jsonl", "{saved_ledger()}{line}\n")
+    write_ledger("{saved_ledger()}{line}\n")
     expect succeed("check edited.csv") == "PASSED: 2 cases checked, nothing to explain.\n"
     _ = succeed("expect employer --due 9999-12-31 --reason x")
     expect succeed("history").count("Still open") == 1

@@ -1,6 +1,6 @@
 // The maps, runs and ledgers that the tests of several subjects start from.
 import server/scenarios { write_file }
-import ../main { group_ids, succeed, with_tool }
+import ../main { group_ids, succeed, with_tool, write_ledger }
 
 // The tax changes in A and B, and C gains a fee.
 pub const second_run = "A,60,100,16,5,79\nB,70,2000,320,5,1675\nC,80,100,15,2,83\n"
@@ -159,7 +159,7 @@ pub const status_rows = "A,60,single,15,5,80\nB,70,married,15,,85\nC,80,single,1
 pub fn with_written_ledger(later: [Text], scene: fn()) {
   with_tool(() => {
     write_file("figures.csv", "figure,fed_by,tolerance\ntax,,0.02\nfee,,\nnet,tax fee,\n")
-    write_file("approvals.jsonl", "{saved_approval}\n{saved_expectation}\n{later.join("\n")}\n")
+    write_ledger("{saved_approval}\n{saved_expectation}\n{later.join("\n")}\n")
     scene()
   })
 }
