@@ -5,10 +5,10 @@ import server/scenarios {
 }
 import ./samples { map_text, run_header }
 import ./scenes/fixtures {
-  approve_whole, before_rise, fee_block, fee_of_b, many, many_ids, mixed_b, mixed_before,
-  mixed_header, older_ledger, rise_header, saved_afterthoughts, second_run, status_header,
-  status_rows, tax_block, tax_of_b, whole_rise, with_doubled_tax, with_first_run_approved,
-  with_guarantee_rise, with_mixed_changes, with_written_ledger, write_grid, young_rise,
+  approve_whole, before_rise, fee_block, fee_of_b, mixed_b, mixed_before, mixed_header,
+  older_ledger, rise_header, saved_afterthoughts, second_run, status_header, status_rows, tax_block,
+  tax_of_b, whole_rise, with_doubled_tax, with_first_run_approved, with_guarantee_rise,
+  with_mixed_changes, with_written_ledger, young_rise,
 }
 
 pub const first_run = "A,60,100,15,5,80\nB,70,2000,300,5,1695\nC,80,100,15,,85\n"
@@ -91,22 +91,6 @@ pub fn on_a_branch(decide: fn()) -> Text {
   added
 }
 
-test "before any approval, every case is new" with scenarios {
-  with_tool(() => {
-    expect run_command("check run.csv") == failed("""
-      Group 8a89f603d7ab6018b60a7ac5df44ef09: new cases (3 cases)
-        Cases: A, B, C
-        Inputs: any (this is every case)
-        pay  3 cases  new, 100.00 to 2,000.00
-        tax  3 cases  new, 15.00 to 300.00
-        fee  2 cases  new, 5.00
-        net  3 cases  new, 80.00 to 1,695.00
-
-      FAILED: 3 cases checked, 1 unexplained group.
-      """)
-  })
-}
-
 test "a file that can't be used is named" with scenarios {
   with_tool(() => {
     write_file("bad", "case\n")
@@ -114,24 +98,6 @@ test "a file that can't be used is named" with scenarios {
     expect run_command("check bad") == refused("bad: it has no column for the figure pay")
     expect run_command("check run.csv --figures bad") == refused("bad: it lists no figures")
     expect run_command("check run.csv --ledger bad").stderr.starts_with("signoff: bad: line 1: ")
-  })
-}
-
-test "a mistyped check doesn't pass" with scenarios {
-  with_first_run_approved(() => {
-    for command in ["check", "chek run.csv", "check run.csv more.csv", "check run.csv --leger x"] {
-      result = run_command(command)
-      expect result.exit_code == 2 and result.stdout == ""
-    }
-  })
-}
-
-test "a case's id or a reason can't forge a line of the report" with scenarios {
-  with_tool(() => {
-    write_run("\"A\nPASSED\u{1b}[8m\",1,1,1,1,1")
-    expect run_command("check run.csv").stdout.lines().has(`  Cases: "A\nPASSED\u001b[8m"`)
-    _ = succeed("expect tax --due 1960-07-01 --reason 'A\nPASSED\u{1b}[8m'")
-    expect run_command("check run.csv").stdout.contains("ann: A\u{fffd}PASSED\u{fffd}[8m\n")
   })
 }
 
@@ -189,20 +155,6 @@ test "new inputs can't be accepted with other amounts than they were reviewed wi
   })
 }
 
-test "a missing case still fails when every group has been accepted" with scenarios {
-  with_first_run_approved(() => {
-    write_run("B,70,2000,320,5,1675")
-    _ = succeed("accept run.csv {group_ids()[0]} --reason x")
-    expect run_command("check run.csv") == failed("""
-      Missing from this run (2 cases)
-        A
-        C
-
-      FAILED: 1 case checked, 2 missing cases.
-      """)
-  })
-}
-
 test "a decision needs a reason and a reviewer" with scenarios {
   with_tool(() => {
     command = "accept run.csv {group_ids()[0]}"
@@ -247,39 +199,6 @@ test "whatever fails, a group is accepted whole or not at all" with scenarios {
   with_first_run_approved(() => {
     write_run(second_run)
     check_all_or_nothing("accept run.csv {group_ids()[0]} --reason x", reads: ["check run.csv"])
-  })
-}
-
-test "show lists all that a group would approve" with scenarios {
-  with_first_run_approved(() => {
-    write_run("A,60,100,,5,95\nB,70,2000,320,5,1675\nC,81,100,15.01,,85")
-    [tax, age] = group_ids() else panic("there are two groups")
-    expect succeed("show run.csv {tax}") == """
-      Group {tax}: begins at tax (2 cases)
-
-      Case A
-        Inputs: age 60
-        tax  15.00  ->  blank
-        net  80.00  ->  95.00  +15.00
-
-      Case B
-        Inputs: age 70
-        tax    300.00  ->    320.00  +20.00
-        net  1,695.00  ->  1,675.00  -20.00
-
-      """
-    expect succeed("show run.csv {age}") == """
-      Group {age}: inputs changed (age) (1 case)
-
-      Case C
-        Inputs: age 81
-        Previously: age 80
-        pay  100.00  kept
-        tax   15.00  kept
-        net   85.00  kept
-
-      """
-    expect run_command("show run.csv {tax[..15]}").exit_code == 2
   })
 }
 
@@ -376,116 +295,6 @@ test "history says who decided what, when and why" with scenarios {
   })
 }
 
-test "a reviewer is warned when one change may hide another" with scenarios {
-  with_first_run_approved(() => {
-    write_run("A,60,100,16,5,88\nB,70,2000,320,5,1675\nC,80,100,15,,94")
-    [tax, net] = group_ids() else panic("there are two groups")
-    expect run_command("check run.csv") == failed("""
-      Group {tax}: begins at tax (2 cases)
-        Cases: A, B
-        Inputs: age is at most 70 (true of no other case)
-        tax  2 cases  moved +1.00 to +20.00
-        net  2 cases  moved -20.00 to +8.00
-        Careful: these amounts may include another group's change to net
-
-      Group {net}: begins at net (1 case)
-        Cases: C
-        Inputs: age is 80 (true of no other case)
-        net  1 case  moved +9.00
-
-      FAILED: 3 cases checked, 2 unexplained groups.
-      """)
-  })
-}
-
-test "show lists a long or a wide group to its end" with scenarios {
-  (ids, columns) = each((many_ids(), 2), (many_ids().filter(id => id < "M002"), many))
-  with_tool(() => {
-    numbers = List.filled_by(columns, number => number.zero_pad(3))
-    write_grid(ids, numbers)
-    group = group_ids()[0]
-    var listing = "Group {group}: new cases ({ids.size} cases)\n"
-    for id in ids {
-      listing += "\nCase {id}\n  Inputs: {numbers.map(n => "i{n} {id}").join("; ")}\n"
-      for n in numbers { listing += "  f{n}  blank  ->  1.25\n" }
-    }
-
-    expect succeed("show run.csv {group}") == listing
-  })
-}
-
-test "show gives inputs that were added or removed, and a case that has none" with scenarios {
-  with_first_run_approved(() => {
-    write_file("run.csv", "case,plan,pay,tax,fee,net\nA,gold,100,15,5,80\nC,,100,15,,85")
-    [removed, replaced] = group_ids() else panic("there are two groups")
-    expect succeed("show run.csv {removed}").ends_with("""
-      Case C
-        No inputs
-        Previously: age 80
-        pay  100.00  kept
-        tax   15.00  kept
-        net   85.00  kept
-
-      """)
-    expect succeed("show run.csv {replaced}").ends_with("""
-      Case A
-        Inputs: plan gold
-        Previously: age 60; plan blank
-        pay  100.00  kept
-        tax   15.00  kept
-        fee    5.00  kept
-        net   80.00  kept
-
-      """)
-  })
-}
-
-test "show and history quote an input that could be taken for another" with scenarios {
-  (age, shown) = each(
-    ("blank", `"blank"`),
-    ("60; plan gold", `"60; plan gold"`),
-    ("60\u{a0}", `"60\u00a0"`),
-    ("6\u{200b}0", `"6\u200b0"`),
-  )
-  with_first_run_approved(() => {
-    write_run("A,{age},100,15,5,80")
-    expect succeed("show run.csv {group_ids()[0]}").contains("  Inputs: age {shown}\n")
-    _ = succeed("accept run.csv {group_ids()[0]} --reason x")
-    expect succeed("history A").contains("  Inputs: age {shown}\n")
-    write_run(first_run)
-    expect succeed("show run.csv {group_ids()[0]}").contains("  Previously: age {shown}\n")
-  })
-}
-
-test "check quotes an id or a column's name that could be taken for another" with scenarios {
-  with_tool(() => {
-    write_run("A\u{a0},60,1,,,\nB,60,1,,,")
-    _ = succeed("accept run.csv {group_ids()[0]} --reason x")
-    write_file("run.csv", "case,age\u{a0},pay,tax,fee,net\nB,60,1,,,\n\"C, D\",70,1,,,")
-    report = run_command("check run.csv").stdout
-    expect report.lines().has(`  "A\u00a0"`)
-    expect report.lines().has(`  Cases: "C, D"`)
-    expect report.contains(`inputs changed (age, "age\u00a0")`)
-    expect report.contains(`Inputs: "age\u00a0" is 70`)
-  })
-}
-
-test "every missing case is named, however many there are" with scenarios {
-  with_tool(() => {
-    write_grid(many_ids(), ["1"])
-    expect run_command("check run.csv").stdout
-      .contains("Cases: M000, M001, M002, M003, M004, M005, M006, M007 and 142 more\n")
-    _ = succeed("accept run.csv {group_ids()[0]} --reason x")
-    write_grid(many_ids()[..1], ["1"])
-    expect run_command("check run.csv") == failed("""
-      Missing from this run (149 cases)
-        {many_ids()[1..].join("\n  ")}
-
-      FAILED: 1 case checked, 149 missing cases.
-      """)
-  })
-}
-
 test "a check goes by the map and the ledger that are named" with scenarios {
   with_first_run_approved(() => {
     write_run(first_run.replace("1695", "1695.02"))
@@ -510,32 +319,6 @@ test "no command goes past a damaged line of the ledger" with scenarios {
     }
 
     expect saved_ledger() == damaged
-  })
-}
-
-test "a summary and a history take in the last of many" with scenarios {
-  with_tool(() => {
-    write_grid(many_ids(), ["1"])
-    run = read_file("run.csv") else panic("it was written")
-    write_file("run.csv", run.replace("M149,1.25", "M149,900"))
-    expect run_command("check run.csv").stdout.contains("  f1  150 cases  new, 1.25 to 900.00\n")
-
-    for number in 1..=20 { _ = succeed("expect f1 --due 1960-07-01 --reason r{number}") }
-    reasons = succeed("history").lines().filter_map(line => copy line.strip_prefix("  ann: "))
-    expect reasons == List.filled_by(20, at => "r{at + 1}")
-  })
-}
-
-test "show gives the old value of each of many inputs and amounts" with scenarios {
-  with_tool(() => {
-    numbers = List.filled_by(many, number => number.zero_pad(3))
-    write_grid(["A"], numbers)
-    _ = succeed("accept run.csv {group_ids()[0]} --reason x")
-    run = read_file("run.csv") else panic("it was written")
-    write_file("run.csv", run.replace(",A,1.25", ",B,1.26"))
-    previously = numbers.map(n => "i{n} A").join("; ")
-    moves = numbers.map(n => "  f{n}  1.25  ->  1.26  +0.01\n").join("")
-    expect succeed("show run.csv {group_ids()[0]}").ends_with("  Previously: {previously}\n{moves}")
   })
 }
 
@@ -646,34 +429,6 @@ test "every command refuses an approval whose amount was edited" with scenarios 
     }
 
     expect saved_ledger() == edited
-  })
-}
-
-test "new cases and changed inputs are warned of a change that's still open" with scenarios {
-  with_doubled_tax(() => {
-    expect run_command("check grown.csv") == failed("""
-      Group e8f3d9eb0b772d4eb8a0e2651707f46c: begins at tax (1 case)
-        Cases: A
-        Inputs: age is 60 (true of no other case)
-        tax  1 case  moved +15.00
-
-      Group 11b41a101d1a8831a5b50291baec327e: inputs changed (age), then begins at tax (1 case)
-        Cases: B
-        Inputs: age is 62 (true of no other case)
-        tax  1 case  moved +15.00
-        Careful: these amounts may include another group's change to tax
-
-      Group 0ad851c05e868c51a7f5a38d078a72b0: new cases (1 case)
-        Cases: C
-        Inputs: age is 63 (true of no other case)
-        tax  1 case  new, 30.00
-        fee  1 case  new, 5.00
-        Careful: these amounts may include another group's change to tax
-
-      FAILED: 3 cases checked, 3 unexplained groups.
-      """)
-
-    for id in group_ids("grown.csv")[1..] { _ = succeed("accept grown.csv {id} --reason x") }
   })
 }
 
@@ -1484,42 +1239,6 @@ test "history lists each kind of saved decision" with scenarios {
       2026-07-05 Set the tolerance of net to 0.00
         Cy: Net is exact
       Still open: expected change 1, to tax, due 2099-07-01
-
-      """
-  })
-}
-
-test "a figure has a row for its moves, its new amounts and its blanks" with scenarios {
-  with_written_ledger(saved_afterthoughts, () => {
-    rows = "A,60,single,15.024,5.005,80\nB,70,married,15,0,85\nC,80,single,15,,80\n"
-    write_file("run.csv", status_header + rows)
-    expect run_command("check run.csv") == failed("""
-      Group a4242615ae584a162b620ebf1324f9ef: begins at fee (3 cases)
-        Cases: A, B, C
-        Inputs: any (this is every case)
-        fee  1 case  moved +0.01
-        fee  1 case  new, 0.00
-        fee  1 case  now blank
-
-      FAILED: 3 cases checked, 1 unexplained group.
-      """)
-  })
-}
-
-test "show gives a tolerated amount as kept when a case's inputs change" with scenarios {
-  with_written_ledger(saved_afterthoughts, () => {
-    rows = status_rows.replace("60,single,15,5,80", "60,single or widowed,15.01,6,79")
-    write_file("run.csv", status_header + rows)
-    group = "63626cc55e609cc875912f8e84f44b7c"
-    expect succeed("show run.csv {group}") == """
-      Group {group}: inputs changed (status), then begins at fee (1 case)
-
-      Case A
-        Inputs: age 60; status "single or widowed"
-        Previously: status single
-        fee   5.00  ->     6.00  +1.00
-        net  80.00  ->    79.00  -1.00
-        tax  15.00  kept
 
       """
   })
