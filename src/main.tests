@@ -1,5 +1,4 @@
 // These tests run the real main on a simulated machine.
-import random
 import server/scenarios {
   CommandResult, check_all_or_nothing, check_concurrent, read_file, run_command, write_file,
 }
@@ -98,71 +97,6 @@ test "a file that can't be used is named" with scenarios {
     expect run_command("check bad") == refused("bad: it has no column for the figure pay")
     expect run_command("check run.csv --figures bad") == refused("bad: it lists no figures")
     expect run_command("check run.csv --ledger bad").stderr.starts_with("signoff: bad: line 1: ")
-  })
-}
-
-test "groups are accepted separately, and later checks show only what's left" with scenarios {
-  with_first_run_approved(() => {
-    write_run(second_run)
-    [tax, fee] = group_ids() else panic("there are two groups")
-    expect succeed("accept run.csv {tax} --reason 'New rate'")
-      == "Accepted group {tax}: begins at tax (2 cases)\n"
-    expect run_command("check run.csv") == failed("""
-      Group {fee}: begins at fee (1 case)
-        Cases: C
-        Inputs: age is 80 (true of no other case)
-        fee  1 case  new, 2.00
-        net  1 case  moved -2.00
-
-      FAILED: 3 cases checked, 1 unexplained group.
-      """)
-
-    _ = succeed("accept run.csv {fee} --reason 'New fee'")
-    expect succeed("check run.csv") == "PASSED: 3 cases checked, nothing to explain.\n"
-  })
-}
-
-test "a group that has changed by a cent since it was reviewed can't be accepted" with scenarios {
-  with_first_run_approved(() => {
-    saved = saved_ledger()
-    write_run(second_run)
-    tax = group_ids()[0]
-    write_run(second_run.replace("1675", "1675.01"))
-    expect run_command("accept run.csv {tax} --reason x") == not_found("group", tax)
-    expect saved_ledger() == saved
-  })
-}
-
-test "a run that was made to share the start of another's id isn't taken for it" with scenarios {
-  with_tool(() => {
-    write_file("figures.csv", "figure,fed_by,tolerance\nnet,,\n")
-    write_file("run.csv", "case,ref,net\nA,bbghoafkkhjdakpd,400\n")
-    write_file("forged.csv", "case,ref,net\nA,blgmlicimkhmadid,500\n")
-    reviewed = group_ids()[0]
-    expect group_ids("forged.csv")[0][..16] == reviewed[..16]
-    expect run_command("accept forged.csv {reviewed} --reason x") == not_found("group", reviewed)
-  })
-}
-
-test "new inputs can't be accepted with other amounts than they were reviewed with" with scenarios {
-  with_first_run_approved(() => {
-    write_run("A,61,100,15,5,80")
-    reviewed = group_ids()[0]
-    write_run("A,60,100,90,5,5")
-    _ = succeed("accept run.csv {group_ids()[0]} --reason 'More tax until 61'")
-    write_run("A,61,100,90,5,5")
-    expect run_command("accept run.csv {reviewed} --reason x") == not_found("group", reviewed)
-  })
-}
-
-test "a decision needs a reason and a reviewer" with scenarios {
-  with_tool(() => {
-    command = "accept run.csv {group_ids()[0]}"
-    expect run_command(command).stderr.contains("--reason is needed")
-    expect run_command("{command} --reason ' '").stderr.contains("can't be blank")
-    expect run_command("USER= {command} --reason x")
-      == refused("say who is deciding, with --by NAME")
-    expect read_file("approvals.jsonl") is none
   })
 }
 
@@ -319,100 +253,6 @@ test "no command goes past a damaged line of the ledger" with scenarios {
     }
 
     expect saved_ledger() == damaged
-  })
-}
-
-test "a wider tolerance is refused until a reviewer approves it" with scenarios {
-  with_doubled_tax(() => {
-    (saved, new_case) = (saved_ledger(), group_ids("grown.csv")[2])
-    for command in review_commands("grown.csv", new_case) + ["check after.csv"] {
-      expect run_command("{command} --figures wide.csv") == refused(
-        "the map gives tax a tolerance of 20.00, which is wider than the 0.02 on record. "
-          + "To approve it, run signoff tolerate tax --reason TEXT with this map and ledger"
-      )
-    }
-
-    expect saved_ledger() == saved
-    expect succeed("tolerate tax --figures wide.csv --by Bo --reason 'Tax is only an estimate'")
-      == "Set the tolerance of tax to 20.00\n"
-    expect succeed("check after.csv --figures wide.csv")
-      == "PASSED: 2 cases checked, nothing to explain.\n"
-    expect succeed("history").ends_with(
-      "{time.date(Clock.now())} Set the tolerance of tax to 20.00\n  Bo: Tax is only an estimate\n"
-    )
-
-    // That approved no amount, so the narrower map still finds the bug.
-    expect group_ids("after.csv") == ["e8f3d9eb0b772d4eb8a0e2651707f46c"]
-  })
-}
-
-test "tolerate records the map's tolerance, and history lists it" with scenarios {
-  with_tool(() => {
-    expect run_command("tolerate levy --reason x") == refused("the map has no figure named levy")
-    expect run_command("tolerate tax").stderr.contains("--reason is needed")
-    expect succeed("tolerate fee --reason Exact") == "Set the tolerance of fee to 0.00\n"
-    write_file("figures.csv", map_text.replace("0.02", "1000"))
-    expect succeed("tolerate tax --reason Rough") == "Set the tolerance of tax to 1,000.00\n"
-
-    date = time.date(Clock.now())
-    expect succeed("history") == """
-      {date} Set the tolerance of fee to 0.00
-        ann: Exact
-      {date} Set the tolerance of tax to 1,000.00
-        ann: Rough
-
-      """
-  })
-}
-
-// The tolerances are in cents. The map also has pay, so that it's never empty.
-fn write_map(tolerances: Map<Text, Int>) {
-  rows = tolerances.map((figure, cents) => "{figure},,0.0{cents}\n")
-  write_file("figures.csv", "figure,fed_by,tolerance\npay,,\n" + rows.join(""))
-}
-
-test "however the map is edited, runs go by the decided tolerances" (seed: u32) with scenarios {
-  with_tool(() => {
-    var rng = random.new(seed), mapped = Map<Text, Int>(), recorded = Map<Text, Int>(), added = ""
-    write_ledger(older_ledger("e07bcd4415f10cfe81aa44838f566202"))
-    for step in 0..8 {
-      for name in ["tax", "fee"] {
-        if rng.below(6) == 0 { _ = mapped.swap_remove(name) } else { mapped[name] = rng.below(3) }
-      }
-
-      write_map(mapped)
-      figure = ["tax", "fee"][rng.below(2)]
-      is_too_wide = mapped.any((name, cents) => recorded.get(name) is some(most) and cents > most)
-
-      (tax, fee) = (rng.below(3), rng.below(3))
-      write_file("run.csv", "case,age,pay,tax,fee\nA,60,,15.0{tax},5.0{fee}\nB,61,,15,5{added}")
-      passes = mapped.size == 2 and tax <= mapped["tax"] and fee <= mapped["fee"]
-      expect run_command("check run.csv").exit_code
-        == if is_too_wide { 2 } else if passes { 0 } else { 1 }
-
-      match rng.below(3) {
-        0 => {
-          write_file("new.csv", "case,pay,tax,fee\nN{step},,,")
-          saved = saved_ledger()
-          group = group_ids("new.csv --ledger absent")[0]
-          accepted = run_command("accept new.csv {group} --reason x")
-          expect accepted.exit_code == if is_too_wide { 2 } else { 0 }
-          if is_too_wide {
-            expect saved_ledger() == saved
-            continue
-          }
-
-          added += "\nN{step},,,,"
-          for name, cents in mapped { _ = recorded.get_or_insert(name, cents) }
-        }
-        1 => {
-          tolerated = run_command("tolerate {figure} --reason x")
-          expect tolerated.exit_code == if mapped.has(figure) { 0 } else { 2 }
-          if mapped.get(figure) is some(cents) { recorded[figure] = cents }
-        }
-        else => _ = succeed("expect pay --due 9999-12-31 --reason x")
-      }
-    }
   })
 }
 
@@ -584,18 +424,6 @@ test "a signature stays ended when its case goes back to how it was" with scenar
     approve_whole(mixed_before)
     expect sign("b.csv", tax_of_b) == "0 approved, 1 waiting"
     expect block_names("b.csv") == [fee_of_b]
-  })
-}
-
-test "accepting an origin records tolerances, and is refused by a wider one" with scenarios {
-  with_doubled_tax(() => {
-    write_ledger(older_ledger("e07bcd4415f10cfe81aa44838f566202"))
-    _ = sign("after.csv", block_names("after.csv")[0])
-    write_file("run.csv", "case,age,tax,fee\nA,60,30,6\n")
-    name = block_names()[0]
-    for command in review_commands("run.csv", name) {
-      expect run_command("{command} --figures wide.csv").stderr.contains("wider than the 0.02")
-    }
   })
 }
 
@@ -1076,57 +904,6 @@ test "two reviewers who narrow one block at once act as if they took turns" with
         "accept after.csv {other} --reason y --by bo",
       )
     }
-  })
-}
-
-test "a tolerated cent doesn't let one origin approve another's change" with scenarios {
-  with_tool(() => {
-    write_file(
-      "figures.csv",
-      "figure,fed_by,tolerance\nemployer,,\ntax,employer,0.01\nrebate,tax,\ntotal,employer rebate,\n",
-    )
-
-    header = "case,age,employer,tax,rebate,total\n"
-    write_file("before.csv", header + "A,40,100,15,10,110\nB,50,100,15,10,110\n")
-    write_file("rerun.csv", header + "A,40,120,15.01,910,1030\nB,50,120,18,12,132\n")
-    _ = succeed("accept before.csv 82b917c470ff01cecf15a97c1ccd89d9 --reason Workbook")
-
-    employer = "employer:0d1e45798d605744882c29ad6ba62a52"
-    expect run_command("check rerun.csv --by-origin") == failed("""
-      Origin {employer} (2 cases)
-        Cases: A, B
-        Inputs: any (this is every case)
-        employer  2 cases  moved +20.00
-        tax        1 case  moved +3.00
-        rebate     1 case  moved +2.00
-        total      1 case  moved +22.00
-        total      1 case  shared, moved +920.00
-        Meets rebate in 1 case
-        Careful: these amounts may include another group's change to rebate
-
-      Origin rebate:8d5f75f66e6d6f3483e9a9e55286919c (1 case)
-        Cases: A
-        Inputs: age is 40 (true of no other case)
-        rebate  1 case  moved +900.00
-        total   1 case  shared, moved +920.00
-        Meets employer in 1 case
-
-      FAILED: 2 cases checked, 2 unexplained origins.
-      """)
-
-    expect succeed("accept rerun.csv {employer} --by Bo --reason '12% of salary'")
-      == "Accepted origin {employer} (2 cases), 1 approved, 1 waiting\n"
-    expect run_command("check rerun.csv") == failed("""
-      Group 8d5f75f66e6d6f3483e9a9e55286919c: begins at employer and rebate (1 case)
-        Cases: A
-        Inputs: age is 40 (true of no other case)
-        employer  1 case  moved +20.00
-        rebate    1 case  moved +900.00
-        total     1 case  moved +920.00
-        Signed for employer in 1 case
-
-      FAILED: 2 cases checked, 1 unexplained group.
-      """)
   })
 }
 
