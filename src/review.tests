@@ -87,6 +87,8 @@ fn random_plan(edit rng: Rng) -> Plan {
   plan
 }
 
+fn zero_row(age: Int) -> Row { Row { age, cents: List.filled(figure_count, some(0)) } }
+
 // Most moves are near the tolerances, and they go on adding up from run to run.
 fn Row.drift(edit self, edit rng: Rng) {
   if rng.below(10) == 0 { @age += 1 }
@@ -143,58 +145,6 @@ fn read_warnings(lines: [Text]) -> List<List<Text>> {
   }
 
   warnings
-}
-
-test "reviews and approvals agree with a plain model" (seed: u32) {
-  var rng = random.new(seed), saved = List<u8>(), approved = Map<Int, Row>()
-  var calculator =
-    List.filled(case_count, Row { age: 60, cents: List.filled(figure_count, some(0)) })
-  plan = random_plan(edit rng)
-  map = plan.real_map()
-
-  for _ in 0..6 {
-    var rows = Map<Int, Row>()
-    for case in 0..case_count {
-      if rng.below(2) == 0 { calculator[case].drift(edit rng) }
-      if case == 0 or rng.below(8) > 0 { rows[case] = calculator[case] }
-    }
-
-    pieces = rows.keys().flat_map(case => plan.pieces(case, approved.get(case), rows[case]))
-    missing = approved.keys().filter(case => not rows.has(case))
-    run = real_cases(rows, map)
-    state = ledger.parse(saved)
-    found = findings.of_run(run, map, state, today)
-    expect in_order(found.listed.groups.flat_map(group => pieces_of(group))) == in_order(pieces)
-    expect found.listed.groups.size == Set.of(pieces.map(piece => piece.title)).size
-    expect found.listed.missing.sorted() == missing.sorted().map(case => "{case}")
-    expect found.whole_run.passes == (pieces.is_empty() and missing.is_empty())
-
-    suspects = found.listed.groups.map(group => {
-      all_figures().filter(f => is_suspect(f, group.cause.title(), pieces)).map(f => "f{f}")
-    })
-
-    expect read_warnings(report.review_lines(found, run, map, state, by_origin: false)) == suspects
-
-    var ids_left = List<Text>()
-    for group in found.listed.groups {
-      if rng.below(3) == 0 {
-        ids_left.push(group.id)
-        continue
-      }
-
-      action = found.listed.acceptance(group.id, state.signatures, [], Map())
-      saved = ledger.appended(saved, ledger.Decision { on: today, by: "Ann", reason: "x", action })
-      for piece in pieces.filter(piece => piece.title == group.cause.title()) {
-        edit known = approved.get_or_insert(piece.case, rows[piece.case])
-        known.age = rows[piece.case].age
-        for figure in piece.figures { known.cents[figure] = rows[piece.case].cents[figure] }
-      }
-    }
-
-    after = ledger.parse(saved)
-    expect after.approved.cases == real_cases(approved, map)
-    expect of_run(run, map, after, today).groups.map(group => group.id) == ids_left
-  }
 }
 
 // `moves` has each figure of a "begins at" piece, with its old and new amounts.
@@ -315,126 +265,192 @@ fn Model.approve(edit self, piece: Piece) {
   })
 }
 
-fn applied(take state: Ledger, action: ledger.Action) -> Ledger {
-  state.apply(ledger.Decision { on: today, by: "Ann", reason: "x", action })
-  state
+fn Model.missing(self) -> List<Text> {
+  @approved.keys().filter(case => not @rows.has(case)).sorted().map(case => "{case}")
 }
 
-// Each case goes back and forth among a few rows, and the map between two, so that signatures meet
-// their parts again. Every figure feeds f0 in the first map, so that origins often meet.
-test "blocks and signatures agree with a plain model" (seed: u32) {
-  var rng = random.new(seed), state = Ledger()
-  var choices = List.filled(3, Row { age: 60, cents: List.filled(figure_count, some(0)) })
-  for edit row in choices { row.drift(edit rng) }
-  sparse = random_plan(edit rng)
-  meeting = Plan { ..sparse, feeds: sparse.feeds + all_figures()[1..].map(from => (from, 0)) }
-  var model = Model { plan: meeting, approved: Map(), rows: Map() }
+fn Model.passes(self) -> Bool { @pieces().is_empty() and @missing().is_empty() }
 
-  for step in 0..16 {
-    model.plan = if rng.below(5) == 0 { sparse } else { meeting }
-    for case in 0..case_count {
-      if step == 0 or rng.below(3) == 0 { model.rows[case] = choices[rng.below(3)] }
-    }
+// The model and the program, which are taken through the same decisions.
+data Trial { model: Model, state: Ledger, saved: List<u8> }
 
-    map = model.plan.real_map()
-    run = real_cases(model.rows, map)
-    (found, expected) = (findings.of_run(run, map, state, today), model.blocks())
-    lines = report.review_lines(found, run, map, state, by_origin: true)
-    expect read_summaries(lines)
-      == expected.map(((origin, listed)) => model.summary(origin, listed))
+fn Trial.new(plan: Plan) -> Trial {
+  Trial { model: Model { plan, approved: Map(), rows: Map() }, state: Ledger(), saved: [] }
+}
 
-    if expected.size > 0 and rng.below(4) > 0 {
-      var headings = lines.filter(line => line.starts_with("Origin "))
-      at = rng.below(expected.size)
-      heading = headings.remove(at)
-      block = blocks.named(heading.words().list()[1], found.listed.groups, state.signatures)
+// What the program makes of a run: the review that decisions go by, and both of its reports.
+data Checked { listed: Review, passes: Bool, lines: List<Text>, block_lines: List<Text> }
 
-      // The hints go by the outline, which has to approve just the parts that the block does.
-      outline = outlines.of_groups(found.listed.groups, state.signatures, map)[at]
-      expect outline.completed(found.listed.groups) == block.completed()
-
-      state = applied(state, :signed(ledger.Signing { fulfils: [], tolerances: Map(), block }))
-
-      (origin, listed) = expected[at]
-      for piece in listed {
-        model.signatures.push((origin, model.part(piece)))
-        expect block.parts["{piece.case}"].waiting_for.join(" and ") == named(model.unsigned(piece))
-        if model.unsigned(piece).is_empty() { model.approve(piece) }
-      }
-
-      // Every other origin keeps its cases and its id.
-      after = report.review_lines(
-        findings.of_run(run, map, state, today),
-        run,
-        map,
-        state,
-        by_origin: true,
-      )
-      expect after.filter(line => line.starts_with("Origin ")) == headings
-    } else if rng.choice(found.listed.groups) is some(group) {
-      state = applied(state, found.listed.acceptance(group.id, state.signatures, [], Map()))
-      for piece in model.pieces().filter(piece => piece.title == group.cause.title()) {
-        model.approve(piece)
-      }
-    }
-
-    expect state.approved.cases == real_cases(model.approved, map)
+fn Trial.check(self, rows: Map<Int, Row>, conditions: [Text] = []) -> Checked {
+  map = @model.plan.real_map()
+  run = real_cases(rows, map)
+  found = findings.of_run(run, map, @state, today, selection.for_run(conditions, run))
+  Checked {
+    lines: report.review_lines(found, run, map, @state, by_origin: false),
+    block_lines: report.review_lines(found, run, map, @state, by_origin: true),
+    passes: found.whole_run.passes,
+    listed: found.listed,
   }
+}
+
+// The groups are those of `pieces`, and the missing cases and the verdict are the whole run's.
+fn Trial.expect_review(self, checked: Checked, pieces: [Piece]) {
+  expect in_order(checked.listed.groups.flat_map(group => pieces_of(group))) == in_order(pieces)
+  expect checked.listed.groups.size == Set.of(pieces.map(piece => piece.title)).size
+  expect checked.listed.missing.sorted() == @model.missing()
+  expect checked.passes == @model.passes()
+}
+
+// Saves the program's decision on a group or a block, and reads the ledger back.
+fn Trial.decide(edit self, listed: Review, name: Str) -> Action {
+  action = listed.acceptance(name, @state.signatures, [], Map())
+  decision = ledger.Decision { on: today, by: "Ann", reason: "x", action }
+  @state.apply(decision)  // As in `accept`, it has to pass the checks on a new decision first.
+  @saved = ledger.appended(@saved, decision)
+  @state = ledger.parse(@saved)
+  action
+}
+
+fn Trial.expect_same_approvals(self) {
+  expect @state.approved.cases == real_cases(@model.approved, @model.plan.real_map())
+}
+
+// `pieces` has the model's pieces of every group in that review.
+fn Trial.accept(edit self, listed: Review, group: Group, pieces: [Piece]) {
+  _ = @decide(listed, group.id)
+  for piece in pieces.filter(piece => piece.title == group.cause.title()) { @model.approve(piece) }
+  @expect_same_approvals()
+}
+
+// Signs the block at that position in the report. `expected` has the model's blocks.
+fn Trial.sign(edit self, checked: Checked, expected: [(Int, List<Piece>)], at: Int) {
+  open = checked.listed.groups
+  outline = outlines.of_groups(open, @state.signatures, @model.plan.real_map())[at]
+  :signed(signing) =
+    @decide(checked.listed, block_names(checked.block_lines)[at]) else panic("a block is signed")
+
+  // The hints go by the outline, which has to approve just the parts that the block does.
+  expect outline.completed(open) == signing.block.completed()
+
+  (origin, pieces) = expected[at]
+  for piece in pieces {
+    @model.signatures.push((origin, @model.part(piece)))
+    waiting_for = signing.block.parts["{piece.case}"].waiting_for
+    expect waiting_for.join(" and ") == named(@model.unsigned(piece))
+    if @model.unsigned(piece).is_empty() { @model.approve(piece) }
+  }
+
+  @expect_same_approvals()
 }
 
 fn headings_in(lines: [Text]) -> List<Text> {
   lines.filter(line => line.starts_with("Group ") or line.starts_with("Origin "))
 }
 
+fn block_headings(lines: [Text]) -> List<Text> { lines.filter(line => line.starts_with("Origin ")) }
+
+fn block_names(lines: [Text]) -> List<Text> {
+  block_headings(lines).map(heading => copy heading.words().list()[1])
+}
+
+test "reviews and approvals agree with a plain model" (seed: u32) {
+  var rng = random.new(seed), trial = Trial(random_plan(edit rng))
+  var calculator = List.filled(case_count, zero_row(age: 60))
+
+  for _ in 0..6 {
+    trial.model.rows = Map()
+    for case in 0..case_count {
+      if rng.below(2) == 0 { calculator[case].drift(edit rng) }
+      if case == 0 or rng.below(8) > 0 { trial.model.rows[case] = calculator[case] }
+    }
+
+    (checked, pieces) = (trial.check(trial.model.rows), trial.model.pieces())
+    trial.expect_review(checked, pieces)
+    expect read_warnings(checked.lines) == checked.listed.groups.map(group => {
+      all_figures().filter(f => is_suspect(f, group.cause.title(), pieces)).map(f => "f{f}")
+    })
+
+    var ids_left = List<Text>()
+    for group in checked.listed.groups {
+      if rng.below(3) == 0 {
+        ids_left.push(group.id)
+      } else {
+        trial.accept(checked.listed, group, pieces)
+      }
+    }
+
+    expect trial.check(trial.model.rows).listed.groups.map(group => group.id) == ids_left
+  }
+}
+
+// Each case goes back and forth among a few rows, and the map between two, so that signatures meet
+// their parts again. Every figure feeds f0 in the first map, so that origins often meet.
+test "blocks and signatures agree with a plain model" (seed: u32) {
+  var rng = random.new(seed), choices = List.filled(3, zero_row(age: 60))
+  for edit row in choices { row.drift(edit rng) }
+  sparse = random_plan(edit rng)
+  meeting = Plan { ..sparse, feeds: sparse.feeds + all_figures()[1..].map(from => (from, 0)) }
+  var trial = Trial(meeting)
+
+  for step in 0..16 {
+    trial.model.plan = if rng.below(5) == 0 { sparse } else { meeting }
+    for case in 0..case_count {
+      if step == 0 or rng.below(3) == 0 { trial.model.rows[case] = choices[rng.below(3)] }
+    }
+
+    (checked, expected) = (trial.check(trial.model.rows), trial.model.blocks())
+    expect read_summaries(checked.block_lines)
+      == expected.map(((origin, listed)) => trial.model.summary(origin, listed))
+
+    if expected.size > 0 and rng.below(4) > 0 {
+      at = rng.below(expected.size)
+      trial.sign(checked, expected, at)
+
+      // Every other origin keeps its cases and its id.
+      var others = block_headings(checked.block_lines)
+      others.remove(at)
+      expect block_headings(trial.check(trial.model.rows).block_lines) == others
+    } else if rng.choice(checked.listed.groups) is some(group) {
+      trial.accept(checked.listed, group, trial.model.pieces())
+    }
+  }
+}
+
 // Every step has new bounds on the age, so that signatures are met again under other conditions.
 test "narrowed reviews and decisions agree with a plain model" (seed: u32) {
-  var rng = random.new(seed), state = Ledger()
-  var calculator = List.filled_by(case_count, case => Row {
-    age: 98 + case,
-    cents: List.filled(figure_count, some(0)),
-  })
-
-  var model = Model { plan: random_plan(edit rng), approved: Map(), rows: Map() }
-  map = model.plan.real_map()
+  var rng = random.new(seed), trial = Trial(random_plan(edit rng))
+  var calculator = List.filled_by(case_count, case => zero_row(age: 98 + case))
 
   for _ in 0..12 {
-    model.rows = Map()
+    trial.model.rows = Map()
     for case in 0..case_count {
       if rng.below(4) == 0 { calculator[case].drift(edit rng) }
-      if case == 1 or rng.below(12) > 0 { model.rows[case] = calculator[case] }
+      if case == 1 or rng.below(12) > 0 { trial.model.rows[case] = calculator[case] }
     }
 
     (low, high) = (calculator[1].age - rng.below(2), calculator[1].age + rng.below(3))
-    var narrow = copy model
+    whole = trial.model
+    var narrow = copy whole
     narrow.rows.retain((_, row) => low <= row.age <= high)
-    (run, pieces, expected) = (real_cases(model.rows, map), narrow.pieces(), narrow.blocks())
-    found =
-      findings.of_run(run, map, state, today, selection.for_run(["age>={low}", "age<={high}"], run))
-    missing = model.approved.keys().filter(case => not model.rows.has(case))
-    expect in_order(found.listed.groups.flat_map(group => pieces_of(group))) == in_order(pieces)
-    expect found.listed.missing.sorted() == missing.sorted().map(case => "{case}")
-    expect found.whole_run.passes == (model.pieces().is_empty() and missing.is_empty())
+    (pieces, expected) = (narrow.pieces(), narrow.blocks())
+    checked = trial.check(whole.rows, ["age>={low}", "age<={high}"])
+    (lines, block_lines) = (checked.lines, checked.block_lines)
+    trial.expect_review(checked, pieces)
 
     // The warnings go by the whole run.
-    lines = report.review_lines(found, run, map, state, by_origin: false)
-    block_lines = report.review_lines(found, run, map, state, by_origin: true)
-    expect read_warnings(lines) == found.listed.groups.map(group => {
-      all_figures()
-        .filter(
-          f => changes.moves_in_any_case(group.changes, "f{f}")
-            and is_suspect(f, group.cause.title(), model.pieces())
-        )
-        .map(f => "f{f}")
+    expect read_warnings(lines) == checked.listed.groups.map(group => {
+      in_table = all_figures().filter(f => pieces_of(group).any(piece => piece.figures.has(f)))
+      in_table.filter(f => is_suspect(f, group.cause.title(), whole.pieces())).map(f => "f{f}")
     })
 
     expect read_summaries(block_lines)
-      == expected.map(((origin, listed)) => model.summary(origin, listed))
-    expect lines[lines.size - 1].contains(": {narrow.rows.size} of {model.rows.size} case")
+      == expected.map(((origin, listed)) => whole.summary(origin, listed))
+    expect lines[lines.size - 1].contains(": {narrow.rows.size} of {whole.rows.size} case")
 
-    // The other cases are counted only if there's nothing to list.
-    others = Set.of(model.pieces().map(piece => piece.case)).size
+    // The other cases' count is given only if there's nothing to list.
+    others = Set.of(whole.pieces().map(piece => piece.case)).size
     for reported in [lines, block_lines] {
-      if pieces.is_empty() and missing.is_empty() and others > 0 {
+      if pieces.is_empty() and whole.missing().is_empty() and others > 0 {
         expect reported.size == 1
         expect reported[0].ends_with(" checked, {others.with_noun("other case")} unexplained.")
       } else {
@@ -443,52 +459,34 @@ test "narrowed reviews and decisions agree with a plain model" (seed: u32) {
     }
 
     // The ids and the order are those of a run that has just the chosen cases.
-    few = real_cases(narrow.rows, map)
-    alone = findings.of_run(few, map, state, today)
-    for (by_origin, reported) in [(false, lines), (true, block_lines)] {
-      expect headings_in(reported)
-        == headings_in(report.review_lines(alone, few, map, state, by_origin))
-    }
+    alone = trial.check(narrow.rows)
+    expect headings_in(lines) == headings_in(alone.lines)
+    expect headings_in(block_lines) == headings_in(alone.block_lines)
 
     if expected.size > 0 and rng.below(3) > 0 {
-      at = rng.below(expected.size)
-      name = headings_in(block_lines)[at].words().list()[1]
-      block = blocks.named(name, found.listed.groups, state.signatures)
-      state = applied(state, :signed(ledger.Signing { fulfils: [], tolerances: Map(), block }))
-      for piece in expected[at].1 {
-        model.signatures.push((expected[at].0, model.part(piece)))
-        if model.unsigned(piece).is_empty() { model.approve(piece) }
-      }
-    } else if rng.choice(found.listed.groups) is some(group) {
-      state = applied(state, found.listed.acceptance(group.id, state.signatures, [], Map()))
-      for piece in pieces.filter(piece => piece.title == group.cause.title()) {
-        model.approve(piece)
-      }
+      trial.sign(checked, expected, rng.below(expected.size))
+    } else if rng.choice(checked.listed.groups) is some(group) {
+      trial.accept(checked.listed, group, pieces)
     }
-
-    expect state.approved.cases == real_cases(model.approved, map)
   }
 }
 
 // Both of a run's reports, and all that accepting each of its blocks would save.
-fn as_reviewed(run: Cases, map: FigureMap, state: Ledger) -> (List<Text>, List<Block>) {
-  found = findings.of_run(run, map, state, today)
-  lines = report.review_lines(found, run, map, state, by_origin: false)
-    + report.review_lines(found, run, map, state, by_origin: true)
-  names = lines.filter_map(line => copy (try line.strip_prefix("Origin ")).cut(' ').0)
-  (lines, names.map(name => blocks.named(name, found.listed.groups, state.signatures)))
+fn Trial.as_reviewed(self, rows: Map<Int, Row>) -> (List<Text>, List<Block>) {
+  checked = @check(rows)
+  names = block_names(checked.block_lines)
+  signed = names.map(name => blocks.named(name, checked.listed.groups, @state.signatures))
+  (checked.lines + checked.block_lines, signed)
 }
 
 test "a run is reviewed and signed as if its tolerated amounts hadn't moved" (seed: u32) {
   var rng = random.new(seed), before = Map<Int, Row>()
-  for case in 0..case_count {
-    before[case] = Row { age: 60, cents: List.filled(figure_count, some(0)) }
-  }
+  for case in 0..case_count { before[case] = zero_row(age: 60) }
 
   plan = random_plan(edit rng)
-  map = plan.real_map()
-  first = of_run(real_cases(before, map), map, Ledger(), today)
-  state = applied(Ledger(), first.acceptance(first.groups[0].id, Signatures(), [], Map()))
+  var trial = Trial(plan)
+  first = trial.check(before).listed
+  _ = trial.decide(first, first.groups[0].id)
 
   var noisy = copy before, quiet = copy before
   for case, was in before {
@@ -499,6 +497,5 @@ test "a run is reviewed and signed as if its tolerated amounts hadn't moved" (se
     }
   }
 
-  expect as_reviewed(real_cases(noisy, map), map, state)
-    == as_reviewed(real_cases(quiet, map), map, state)
+  expect trial.as_reviewed(noisy) == trial.as_reviewed(quiet)
 }
