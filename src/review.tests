@@ -1,79 +1,15 @@
-// Compares reviews with a plain model, over generated maps, runs and approvals. The model has
-// numbered cases and figures, and calls none of the program's code.
+// Compares reviews with the plain model, over generated maps, runs and approvals.
 import decimal
 import random { Rng }
 import ./findings
 import ./outlines
+import ./plain_model {
+  Model, Piece, Plan, Row, Summary, all_figures, figure_count, is_suspect, named,
+}
 import ./report
 
-const figure_count = 5
 const case_count = 4
 const today = time.Date { year: 2027, month: 1, day: 8 }
-
-// `feeds` has (from, to) pairs, and the tolerances and amounts are in cents.
-data Plan { feeds: List<(Int, Int)>, tolerances: List<Int> }
-data Row { age: Int, cents: List<Int?> }
-
-// The part of one case that's in the group with this title.
-data Piece { title: Text, case: Int, figures: List<Int> }
-
-fn all_figures() -> List<Int> { List.filled_by(figure_count, figure => figure) }
-fn named(figures: [Int]) -> Text { figures.map(figure => "f{figure}").join(" and ") }
-
-fn Plan.differs(self, was: Row, now: Row, figure: Int) -> Bool {
-  if was.cents[figure] is some(before) and now.cents[figure] is some(after) {
-    return (after - before).abs() > @tolerances[figure]
-  }
-
-  was.cents[figure] != now.cents[figure]
-}
-
-// Whether a path of figures that are all beyond their tolerances leads from one to the other.
-fn Plan.reaches(self, was: Row, now: Row, from: Int, to: Int) -> Bool {
-  if not @differs(was, now, from) { return false }
-  from == to or @feeds.any(((feeder, fed)) => feeder == from and @reaches(was, now, fed, to))
-}
-
-fn Plan.pieces(self, case: Int, approved: Row?, now: Row) -> List<Piece> {
-  was = approved else return [
-    Piece {
-      title: "new cases",
-      case,
-      figures: all_figures().filter(f => now.cents[f] is not none),
-    },
-  ]
-
-  large = all_figures().filter(f => @differs(was, now, f))
-  origins = large.filter(f => not large.any(other => other != f and @reaches(was, now, other, f)))
-  if was.age != now.age {
-    ending = if large.is_empty() { "" } else { ", then begins at {named(origins)}" }
-    return [Piece { title: "inputs changed (age){ending}", case, figures: large }]
-  }
-
-  var pieces = List<Piece>()
-  for origin in origins {
-    var linked: List<Int> = [origin]
-    for _ in 0..figure_count {
-      linked =
-        large.filter(f => linked.any(g => @reaches(was, now, f, g) or @reaches(was, now, g, f)))
-    }
-
-    title = "begins at {named(origins.filter(f => linked.has(f)))}"
-    pieces.push_unique(Piece { title, case, figures: linked })
-  }
-
-  pieces
-}
-
-// Whether the group with this title should be warned of another's change to the figure.
-fn is_suspect(figure: Int, title: Str, pieces: [Piece]) -> Bool {
-  if not pieces.any(piece => piece.title == title and piece.figures.has(figure)) { return false }
-
-  sources = pieces.filter(piece => piece.title.contains("f{figure}"))
-  if title != "new cases" and not title.contains("f{figure}") { return not sources.is_empty() }
-
-  not title.starts_with("begins at") and sources.any(piece => piece.title.starts_with("begins at"))
-}
 
 fn random_plan(edit rng: Rng) -> Plan {
   var plan = Plan { feeds: [], tolerances: [] }
@@ -90,18 +26,18 @@ fn random_plan(edit rng: Rng) -> Plan {
 fn zero_row(age: Int) -> Row { Row { age, cents: List.filled(figure_count, some(0)) } }
 
 // Most moves are near the tolerances, and they go on adding up from run to run.
-fn Row.drift(edit self, edit rng: Rng) {
-  if rng.below(10) == 0 { @age += 1 }
-  for edit amount in @cents {
+fn drift(edit row: Row, edit rng: Rng) {
+  if rng.below(10) == 0 { row.age += 1 }
+  for edit amount in row.cents {
     roll = rng.below(12)
     if roll == 0 { amount = none } else if roll < 7 { amount = (amount else 0) + roll - 3 }
   }
 }
 
-fn Plan.real_map(self) -> FigureMap {
+fn real_map(plan: Plan) -> FigureMap {
   var text = "figure,fed_by,tolerance\n"
-  for figure, tolerance in @tolerances {
-    feeders = @feeds.filter(edge => edge.1 == figure).map(edge => "f{edge.0}")
+  for figure, tolerance in plan.tolerances {
+    feeders = plan.feeds.filter(edge => edge.1 == figure).map(edge => "f{edge.0}")
     text += "f{figure},{feeders.join(" ")},0.0{tolerance}\n"
   }
 
@@ -147,85 +83,6 @@ fn read_warnings(lines: [Text]) -> List<List<Text>> {
   warnings
 }
 
-// `moves` has each figure of a "begins at" piece, with its old and new amounts.
-data PlainPart { case: Int, age: Int, moves: List<(Int, Int?, Int?)> }
-
-// Each signature is an origin and the part that was signed for it.
-data Model {
-  plan: Plan,
-  approved: Map<Int, Row>,
-  rows: Map<Int, Row>,
-  signatures: List<(Int, PlainPart)> = [],
-}
-
-fn Piece.origins(self) -> List<Int> { all_figures().filter(f => @title.contains("f{f}")) }
-
-fn Model.pieces(self) -> List<Piece> {
-  @rows.keys().flat_map(case => @plan.pieces(case, @approved.get(case), @rows[case]))
-}
-
-fn Model.part(self, piece: Piece) -> PlainPart {
-  (was, now) = (@approved[piece.case], @rows[piece.case])
-  moves = piece.figures.map(f => (f, was.cents[f], now.cents[f]))
-  PlainPart { case: piece.case, age: now.age, moves }
-}
-
-fn Model.unsigned(self, piece: Piece) -> List<Int> {
-  piece.origins().filter(origin => not @signatures.has((origin, @part(piece))))
-}
-
-// Each origin that has a block, with its pieces, in the report's order.
-fn Model.blocks(self) -> List<(Int, List<Piece>)> {
-  var found = all_figures().map(origin => (origin, List<Piece>()))
-  for piece in @pieces().filter(piece => piece.title.starts_with("begins at")) {
-    for origin in @unsigned(piece) { found[origin].1.push(piece) }
-    if @unsigned(piece).is_empty() { found[piece.origins()[0]].1.push(piece) }
-  }
-
-  found.filter(block => block.1.size > 0).sorted_by(block => -block.1.size)
-}
-
-fn Model.reaches(self, piece: Piece, from: Int, to: Int) -> Bool {
-  piece.figures.has(to) and @plan.reaches(@approved[piece.case], @rows[piece.case], from, to)
-}
-
-// What a block says. `amounts` has a sorted entry for each amount that its table counts.
-data Summary {
-  origin: Text,
-  cases: Text = "",
-  amounts: List<Text> = [],
-  meetings: List<Text> = [],
-  suspects: List<Text> = [],
-}
-
-fn Model.summary(self, origin: Int, listed: [Piece]) -> Summary {
-  var summary = Summary {
-    origin: "f{origin}",
-    cases: listed.map(piece => "{piece.case}").join(", "),
-  }
-
-  open_origins = @pieces().flat_map(piece => piece.origins())
-  for figure in all_figures() {
-    reached = listed.filter(piece => @reaches(piece, origin, figure))
-    for piece in reached {
-      is_shared = piece.origins().count(start => @reaches(piece, start, figure)) > 1
-      summary.amounts.push("f{figure} {is_shared}")
-    }
-
-    if figure == origin { continue }
-
-    met = listed.count(piece => piece.origins().has(figure))
-    if met > 0 {
-      summary.meetings.push("f{figure} in {met.with_noun("case")}")
-    }
-
-    if reached.size > 0 and open_origins.has(figure) { summary.suspects.push("f{figure}") }
-  }
-
-  summary.amounts.sort()
-  summary
-}
-
 fn read_summaries(lines: [Text]) -> List<Summary> {
   var summaries = List<Summary>()
   for line in lines {
@@ -254,23 +111,6 @@ fn read_summaries(lines: [Text]) -> List<Summary> {
   summaries
 }
 
-fn Model.approve(edit self, piece: Piece) {
-  now = @rows[piece.case]
-  edit known = @approved.get_or_insert(piece.case, now)
-  known.age = now.age
-  for figure in piece.figures { known.cents[figure] = now.cents[figure] }
-  @signatures.retain(((_, part)) => {
-    part.case != piece.case
-      or (part.age == now.age and part.moves.all(move => not piece.figures.has(move.0)))
-  })
-}
-
-fn Model.missing(self) -> List<Text> {
-  @approved.keys().filter(case => not @rows.has(case)).sorted().map(case => "{case}")
-}
-
-fn Model.passes(self) -> Bool { @pieces().is_empty() and @missing().is_empty() }
-
 // The model and the program, which are taken through the same decisions.
 data Trial { model: Model, state: Ledger, saved: List<u8> }
 
@@ -282,7 +122,7 @@ fn Trial.new(plan: Plan) -> Trial {
 data Checked { listed: Review, passes: Bool, lines: List<Text>, block_lines: List<Text> }
 
 fn Trial.check(self, rows: Map<Int, Row>, conditions: [Text] = []) -> Checked {
-  map = @model.plan.real_map()
+  map = real_map(@model.plan)
   run = real_cases(rows, map)
   found = findings.of_run(run, map, @state, today, selection.for_run(conditions, run))
   Checked {
@@ -312,7 +152,7 @@ fn Trial.decide(edit self, listed: Review, name: Str) -> Action {
 }
 
 fn Trial.expect_same_approvals(self) {
-  expect @state.approved.cases == real_cases(@model.approved, @model.plan.real_map())
+  expect @state.approved.cases == real_cases(@model.approved, real_map(@model.plan))
 }
 
 // `pieces` has the model's pieces of every group in that review.
@@ -325,7 +165,7 @@ fn Trial.accept(edit self, listed: Review, group: Group, pieces: [Piece]) {
 // Signs the block at that position in the report. `expected` has the model's blocks.
 fn Trial.sign(edit self, checked: Checked, expected: [(Int, List<Piece>)], at: Int) {
   open = checked.listed.groups
-  outline = outlines.of_groups(open, @state.signatures, @model.plan.real_map())[at]
+  outline = outlines.of_groups(open, @state.signatures, real_map(@model.plan))[at]
   :signed(signing) =
     @decide(checked.listed, block_names(checked.block_lines)[at]) else panic("a block is signed")
 
@@ -360,7 +200,7 @@ test "reviews and approvals agree with a plain model" (seed: u32) {
   for _ in 0..6 {
     trial.model.rows = Map()
     for case in 0..case_count {
-      if rng.below(2) == 0 { calculator[case].drift(edit rng) }
+      if rng.below(2) == 0 { drift(edit calculator[case], edit rng) }
       if case == 0 or rng.below(8) > 0 { trial.model.rows[case] = calculator[case] }
     }
 
@@ -387,7 +227,7 @@ test "reviews and approvals agree with a plain model" (seed: u32) {
 // their parts again. Every figure feeds f0 in the first map, so that origins often meet.
 test "blocks and signatures agree with a plain model" (seed: u32) {
   var rng = random.new(seed), choices = List.filled(3, zero_row(age: 60))
-  for edit row in choices { row.drift(edit rng) }
+  for edit row in choices { drift(edit row, edit rng) }
   sparse = random_plan(edit rng)
   meeting = Plan { ..sparse, feeds: sparse.feeds + all_figures()[1..].map(from => (from, 0)) }
   var trial = Trial(meeting)
@@ -424,7 +264,7 @@ test "narrowed reviews and decisions agree with a plain model" (seed: u32) {
   for _ in 0..12 {
     trial.model.rows = Map()
     for case in 0..case_count {
-      if rng.below(4) == 0 { calculator[case].drift(edit rng) }
+      if rng.below(4) == 0 { drift(edit calculator[case], edit rng) }
       if case == 1 or rng.below(12) > 0 { trial.model.rows[case] = calculator[case] }
     }
 
@@ -490,7 +330,7 @@ test "a run is reviewed and signed as if its tolerated amounts hadn't moved" (se
 
   var noisy = copy before, quiet = copy before
   for case, was in before {
-    noisy[case].drift(edit rng)
+    drift(edit noisy[case], edit rng)
     quiet[case].age = noisy[case].age
     for figure in all_figures().filter(f => plan.differs(was, noisy[case], f)) {
       quiet[case].cents[figure] = noisy[case].cents[figure]
