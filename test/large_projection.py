@@ -1,6 +1,6 @@
 #!/usr/bin/env python3
 # Measures the time that a check by origin takes when each month's contribution is an origin.
-from measuring import names_in, signoff, start_ledger, write_run
+from helpers import accept, failed_check, names_in, start_ledger, write_run
 
 
 def raise_contributions(case_count, month_count, is_paid):
@@ -28,7 +28,7 @@ def raise_contributions(case_count, month_count, is_paid):
 
 def check_by_origin(times_slower):
     """Returns the blocks' names. The limit is relative, so that it suits any machine."""
-    plain, by_origin = signoff(1, "check", "run.csv"), signoff(1, "check", "run.csv", "--by-origin")
+    plain, by_origin = failed_check(), failed_check("--by-origin")
     assert by_origin.seconds <= times_slower * plain.seconds
     return names_in(by_origin)
 
@@ -45,5 +45,5 @@ for is_paid in [
 ]:
     raise_contributions(600, 60, is_paid)
     first, *others = check_by_origin(times_slower=6)
-    signoff(0, "accept", "run.csv", first, "--reason", "Rise", "--by", "Bo")
+    accept(first)
     assert check_by_origin(times_slower=6) == others

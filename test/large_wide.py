@@ -1,6 +1,6 @@
 #!/usr/bin/env python3
 # Measures the memory that it takes to review runs in which every figure moves.
-from measuring import names_in, signoff, start_ledger, write_run
+from helpers import accept, failed_check, names_in, signoff, start_ledger, write_run
 
 
 def move_every_amount(case_count, input_count, feeders):
@@ -23,7 +23,7 @@ def unrelated(figure_count):
 
 for case_count, input_count, figure_count in [(20_000, 20, 30), (2_000, 40, 200)]:
     move_every_amount(case_count, input_count, unrelated(figure_count))
-    checked = signoff(1, "check", "run.csv")
+    checked = failed_check()
     assert len(names_in(checked)) == figure_count
     assert checked.megabytes < 2000
 
@@ -33,11 +33,11 @@ def peak_of_each_command(input_count, feeders):
     outcomes = []
     for conditions in [[], ["--where", "input0>=10"]]:
         for view in [[], ["--by-origin"]]:
-            checked = signoff(1, "check", "run.csv", *view, *conditions)
-            request = ["run.csv", names_in(checked)[-1], *conditions]
-            outcomes += [checked, signoff(0, "show", *request)]
+            checked = failed_check(*view, *conditions)
+            name = names_in(checked)[-1]
+            outcomes += [checked, signoff(0, "show", "run.csv", name, *conditions)]
             if conditions:
-                outcomes.append(signoff(0, "accept", *request, "--reason", "Rise", "--by", "Bo"))
+                outcomes.append(accept(name, *conditions))
 
     return [outcome.megabytes for outcome in outcomes]
 
