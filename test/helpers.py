@@ -5,6 +5,9 @@ import subprocess
 import tempfile
 from collections import namedtuple
 
+# The size of the runs that a whole review is tried on.
+CASES = int(os.environ.get("CASES", 20_000))
+
 # `seconds` is CPU time, so that other scripts can run alongside.
 Outcome = namedtuple("Outcome", "output errors seconds megabytes")
 
@@ -37,6 +40,16 @@ def accept(name, *options):
 def names_in(outcome):
     """The groups and blocks that a check listed, as `show` and `accept` take them."""
     return re.findall(r"^(?:Group|Origin) (\S*\w):? ", outcome.output, re.MULTILINE)
+
+
+def cases_shown(outcome):
+    """The ids of the cases that `show` listed, in order."""
+    return re.findall(r"^Case (.*)", outcome.output, re.MULTILINE)
+
+
+def chain(first, last):
+    """A map of numbered figures, in which each feeds the next."""
+    return {f"f{at}": [f"f{at - 1}"] if at > first else [] for at in range(first, last + 1)}
 
 
 def write_map(feeders):

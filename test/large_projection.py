@@ -29,7 +29,7 @@ def raise_contributions(case_count, month_count, is_paid):
 def check_by_origin(times_slower):
     """Returns the blocks' names. The limit is relative, so that it suits any machine."""
     plain, by_origin = failed_check(), failed_check("--by-origin")
-    assert by_origin.seconds <= times_slower * plain.seconds
+    assert by_origin.seconds <= times_slower * plain.seconds, f"over {times_slower} times as slow"
     return names_in(by_origin)
 
 
