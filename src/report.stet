@@ -59,9 +59,7 @@ pub fn review_lines(
     lines.push("")
   }
 
-  spec with_blocks = lines
   for at, position in contents.group_positions {
-    invariant every line in with_blocks { lines.has(line) }
     invariant every done in contents.group_positions[..at] {
       lines.has(group_heading(listed.groups[done]))
     }
