@@ -46,6 +46,7 @@ pub fn check(
     }
   }
 
+  // These break the rule too, but are refused only if nothing else is wrong.
   var through_inputs = List<Expectation>()
   for at, number in numbers {
     invariant every awaited in awaiting.open {

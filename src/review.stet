@@ -98,6 +98,7 @@ pub fn of_run(
   claim groups.are_separate(result.groups)
   claim every group in result.groups { is_faithful(group, ledger.approved.cases, run) }
 
+  // If any case is unexplained, there's a group to show for it.
   claim if result.unexplained_count > 0 { result.groups.size > 0 }
 
   approved = ledger.approved.cases
@@ -110,15 +111,30 @@ pub fn of_run(
     pieces_are_faithful(group, compared.changes, approved, run, map, conditions)
   }
 
-  prove every id, change in compared.changes {
-    not change.is_empty() and any group in grouped { group.changes.has(id) }
-  }
-
+  proof a_change_makes_a_group(compared.changes, grouped)
   Review {
     unexplained_count: compared.changes.size,
     missing: compared.missing,
     groups: grouped,
     overdue,
+  }
+}
+
+proof fn a_change_makes_a_group(changed: Map<Text, Change>, grouped: [Group]) {
+  require every id, change in changed {
+    not change.is_empty()
+      and (change.approved_inputs == change.inputs
+        or any group in grouped { group.changes.has(id) })
+      and every figure, _ in change.moves {
+        any group in grouped { group.holds(id, figure) }
+      }
+  }
+
+  claim if changed.size > 0 { grouped.size > 0 }
+
+  if changed.size > 0 {
+    change = changed.value_at(0)
+    if change.moves.size > 0 { prove change.moves.has(change.moves.key_at(0)) }
   }
 }
 
