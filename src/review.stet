@@ -131,11 +131,6 @@ proof fn a_change_makes_a_group(changed: Map<Text, Change>, grouped: [Group]) {
   }
 
   claim if changed.size > 0 { grouped.size > 0 }
-
-  if changed.size > 0 {
-    change = changed.value_at(0)
-    if change.moves.size > 0 { prove change.moves.has(change.moves.key_at(0)) }
-  }
 }
 
 spec fn has_no_small_difference(group: Group, map: FigureMap) -> Bool {
